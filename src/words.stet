@@ -1,0 +1,86 @@
+// Reduces text to the letters and words by which it's compared.
+
+import text_search
+import unicode
+
+// English words that carry no topic, and that a short form usually leaves out.
+const function_words: Set<Text> = word_set("""
+  a about after all also an and any are as at be been before being between both but by can could did
+  do does each for from had has have he her his how i if in into is it its may more most must no not
+  of on only or other our over per she should so some such than that the their them then there these
+  they this those through to under up was we were what when where which while who will with would
+  you your
+  """)
+
+const possessive_endings: List<Text> = ["'s", "’s"]
+
+// After one of these, an English plural adds "es".
+const hissing_endings: List<Text> = ["s", "x", "z", "ch", "sh"]
+
+pub fn word_set(text: Str) -> Set<Text> {
+  var set = Set<Text>()
+  for word in text.words() { set.add(word) }
+  set
+}
+
+// The word has to be in lower case.
+pub fn is_function_word(word: Str) -> Bool { function_words.has(word) }
+
+pub fn is_letter_or_digit(c: Char) -> Bool { unicode.is_letter(c) or unicode.is_digit(c) }
+
+// An accent that's typed as a character of its own belongs to its word.
+pub fn is_word_char(c: Char) -> Bool {
+  is_letter_or_digit(c) or unicode.category(c) is :nonspacing_mark | :spacing_mark
+}
+
+// Returns the letters and digits of a text, in lower case and without accents.
+pub fn letters(text: Str) -> List<Char> {
+  text_search.fold(text).char_list().filter(is_letter_or_digit)
+}
+
+pub fn without_possessive(word: Str) -> Str {
+  for ending in possessive_endings {
+    if word.strip_suffix(ending) is some(owner) { return owner }
+  }
+
+  word
+}
+
+// Returns the words of a text, in lower case and without accents or possessive endings. A hyphen or
+// any other punctuation ends a word.
+pub fn plain_words(text: Str) -> List<Text> {
+  var found = List<Text>()
+  for chunk in text.words() {
+    for part in unicode.split_where(without_possessive(chunk), c => not is_word_char(c)) {
+      word = text_search.fold(part)
+      if not word.is_empty() { found.push(word) }
+    }
+  }
+
+  found
+}
+
+// Returns the singular of a regular English plural, or else the word itself. Spelling can't tell
+// "viruses" from "diseases", so both keep their last e.
+fn singular(word: Str) -> Text {
+  if word.size <= 3 or ["ss", "us", "is"].any(ending => word.ends_with(ending)) { return word }
+  if word.size > 4 and word.strip_suffix("ies") is some(root) { return "{root}y" }
+  word.trim_suffix("s")
+}
+
+// Returns a key that a word shares with its plural. It needn't be a word itself.
+pub fn stem(word: Str) -> Text {
+  one = singular(word)
+  if one.size > 3 and one.strip_suffix("ie") is some(root) { return "{root}y" }
+  if one.strip_suffix("e") is some(root) and hissing_endings.any(end => root.ends_with(end)) {
+    return root
+  }
+
+  one
+}
+
+// Two expansions are trivial variants of each other if they have the same key. It ignores case,
+// accents, spacing, punctuation, plurals, possessives, and "&" in place of "and".
+pub fn variant_key(expansion: Str) -> Text {
+  plain_words(expansion.replace("&", " and ")).map(word => stem(word)).join("")
+}

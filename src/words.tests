@@ -1,0 +1,38 @@
+expect letters("É.U.-2") == ['e', 'u', '2']
+expect letters("E\u{301}U") == ['e', 'u']
+expect letters("(&)").is_empty()
+
+expect plain_words("Hodgkin's T-cell  Lymphoma") == ["hodgkin", "t", "cell", "lymphoma"]
+expect plain_words("re\u{301}sume\u{301}") == ["resume"]
+expect plain_words(" - 's ").is_empty()
+
+test "trivial variants share a key" {
+  (one, other) = each(
+    ("Magnetic Resonance Imaging", "magnetic-resonance imaging"),
+    ("data base", "database"),
+    ("Électricité de France", "Electricite de France"),
+    ("Alzheimer’s disease", "Alzheimer diseases"),
+    ("research & development", "research and development"),
+    ("case studies", "case study"),
+    ("session cookies", "session cookie"),
+    ("herpes viruses", "herpes virus"),
+    ("Gaussian processes", "Gaussian process"),
+    ("page caches", "page cache"),
+    ("greenhouse gases", "greenhouse gas"),
+    ("cable ties", "cable tie"),
+  )
+
+  expect variant_key(one) == variant_key(other)
+}
+
+test "different meanings have different keys" {
+  (one, other) = each(
+    ("multiple sclerosis", "mass spectrometry"),
+    ("mass spectrometer", "mass spectrometry"),
+    ("control plane", "control plan"),
+    ("type 1 diabetes", "type 2 diabetes"),
+    ("Department of Education", "Department for Education"),
+  )
+
+  expect variant_key(one) != variant_key(other)
+}
