@@ -1,0 +1,75 @@
+// Splits text into tokens, tells what kind each one is, and joins them again.
+
+import ./words { is_letter_or_digit, is_word_char }
+
+// A stop ends a clause. A link, such as a hyphen, can stand inside an expansion.
+pub type Kind = word | opening | closing | comma | link | stop
+
+// The names in capitals are how the Penn Treebank and tokenizers that follow it write brackets.
+pub fn kind(token: Str) -> Kind {
+  match token {
+    "(" | "[" | "（" | "-LRB-" | "-LSB-" => :opening
+    ")" | "]" | "）" | "-RRB-" | "-RSB-" => :closing
+    "," => :comma
+    _ if token.chars.any(is_letter_or_digit) => :word
+    _ if token != "--" and token.chars.all(is_link_char) => :link
+    else => :stop
+  }
+}
+
+pub fn is_hyphen(c: Char) -> Bool { c is '-' | '\u{2010}' | '\u{2011}' | '–' }
+
+fn is_quote(c: Char) -> Bool { c is '"' | '\'' | '`' | '‘' | '’' | '“' | '”' | '«' | '»' }
+
+fn is_link_char(c: Char) -> Bool {
+  is_hyphen(c) or is_quote(c) or c.is_space() or c is '/' | '&' | '+'
+}
+
+// Splits a text into words and single punctuation marks. Punctuation inside a word stays there, as
+// in "T-cell" and "R&D", and so does the last period of "U.S.".
+pub fn tokenize(text: Str) -> List<Text> {
+  chars = text.char_list()
+  var tokens = List<Text>(), word = ""
+  for at, c in chars {
+    if continues_word(word, c, chars.get(at + 1)) {
+      word.push_char(c)
+      continue
+    }
+
+    if not word.is_empty() { tokens.push(replace(edit word, "")) }
+    if not c.is_space() { tokens.push("{c}") }
+  }
+
+  if not word.is_empty() { tokens.push(word) }
+  tokens
+}
+
+fn continues_word(word: Str, c: Char, next: Char?) -> Bool {
+  if is_word_char(c) { return true }
+  if word.is_empty() { return false }
+  if next is some(following) and is_word_char(following) {
+    return is_hyphen(c) or c is '\'' | '’' | '.' | '&' | '/' | '_'
+  }
+
+  (_, after_period) = word.cut_last('.')
+  c == '.' and after_period is some(last) and last.size == 1 and last[0].is_letter()
+}
+
+// Joins tokens with spaces, except where writing has none, as around a hyphen.
+pub fn spell(tokens: [Text]) -> Text {
+  var text = ""
+  for at, token in tokens {
+    if at > 0 and has_space_between(tokens[at - 1], token) { text.push(' ') }
+    text.add(token)
+  }
+
+  text
+}
+
+fn has_space_between(left: Str, right: Str) -> Bool {
+  not (is_joiner(left) or is_joiner(right) or right is "," | "'" | "’" | "'s" | "’s")
+}
+
+fn is_joiner(token: Str) -> Bool {
+  not token.is_empty() and token.chars.all(c => is_hyphen(c) or c == '/')
+}

@@ -1,0 +1,23 @@
+expect tokenize("").is_empty()
+
+expect tokenize("T-cell receptors (TCRs), too.")
+  == ["T-cell", "receptors", "(", "TCRs", ")", ",", "too", "."]
+
+expect tokenize("the U.S. R&D budget's 3.5.") == ["the", "U.S.", "R&D", "budget's", "3.5", "."]
+expect tokenize("“café”\u{a0}-\nI/O") == ["“", "café", "”", "-", "I/O"]
+
+expect kind(each("(", "[", "-LRB-")) == :opening
+expect kind(each(")", "]", "-RRB-")) == :closing
+expect kind(each("a", "3", "U.S.", "λ")) == :word
+expect kind(each("-", "/", "&", "\"", "``", "", "\n")) == :link
+expect kind(each(".", ";", ":", "?", "—", "--", "=")) == :stop
+
+expect spell(["T", "-", "cell", "receptor"]) == "T-cell receptor"
+expect spell(["Crohn", "'s", "disease"]) == "Crohn's disease"
+expect spell(["extract", ",", "transform", "&", "load"]) == "extract, transform & load"
+
+test "tokenizing loses nothing but the spaces" (text: Text) {
+  tokens = tokenize(text)
+  expect tokens.join("").char_list() == text.char_list().filter(c => not c.is_space())
+  expect not tokens.has("")
+}
