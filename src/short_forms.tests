@@ -1,0 +1,37 @@
+import ./tokens { tokenize }
+
+expect standard(each("MRI", "M.R.I.", "MRIs", "MRI's", "MRI’s")) == "MRI"
+expect standard(each("IL-2", "IL2", "IL-2s")) == "IL2"
+expect standard("E\u{301}U") == "ÉU"
+
+test "case, an ampersand and an s that isn't a plural are kept" {
+  form = each("who", "R&D", "ms", "As", "Mbps", "AIDS", "K8")
+  expect standard(form) == form
+}
+
+expect shape(each("MRI", "mRNA", "PhD", "R&D", "I/O", "B2B", "ООН")) == :evident
+expect shape(each("Hb", "ms", "T3")) == :vowelless
+expect shape(each("aka", "Paris", "McDonald", "мир")) == :wordlike
+expect shape(each("", "A", "1999", "O_RDONLY", "ACKNOWLEDGMENTS")) is none
+
+expect evident_in(each("MRI", "MRIs", "MRI-guided", "Post-MRI")) == "MRI"
+expect evident_in("anti-IL-2") == "IL2"
+expect evident_in(each("The", "T-cell", "Navier-Stokes", "rpm", "(")) is none
+
+fn shouted(text: Str) -> List<Text> {
+  all = tokenize(text)
+  var found = List<Text>()
+  for position, token in all {
+    if is_shouted(all, position) { found.push(token) }
+  }
+
+  found
+}
+
+expect shouted("see TERMS OF USE for the API") == ["TERMS", "OF", "USE"]
+expect shouted(each("the AWS EC2 API", "in the OR", "the UN, WHO, IMF and EU")).is_empty()
+
+test "a standard spelling is its own standard spelling" (token: Text) {
+  form = standard(token)
+  if shape(form) is not none { expect standard(form) == form }
+}
