@@ -1,0 +1,118 @@
+// Finds definitions of the forms "expansion (SHORT)" and "SHORT (expansion)" in a list of tokens.
+
+import ./alignment { Fit, perfect_fit }
+import ./short_forms
+import ./tokens { kind, spell }
+import ./words { letters, word_set }
+
+// Below this, letters line up by chance about as often as by design.
+const min_fit = 55
+
+// Words that introduce a definition, as in (hereafter the "FDA") and (short for …).
+const lead_ins: Set<Text> = word_set("""
+  a a.k.a. abbreviated aka also an as called for henceforth hereafter hereinafter i.e. known or short
+  stands the
+  """)
+
+// No expansion begins with one of these, or "a neural network (ANN)" would include its article.
+const false_starts: Set<Text> = word_set("a an and of or the")
+
+// The short form is the token at `position`, and its expansion is the tokens in start..end.
+pub data Pairing { position: Size, start: Size, end: Size, fit: Fit }
+
+// Returns the pairing that the bracket at `opening` makes, if it makes one.
+pub fn pairing_at(tokens: [Text], opening: Size) -> Pairing? {
+  require opening < tokens.size
+
+  if kind(tokens[opening]) != :opening { return none }
+  inside = opening + 1
+  end = inside + try tokens[inside..].find_where(token => ends_clause(token))
+  short_form_inside(tokens, opening, end) else expansion_inside(tokens, opening, end)
+}
+
+fn ends_clause(token: Str) -> Bool { kind(token) is :opening | :closing | :stop }
+
+// Reads "expansion (SHORT)". The short form may be followed by a comma and a remark.
+fn short_form_inside(tokens: [Text], opening: Size, end: Size) -> Pairing? {
+  remark = opening + (tokens[opening..end].find(",") else { end - opening })
+  [position] = word_positions(tokens, opening, remark).filter(at => not lead_ins.has(tokens[at]))
+    else return none
+  clause = (tokens[..opening].find_last_where(token => ends_clause(token)) else -1) + 1
+  nearby = word_positions(tokens, clause, opening)
+  if best_ending_with(tokens, position, nearby) is some(found) { return found }
+
+  // A noun may come between the two, as in "Advanced Encryption Standard cipher (AES)". That's a
+  // weaker sign, so the fit has to be perfect.
+  if nearby.is_empty() { return none }
+  earlier = try best_ending_with(tokens, position, nearby[..nearby.size - 1])
+  if earlier.fit == perfect_fit { earlier } else { none }
+}
+
+// Returns the best expansion that ends with the last of these words.
+fn best_ending_with(tokens: [Text], position: Size, nearby: [Size]) -> Pairing? {
+  last = try nearby.last()
+  starts = nearby.last_items(max_words(tokens[position]))
+  best(starts.filter_map(start => pair(tokens, position, start, last + 1)))
+}
+
+// Reads "SHORT (expansion)". The expansion may end at any comma, since it can have its own.
+fn expansion_inside(tokens: [Text], opening: Size, end: Size) -> Pairing? {
+  position = try tokens[..opening].find_last_where(token => kind(token) != :link)
+  if kind(tokens[position]) != :word { return none }
+  inside = word_positions(tokens, opening, end)
+  nearby = inside.first_items(max_words(tokens[position]))
+
+  var pairings = List<Pairing>()
+  for first, start in nearby {
+    for last in first..nearby.size {
+      is_at_break = last + 1 == inside.size or tokens[inside[last]..inside[last + 1]].has(",")
+      if is_at_break and pair(tokens, position, start, inside[last] + 1) is some(found) {
+        pairings.push(found)
+      }
+    }
+
+    if not lead_ins.has(tokens[start]) { break }
+  }
+
+  best(pairings)
+}
+
+fn word_positions(tokens: [Text], start: Size, end: Size) -> List<Size> {
+  var positions = List<Size>()
+  for at in start..end {
+    if kind(tokens[at]) == :word { positions.push(at) }
+  }
+
+  positions
+}
+
+// This leaves room for a function word after each initial, and for a lead-in.
+fn max_words(token: Str) -> Int {
+  form = short_forms.standard(token)
+  if short_forms.shape(form) is none { 0 } else { 2 * form.char_count() + 3 }
+}
+
+// Of two expansions that fit equally well, the shorter is better.
+fn best(pairings: [Pairing]) -> Pairing? {
+  pairings.min_by(pairing => (-pairing.fit, pairing.end - pairing.start))
+}
+
+// Returns none unless the tokens in start..end are a believable expansion of the one at `position`.
+fn pair(tokens: [Text], position: Size, start: Size, end: Size) -> Pairing? {
+  form = short_forms.standard(tokens[position])
+  shape = try short_forms.shape(form)
+  phrase = tokens[start..end]
+  expansion = spell(phrase)
+  fit = try alignment.fit(form, expansion)
+  if fit < needed_fit(shape) or false_starts.has(tokens[start]) { return none }
+
+  // An expansion that only repeats its short form explains nothing.
+  if letters(expansion).size <= letters(tokens[position]).size { return none }
+  if phrase.any(token => short_forms.standard(token) == form) { return none }
+  Pairing { position, start, end, fit }
+}
+
+table needed_fit(shape: short_forms.Shape) -> Fit {
+  :evident or :vowelless => min_fit
+  :wordlike              => perfect_fit
+}

@@ -1,0 +1,64 @@
+import ./tokens { tokenize }
+
+fn found_in(all: [Text]) -> List<Text> {
+  var lines = List<Text>()
+  for at in 0..all.size {
+    pairing = pairing_at(all, at) else continue
+    lines.push("{all[pairing.position]} = {spell(all[pairing.start..pairing.end])}")
+  }
+
+  lines
+}
+
+fn pairs(text: Str) -> List<Text> { found_in(tokenize(text)) }
+
+test "a definition is found however it's written" {
+  text = each(
+    "We used magnetic resonance imaging (MRI) twice.",
+    "magnetic resonance imaging [MRI]",
+    "modern magnetic resonance imaging (MRI; Smith, 1999)",
+    "magnetic resonance imaging (MRI, see below)",
+    "“magnetic resonance imaging” (hereafter the “MRI”)",
+    "a scan (by magnetic resonance imaging (MRI))",
+    "a magnetic resonance imaging scanner (MRI)",
+    "an MRI (magnetic resonance imaging) scan",
+    "“MRI” (short for magnetic resonance imaging)",
+    "MRI (i.e., magnetic resonance imaging, which is slow)",
+  )
+
+  expect pairs(text) == ["MRI = magnetic resonance imaging"]
+}
+
+expect pairs("OTC (over the counter)") == ["OTC = over the counter"]
+expect pairs("ETL (extract, transform, load)") == ["ETL = extract, transform, load"]
+expect pairs("we extract, transform, and load (ETL)") == ["ETL = extract, transform, and load"]
+expect pairs("two central processing units (CPUs)") == ["CPUs = central processing units"]
+expect pairs("the United States (U.S.)") == ["U.S. = United States"]
+expect pairs("revolutions per minute (rpm)") == ["rpm = revolutions per minute"]
+expect pairs("dots per inch (dpi)") == ["dpi = dots per inch"]
+expect pairs("hemoglobin (Hb) and heart rate (HR)") == ["Hb = hemoglobin", "HR = heart rate"]
+
+test "other tokenizers' hyphens and brackets are understood" {
+  expect found_in(["T", "-", "cell", "receptor", "-LRB-", "TCR", "-RRB-"])
+    == ["TCR = T-cell receptor"]
+  expect found_in(["-RRB-", "-LRB-", "red", "rubber", "ball", "-RRB-"]).is_empty()
+}
+
+test "brackets that define nothing are passed over" {
+  text = each(
+    "(MRI)",
+    "()",
+    "magnetic resonance imaging (MRI",
+    "It was magnetic. Resonance imaging (MRI)",
+    "imaging by magnetic resonance (MRI)",
+    "the parish (Paris)",
+    "in 19 of 99 (1999)",
+    "an MRI image (MRI)",
+    "Nasa (NASA)",
+    "a neural network (ANN)",
+    "MS (see Miller and Smith)",
+    "magnetic resonance imaging (MRI is slow)",
+  )
+
+  expect pairs(text).is_empty()
+}
