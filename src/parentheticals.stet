@@ -1,6 +1,6 @@
 // Finds definitions of the forms "expansion (SHORT)" and "SHORT (expansion)" in a list of tokens.
 
-import ./alignment { Fit, perfect_fit }
+import ./alignment { Fit, is_subsequence, perfect_fit }
 import ./short_forms
 import ./tokens { kind, spell }
 import ./words { letters, word_set }
@@ -18,11 +18,24 @@ const lead_ins: Set<Text> = word_set("""
 const false_starts: Set<Text> = word_set("a an and of or the")
 
 // The short form is the token at `position`, and its expansion is the tokens in start..end.
-pub data Pairing { position: Size, start: Size, end: Size, fit: Fit }
+pub type Pairing {
+  pub readonly short_form: Text,
+  pub readonly position: Size,
+  pub readonly expansion: Text,
+  pub readonly start: Size,
+  pub readonly end: Size,
+  pub readonly fit: Fit,
+}
+  claim is_subsequence(letters(@short_form), letters(@expansion))
+
+pub spec fn Pairing.is_quoted_from(self, tokens: [Text]) -> Bool {
+  @start < @end <= tokens.size and @expansion == spell(tokens[@start..@end])
+}
 
 // Returns the pairing that the bracket at `opening` makes, if it makes one.
 pub fn pairing_at(tokens: [Text], opening: Size) -> Pairing? {
   require opening < tokens.size
+  claim if result is some(found) { found.is_quoted_from(tokens) }
 
   if kind(tokens[opening]) != :opening { return none }
   inside = opening + 1
@@ -34,6 +47,8 @@ fn ends_clause(token: Str) -> Bool { kind(token) is :opening | :closing | :stop 
 
 // Reads "expansion (SHORT)". The short form may be followed by a comma and a remark.
 fn short_form_inside(tokens: [Text], opening: Size, end: Size) -> Pairing? {
+  claim if result is some(found) { found.is_quoted_from(tokens) }
+
   remark = opening + (tokens[opening..end].find(",") else { end - opening })
   [position] = word_positions(tokens, opening, remark).filter(at => not lead_ins.has(tokens[at]))
     else return none
@@ -50,6 +65,8 @@ fn short_form_inside(tokens: [Text], opening: Size, end: Size) -> Pairing? {
 
 // Returns the best expansion that ends with the last of these words.
 fn best_ending_with(tokens: [Text], position: Size, nearby: [Size]) -> Pairing? {
+  claim if result is some(found) { found.is_quoted_from(tokens) }
+
   last = try nearby.last()
   starts = nearby.last_items(max_words(tokens[position]))
   best(starts.filter_map(start => pair(tokens, position, start, last + 1)))
@@ -57,6 +74,8 @@ fn best_ending_with(tokens: [Text], position: Size, nearby: [Size]) -> Pairing? 
 
 // Reads "SHORT (expansion)". The expansion may end at any comma, since it can have its own.
 fn expansion_inside(tokens: [Text], opening: Size, end: Size) -> Pairing? {
+  claim if result is some(found) { found.is_quoted_from(tokens) }
+
   position = try tokens[..opening].find_last_where(token => kind(token) != :link)
   if kind(tokens[position]) != :word { return none }
   inside = word_positions(tokens, opening, end)
@@ -64,7 +83,11 @@ fn expansion_inside(tokens: [Text], opening: Size, end: Size) -> Pairing? {
 
   var pairings = List<Pairing>()
   for first, start in nearby {
+    invariant every earlier in pairings { earlier.is_quoted_from(tokens) }
+
     for last in first..nearby.size {
+      invariant every earlier in pairings { earlier.is_quoted_from(tokens) }
+
       is_at_break = last + 1 == inside.size or tokens[inside[last]..inside[last + 1]].has(",")
       if is_at_break and pair(tokens, position, start, inside[last] + 1) is some(found) {
         pairings.push(found)
@@ -94,11 +117,16 @@ fn max_words(token: Str) -> Int {
 
 // Of two expansions that fit equally well, the shorter is better.
 fn best(pairings: [Pairing]) -> Pairing? {
+  claim if result is some(found) { pairings.has(found) }
+
   pairings.min_by(pairing => (-pairing.fit, pairing.end - pairing.start))
 }
 
 // Returns none unless the tokens in start..end are a believable expansion of the one at `position`.
 fn pair(tokens: [Text], position: Size, start: Size, end: Size) -> Pairing? {
+  require start < end <= tokens.size
+  claim if result is some(found) { found.is_quoted_from(tokens) }
+
   form = short_forms.standard(tokens[position])
   shape = try short_forms.shape(form)
   phrase = tokens[start..end]
@@ -109,7 +137,7 @@ fn pair(tokens: [Text], position: Size, start: Size, end: Size) -> Pairing? {
   // An expansion that only repeats its short form explains nothing.
   if letters(expansion).size <= letters(tokens[position]).size { return none }
   if phrase.any(token => short_forms.standard(token) == form) { return none }
-  Pairing { position, start, end, fit }
+  Pairing { short_form: form, position, expansion, start, end, fit }
 }
 
 table needed_fit(shape: short_forms.Shape) -> Fit {

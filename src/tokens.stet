@@ -57,14 +57,20 @@ fn continues_word(word: Str, c: Char, next: Char?) -> Bool {
 
 // Joins tokens with spaces, except where writing has none, as around a hyphen.
 pub fn spell(tokens: [Text]) -> Text {
+  claim unspaced(result.bytes) == tokens.flat_map(token => unspaced(token.bytes))
+
   var text = ""
   for at, token in tokens {
+    invariant unspaced(text.bytes) == tokens[..at].flat_map(done => unspaced(done.bytes))
+
     if at > 0 and has_space_between(tokens[at - 1], token) { text.push(' ') }
     text.add(token)
   }
 
   text
 }
+
+spec fn unspaced(bytes: [u8]) -> [u8] { bytes.filter(byte => byte != ' ') }
 
 fn has_space_between(left: Str, right: Str) -> Bool {
   not (is_joiner(left) or is_joiner(right) or right is "," | "'" | "’" | "'s" | "’s")

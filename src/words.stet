@@ -62,14 +62,14 @@ pub fn plain_words(text: Str) -> List<Text> {
 
 // Returns the singular of a regular English plural, or else the word itself. Spelling can't tell
 // "viruses" from "diseases", so both keep their last e.
-fn singular(word: Str) -> Text {
+pub fn singular(word: Str) -> Text {
   if word.size <= 3 or ["ss", "us", "is"].any(ending => word.ends_with(ending)) { return word }
   if word.size > 4 and word.strip_suffix("ies") is some(root) { return "{root}y" }
   word.trim_suffix("s")
 }
 
 // Returns a key that a word shares with its plural. It needn't be a word itself.
-pub fn stem(word: Str) -> Text {
+fn stem(word: Str) -> Text {
   one = singular(word)
   if one.size > 3 and one.strip_suffix("ie") is some(root) { return "{root}y" }
   if one.strip_suffix("e") is some(root) and hissing_endings.any(end => root.ends_with(end)) {

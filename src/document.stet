@@ -1,0 +1,64 @@
+// Reads one text by itself, so that what it contributes never depends on the other documents.
+
+import ./alignment { Fit, is_subsequence }
+import ./context
+import ./parentheticals { Pairing }
+import ./tokens { spell }
+import ./words { letters }
+
+// One place where a text defines a short form. Positions count the document's tokens from 0.
+pub type Definition {
+  pub readonly document: Text,
+  pub readonly short_form: Text,  // In its standard spelling, such as "CPU" for "CPUs".
+  pub readonly position: Size,    // Where the short form is.
+  pub readonly expansion: Text,   // The tokens in start..end, joined.
+  pub readonly start: Size,
+  pub readonly end: Size,
+  pub readonly fit: Fit,
+  pub readonly context: List<Text>,  // The topic words in the definition and around it.
+  internal readonly variant_key: Text,
+}
+  claim is_subsequence(letters(@short_form), letters(@expansion))
+
+pub Definition is Equal
+
+// Whether a definition's expansion really is at the place that it names.
+pub spec fn Definition.is_quoted_from(self, tokens: [Text]) -> Bool {
+  @start < @end <= tokens.size and @expansion == spell(tokens[@start..@end])
+}
+
+pub type Document {
+  pub readonly id: Text,
+  pub readonly tokens: List<Text>,
+  pub readonly definitions: List<Definition>,
+}
+  claim every definition in @definitions {
+    definition.document == @id and definition.is_quoted_from(@tokens)
+  }
+
+pub fn Document.new(id: Str, take tokens: List<Text>) -> Document {
+  claim result.id == id and result.tokens == old tokens
+
+  var definitions = List<Definition>()
+  for opening in 0..tokens.size {
+    pairing = parentheticals.pairing_at(tokens, opening) else continue
+    definitions.push(define(id, tokens, pairing))
+  }
+
+  Document { id, tokens, definitions }
+}
+
+fn define(document: Str, tokens: [Text], take pairing: Pairing) -> Definition {
+  Pairing { short_form, position, expansion, start, end, fit } = pairing
+  Definition {
+    document,
+    short_form,
+    position,
+    expansion,
+    start,
+    end,
+    fit,
+    context: context.around(tokens, min(start, position), max(end, position + 1), short_form),
+    variant_key: words.variant_key(expansion),
+  }
+}
