@@ -36,6 +36,8 @@ pub type Document {
     definition.document == @id and definition.is_quoted_from(@tokens)
   }
 
+pub Document is Equal
+
 pub fn Document.new(id: Str, take tokens: List<Text>) -> Document {
   claim result.id == id and result.tokens == old tokens
 

@@ -18,6 +18,8 @@ pub type Meaning {
 
 pub Meaning is Equal
 
+pub spec fn Meaning.has_source(self, source: Definition) -> Bool { @definitions.has(source) }
+
 internal fn Meaning.new() -> Meaning {
   claim result.definitions.is_empty()
 

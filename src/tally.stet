@@ -4,6 +4,8 @@
 pub type Tally { pub readonly counts: Map<Text, Int> }
   claim every _, count in @counts { count > 0 }
 
+pub Tally is Equal
+
 pub fn Tally.new() -> Tally { Tally { counts: Map() } }
 
 pub fn Tally.count(self, word: Str) -> Int { @counts.get(word) else 0 }

@@ -1,0 +1,83 @@
+// Files definitions by short form and by meaning, so that a lookup needn't visit the documents.
+
+import ./document { Definition }
+import ./meaning { Meaning }
+
+// One short form's meanings, by variant key. Answers share them, so that the cost of an answer
+// doesn't grow with the number of its sources.
+type Meanings { by_key: Map<Text, Frozen<Meaning>> = Map() }
+  claim every _, filed in @by_key { not filed.definitions.is_empty() }
+  claim every key, filed in @by_key {
+    every source in filed.definitions { source.variant_key == key }
+  }
+
+Meanings is Equal
+
+spec fn Meanings.has(self, source: Definition) -> Bool {
+  @by_key.get(source.variant_key) is some(filed) and filed.has_source(source)
+}
+
+fn Meanings.add(edit self, source: Definition) {
+  claim every other: Definition { @has(other) == (other == source or (old self).has(other)) }
+
+  @by_key
+    .get_or_insert_by(source.variant_key, () => Frozen.of(Meaning()))
+    .edit_value(filed => filed.add(source))
+}
+
+fn Meanings.remove(edit self, source: Definition) {
+  claim every other: Definition { @has(other) == (other != source and (old self).has(other)) }
+
+  edit filed = @by_key.get(source.variant_key) else return
+  filed.edit_value(it => it.remove(source))
+  if filed.definitions.is_empty() { @by_key.swap_remove(source.variant_key) }
+}
+
+pub type Evidence { by_form: Map<Text, Meanings> }
+  claim every form, filed in @by_form {
+    every source: Definition {
+      if filed.has(source) { source.short_form == form }
+    }
+  }
+
+pub Evidence is Equal
+
+pub spec fn Evidence.has(self, source: Definition) -> Bool {
+  @by_form.get(source.short_form) is some(filed) and filed.has(source)
+}
+
+pub fn Evidence.new() -> Evidence {
+  claim every source: Definition { not result.has(source) }
+
+  Evidence { by_form: Map() }
+}
+
+pub fn Evidence.add(edit self, source: Definition) {
+  claim every other: Definition { @has(other) == (other == source or (old self).has(other)) }
+
+  @by_form.get_or_insert(source.short_form, Meanings {}).add(source)
+}
+
+pub fn Evidence.remove(edit self, source: Definition) {
+  claim every other: Definition { @has(other) == (other != source and (old self).has(other)) }
+
+  edit filed = @by_form.get(source.short_form) else return
+  filed.remove(source)
+  if filed.by_key.is_empty() { @by_form.swap_remove(source.short_form) }
+}
+
+// Returns a short form's meanings, the most often defined first. Ties go by key, so that the order
+// doesn't depend on when they were learned.
+pub fn Evidence.meanings(self, form: Str) -> List<Frozen<Meaning>> {
+  claim every source: Definition {
+    (any found in result { found.has_source(source) })
+      == (source.short_form == form and @has(source))
+  }
+
+  claim every found in result { not found.definitions.is_empty() }
+
+  filed = @by_form.get(form) else return []
+  filed.by_key.keys()
+    .sorted_by(key => (-filed.by_key[key].source_count(), key[..]))
+    .map(key => filed.by_key[key])
+}
