@@ -3,10 +3,12 @@
 
 pub module
 
+import ./src/context
 import ./src/document { Document }
 import ./src/evidence { Evidence }
 import ./src/meaning
 import ./src/parentheticals
+import ./src/ranking
 import ./src/short_forms
 import ./src/tokens
 import ./src/alignment
@@ -15,6 +17,8 @@ pub type Fit = alignment.Fit
 
 pub type Definition = document.Definition
 pub type Meaning = meaning.Meaning
+pub type Candidate = ranking.Candidate
+pub type Nearest = ranking.Nearest
 
 pub type AddError = duplicate_id(Text) | unsplit_brackets(Text)
 
@@ -23,6 +27,17 @@ pub AddError is Shown {
     match self {
       :duplicate_id(id) => "there's already a document called {id}"
       :unsplit_brackets(token) => "the brackets in {token} have to be tokens of their own"
+    }
+  }
+}
+
+pub type UseError = no_such_document(Text) | no_such_token(Int)
+
+pub UseError is Shown {
+  fn text(self) -> Text {
+    match self {
+      :no_such_document(id) => "there's no document called {id}"
+      :no_such_token(position) => "the document has no token at position {position}"
     }
   }
 }
@@ -95,4 +110,46 @@ pub fn Corpus.meanings(self, short_form: Str) -> List<Frozen<Meaning>> {
   }
 
   @evidence.meanings(short_forms.standard(short_form))
+}
+
+// Ranks the meanings of the short form at a position in a document, best first. The list is empty
+// if nothing defines it.
+pub fn Corpus.expand(self, id: Str, position: Int) -> List<Candidate> fails UseError {
+  claim succeeds == (@documents.get(id) is some(text) and 0 <= position < text.tokens.size)
+
+  claim if succeeds and @documents.get(id) is some(text) {
+    @is_full_answer(result, @evidence.form_of(text.tokens[position]))
+  }
+
+  // An earlier definition in the same document only loses to a nearer one.
+  claim if succeeds and @documents.get(id) is some(text) {
+    every source in text.definitions {
+      if source.position <= position
+          and source.short_form == short_forms.standard(text.tokens[position]) {
+        ranking.leads_with_earlier(result, text.definitions, source.position, position)
+      }
+    }
+  }
+
+  text = @documents.get(id) else fail :no_such_document(id)
+  token = text.tokens.get(position) else fail :no_such_token(position)
+  form = @evidence.form_of(token)
+  surrounding = context.around(text.tokens, position, position + 1, form)
+  ranking.rank(form, @evidence.meanings(form), surrounding, text.definitions, position)
+}
+
+// Ranks the meanings of a short form that's used outside the corpus, as in a search query.
+pub fn Corpus.expand_among(self, short_form: Str, surrounding: [Text]) -> List<Candidate> {
+  claim @is_full_answer(result, @evidence.form_of(short_form))
+
+  form = @evidence.form_of(short_form)
+  ranking.rank(form, @evidence.meanings(form), context.topic_words(surrounding, form), [], 0)
+}
+
+// Whether a ranking cites just the definitions of `form` in the documents, and takes each of its
+// expansions from one of them.
+spec fn Corpus.is_full_answer(self, ranked: [Candidate], form: Str) -> Bool {
+  (every candidate in ranked { candidate.is_attested() }) and every source: Definition {
+    ranking.cites(ranked, source) == (source.short_form == form and is_supplied(@documents, source))
+  }
 }

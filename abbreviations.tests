@@ -60,3 +60,81 @@ test "a text that was split only at spaces is refused" {
   corpus.add("b", ["(HR)", "blood", "pressure", "(", "BP", ")"])
   corpus.add("c", [])
 }
+
+const clinic = "Patients with multiple sclerosis (MS) had new brain lesions after a relapse."
+const lab = "Peptide ions from each sample were weighed by mass spectrometry (MS)."
+
+// Ranks the last "MS" before any "|" in a text, which joins a corpus that has both meanings.
+fn ranked_in(text: Str) -> List<Candidate> {
+  (before, _) = text.cut('|')
+  position = tokenize(before).find_last_where(token => token.starts_with("MS")) else panic("no MS")
+  corpus_of([("clinic", clinic), ("lab", lab), ("new", text)]).expand("new", position)
+}
+
+fn best_in(text: Str) -> Text { ranked_in(text)[0].expansion }
+
+test "the surrounding words choose between other documents' meanings" {
+  expect best_in("A lesion showed that the patient had MS.") == "multiple sclerosis"
+  expect best_in("We ran MS on the peptides.") == "mass spectrometry"
+  expect best_in("An MS-related lesion") == "multiple sclerosis"
+}
+
+test "a candidate has its sources and the reasons for its rank" {
+  [first, second] = ranked_in("MS lesions in the brain relapse") else panic("MS has two meanings")
+  expect first.meaning.sources().map(source => (source.document, source.start, source.end))
+    == [("clinic", 2, 4)]
+  expect (first.fit, first.context_match, first.score.to_fixed(3)) == (100, 0.75, "0.500")
+  expect (second.fit, second.context_match, second.score.to_fixed(3)) == (100, 0.0, "0.200")
+  expect first.nearest == :elsewhere
+}
+
+test "letter fit decides when the words don't, and then the number of definitions" {
+  corpus = corpus_of([
+    ("a", "Microsoft (MS). Microsoft (MS). Microsoft (MS)."),
+    ("b", clinic),
+    ("c", clinic),
+    ("d", lab),
+    ("e", "MS"),
+  ])
+
+  expect corpus.expand("e", 0).map(candidate => candidate.expansion)
+    == ["multiple sclerosis", "mass spectrometry", "Microsoft"]
+}
+
+test "a distant, poorly fitting earlier definition beats a hundred other documents" {
+  var corpus = Corpus()
+  for n in 0..100 { corpus.add("clinic {n}", tokenize(clinic)) }
+  all = tokenize("Microsoft (MS) {"and ".repeat(5000)} patients relapse with brain lesions MS")
+  corpus.add("new", all)
+  ranked = corpus.expand("new", all.size - 1)
+  expect ranked.map(candidate => candidate.expansion) == ["Microsoft", "multiple sclerosis"]
+  expect ranked[0].nearest is :earlier(source) and source.position == 2
+}
+
+test "the nearest earlier definition wins, even over a later one that's closer" {
+  expect best_in("multiple sclerosis (MS), Microsoft (MS), lesions MS") == "Microsoft"
+  expect best_in("Microsoft (MS) and so on and on. MS | multiple sclerosis (MS)") == "Microsoft"
+  expect best_in("multiple sclerosis (MS), Microsoft (MS)") == "Microsoft"
+  expect best_in("multiple sclerosis (MS), MS (Microsoft)") == "Microsoft"
+}
+
+test "a later definition counts for less the further off it is" {
+  expect best_in("MS lesion | {"and ".repeat(30)} main store (MS)") == "main store"
+  expect best_in("MS lesion | {"and ".repeat(3000)} main store (MS)") == "multiple sclerosis"
+  expect ranked_in("MS | main store (MS), main store (MS)")[0].nearest is :later(source)
+    and source.position == 5
+}
+
+test "a common meaning doesn't drown a rare one whose words match" {
+  var corpus = corpus_of([("lab", lab), ("odd", "A peptide sample in multiple sclerosis (MS)")])
+  for n in 0..100 { corpus.add("clinic {n}", tokenize(clinic)) }
+  expect corpus.expand_among("MS", ["peptide", "samples"])[0].expansion == "mass spectrometry"
+  expect corpus.expand_among("MS", [])[0].expansion == "multiple sclerosis"
+}
+
+test "a use has to exist, but needn't be defined" {
+  corpus = corpus_of([("a", "an MRI")])
+  expect corpus.expand("a", each(0, 1)).is_empty()
+  expect corpus.expand("b", 0) fails :no_such_document("b")
+  expect corpus.expand("a", each(-1, 2, Int.max_value())) fails :no_such_token(_)
+}

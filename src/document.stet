@@ -32,11 +32,18 @@ pub type Document {
   pub readonly tokens: List<Text>,
   pub readonly definitions: List<Definition>,
 }
+  claim is_in_order(@definitions)
   claim every definition in @definitions {
     definition.document == @id and definition.is_quoted_from(@tokens)
   }
 
 pub Document is Equal
+
+pub spec fn is_in_order(definitions: [Definition]) -> Bool {
+  every later in 0..definitions.size {
+    every earlier in 0..later { definitions[earlier].position <= definitions[later].position }
+  }
+}
 
 pub fn Document.new(id: Str, take tokens: List<Text>) -> Document {
   claim result.id == id and result.tokens == old tokens
@@ -47,6 +54,7 @@ pub fn Document.new(id: Str, take tokens: List<Text>) -> Document {
     definitions.push(define(id, tokens, pairing))
   }
 
+  definitions.sort_by(definition => definition.position)
   Document { id, tokens, definitions }
 }
 

@@ -2,14 +2,13 @@
 
 import ./document { Definition }
 import ./meaning { Meaning }
+import ./short_forms
 
 // One short form's meanings, by variant key. Answers share them, so that the cost of an answer
 // doesn't grow with the number of its sources.
 type Meanings { by_key: Map<Text, Frozen<Meaning>> = Map() }
   claim every _, filed in @by_key { not filed.definitions.is_empty() }
-  claim every key, filed in @by_key {
-    every source in filed.definitions { source.variant_key == key }
-  }
+  claim every key, filed in @by_key { filed.variant_key == key }
 
 Meanings is Equal
 
@@ -21,7 +20,7 @@ fn Meanings.add(edit self, source: Definition) {
   claim every other: Definition { @has(other) == (other == source or (old self).has(other)) }
 
   @by_key
-    .get_or_insert_by(source.variant_key, () => Frozen.of(Meaning()))
+    .get_or_insert_by(source.variant_key, () => Frozen.of(Meaning(source.variant_key)))
     .edit_value(filed => filed.add(source))
 }
 
@@ -80,4 +79,13 @@ pub fn Evidence.meanings(self, form: Str) -> List<Frozen<Meaning>> {
   filed.by_key.keys()
     .sorted_by(key => (-filed.by_key[key].source_count(), key[..]))
     .map(key => filed.by_key[key])
+}
+
+pub fn Evidence.defines(self, form: Str) -> Bool { @by_form.has(form) }
+
+// Returns the short form that a token is a use of. "MRI-guided" is a use of "MRI", unless the whole
+// of it has a definition.
+pub fn Evidence.form_of(self, token: Str) -> Text {
+  whole = short_forms.standard(token)
+  if @defines(whole) { whole } else { short_forms.evident_in(token) else whole }
 }

@@ -4,10 +4,13 @@ import ./document { Definition }
 import ./tally { Tally }
 
 pub type Meaning {
+  internal readonly variant_key: Text,
   internal readonly definitions: Set<Definition>,
   spellings: Tally,
   context_words: Tally,
 }
+  claim every source in @definitions { source.variant_key == @variant_key }
+
   // The tallies count the definitions that are here now, and nothing else.
   claim every spelling: Text {
     @spellings.count(spelling) == @definitions.keys().count(source => source.expansion == spelling)
@@ -18,15 +21,19 @@ pub type Meaning {
 
 pub Meaning is Equal
 
-pub spec fn Meaning.has_source(self, source: Definition) -> Bool { @definitions.has(source) }
+pub fn Meaning.has_source(self, source: Definition) -> Bool {
+  // Comparing the keys first saves hashing a whole definition.
+  source.variant_key == @variant_key and @definitions.has(source)
+}
 
-internal fn Meaning.new() -> Meaning {
+internal fn Meaning.new(variant_key: Str) -> Meaning {
   claim result.definitions.is_empty()
 
-  Meaning { definitions: Set(), spellings: Tally(), context_words: Tally() }
+  Meaning { variant_key, definitions: Set(), spellings: Tally(), context_words: Tally() }
 }
 
 internal fn Meaning.add(edit self, source: Definition) {
+  proved require source.variant_key == @variant_key
   claim every other: Definition {
     @definitions.has(other) == (other == source or (old @definitions).has(other))
   }

@@ -4,7 +4,7 @@ import ./tokens { tokenize }
 fn definition(id: Str, text: Str) -> Definition { Document(id, tokenize(text)).definitions[0] }
 
 test "a meaning gathers its definitions' spellings and surrounding words" {
-  var meaning = Meaning()
+  var meaning = Meaning("heartrate")
   meaning.add(definition("c", "Heart Rates (HR) at rest"))
   meaning.add(definition("b", "heart rate (HR) at rest"))
   expect meaning.expansion() == "Heart Rates"
@@ -18,7 +18,7 @@ test "a meaning gathers its definitions' spellings and surrounding words" {
 }
 
 test "removing a definition leaves no trace of it" {
-  var meaning = Meaning()
+  var meaning = Meaning("heartrate")
   meaning.add(definition("a", "heart rate (HR) at rest"))
   before = copy meaning
   passing = definition("b", "Heart Rate (HR) at rest and in sleep")

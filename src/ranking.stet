@@ -1,0 +1,192 @@
+// Ranks a short form's meanings for one use of it.
+
+import ./alignment { Fit, perfect_fit }
+import ./document { Definition }
+import ./meaning { Meaning }
+
+// These add up to 1. Fit counts least, since every meaning that was learned fits fairly well.
+const fit_weight = 0.2
+const context_weight = 0.4
+const nearness_weight = 0.4
+
+// A definition that's this many tokens away, or about a page, counts half.
+const half_distance = 500.0
+
+// A meaning's last definition up to the use in the same document, or else its first one after it.
+pub type Nearest = earlier(Definition) | later(Definition) | elsewhere
+
+// One thing that a use may stand for, and why it ranks where it does.
+pub data Candidate {
+  expansion: Text,
+  meaning: Frozen<Meaning>,
+  fit: Fit,
+  context_match: F64,  // From 0 to 1: how much the surrounding words favor it over its rivals.
+  nearest: Nearest,
+  score: F64,  // From 0 to 1, or from 1 to 2 if it's defined earlier. It isn't a probability.
+}
+
+// Returns a candidate for each meaning, best first. The use is at `position`, in a document whose
+// own definitions are `local`.
+pub fn rank(
+  form: Str,
+  meanings: [Frozen<Meaning>],
+  context: [Text],
+  local: [Definition],
+  position: Size,
+) -> List<Candidate> {
+  proved require document.is_in_order(local)
+  claim result.size == meanings.size and every candidate in result { candidate.is_attested() }
+  claim every source: Definition {
+    cites(result, source) == meanings.any(known => known.has_source(source))
+  }
+
+  claim every source in local {
+    if source.position <= position and meanings.any(known => known.has_source(source)) {
+      leads_with_earlier(result, local, source.position, position)
+    }
+  }
+
+  matches = context_matches(meanings, context)
+  candidates =
+    List.filled_by(meanings.size, at => weigh(form, meanings[at], matches[at], local, position))
+
+  prove every candidate in candidates {
+    is_nearest(candidate.nearest, candidate.meaning.value, local, position)
+  }
+
+  prove every source: Definition {
+    cites(candidates, source) == meanings.any(known => known.has_source(source))
+  }
+
+  ranked = best_first(candidates)
+  proof latest_leads(ranked, local, position)
+  ranked
+}
+
+// A meaning that's defined earlier has a position that's at least that definition's, and the first
+// candidate's is at least as great.
+proof fn latest_leads(ranked: [Candidate], local: [Definition], position: Size) {
+  require every candidate in ranked {
+    is_nearest(candidate.nearest, candidate.meaning.value, local, position)
+      and candidate.earlier_position() <= ranked[0].earlier_position()
+  }
+
+  claim every source in local {
+    if source.position <= position and cites(ranked, source) {
+      leads_with_earlier(ranked, local, source.position, position)
+    }
+  }
+}
+
+fn best_first(candidates: [Candidate]) -> List<Candidate> {
+  claim is_permutation(result, candidates)
+  claim every candidate in result { candidate.earlier_position() <= result[0].earlier_position() }
+
+  // The second sort is stable, and keeps earlier definitions on top however scores are tuned.
+  by_score = candidates.sorted_by(candidate => -candidate.score)
+  by_score.sorted_by(candidate => -candidate.earlier_position())
+}
+
+pub spec fn cites(ranked: [Candidate], source: Definition) -> Bool {
+  any candidate in ranked { candidate.meaning.has_source(source) }
+}
+
+// Whether the expansion is the very text of one of the candidate's sources.
+pub spec fn Candidate.is_attested(self) -> Bool {
+  any source: Definition {
+    @meaning.has_source(source) and source.expansion == @expansion
+  }
+}
+
+// Whether the first candidate is a meaning that one of `local` defines, somewhere in from..=to.
+pub spec fn leads_with_earlier(
+  ranked: [Candidate],
+  local: [Definition],
+  from: Int,
+  to: Int,
+) -> Bool {
+  ranked.size > 0
+    and ranked[0].nearest is :earlier(winner)
+    and local.has(winner)
+    and from <= winner.position <= to
+    and ranked[0].meaning.has_source(winner)
+}
+
+// This is -1 if there's no earlier definition, so that any real position outranks it.
+fn Candidate.earlier_position(self) -> Int {
+  if @nearest is :earlier(source) { source.position } else { -1 }
+}
+
+fn weigh(
+  form: Str,
+  meaning: Frozen<Meaning>,
+  context_match: F64,
+  local: [Definition],
+  position: Size,
+) -> Candidate {
+  proved require document.is_in_order(local)
+  claim identical(result.meaning, meaning) and result.is_attested()
+  claim is_nearest(result.nearest, meaning.value, local, position)
+
+  expansion = meaning.expansion()
+  fit = alignment.fit(form, expansion) else panic("an expansion is only learned if it fits")
+  nearest = nearest_definition(meaning.value, local, position)
+  support = fit_weight * F64(fit) / F64(perfect_fit) + context_weight * context_match
+  score = match nearest {
+    :earlier(source) => 1.0 + nearness(position - source.position)
+    :later(source) => support + nearness_weight * nearness(source.position - position)
+    :elsewhere => support
+  }
+
+  Candidate { expansion, meaning, fit, context_match, nearest, score }
+}
+
+fn nearness(distance: Int) -> F64 { half_distance / (half_distance + F64(distance)) }
+
+// Whether `nearest` holds the meaning's last definition up to `position`, just if it has one.
+spec fn is_nearest(nearest: Nearest, meaning: Meaning, local: [Definition], position: Int) -> Bool {
+  if nearest is :earlier(found) {
+    local.has(found)
+      and meaning.has_source(found)
+      and found.position <= position
+      and every source in local {
+        not (found.position < source.position <= position and meaning.has_source(source))
+      }
+  } else {
+    every source in local {
+      not (source.position <= position and meaning.has_source(source))
+    }
+  }
+}
+
+fn nearest_definition(meaning: Meaning, local: [Definition], position: Size) -> Nearest {
+  proved require document.is_in_order(local)
+  claim is_nearest(result, meaning, local, position)
+
+  if local.last_where(source => source.position <= position and meaning.has_source(source))
+      is some(found) {
+    return :earlier(found)
+  }
+
+  if local.first_where(source => meaning.has_source(source)) is some(found) {
+    :later(found)
+  } else {
+    :elsewhere
+  }
+}
+
+// Each surrounding word has one vote, which it splits among the meanings by how regularly it's near
+// their definitions. Rates, unlike counts, don't let a common meaning drown a rare one.
+fn context_matches(meanings: [Frozen<Meaning>], context: [Text]) -> List<F64> {
+  // One vote is left uncast, so that a single shared word doesn't look like certainty.
+  var votes = List.filled(meanings.size, 0.0), voters = 1
+  for word in context {
+    rates = meanings.map(known => known.rate_of(word))
+    total = rates.sum()
+    if total == 0.0 { continue }
+    voters += 1
+    for at, rate in rates { votes[at] += rate / total }
+  }
+
+  votes.map(received => received / F64(voters))
+}
