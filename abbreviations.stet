@@ -6,6 +6,7 @@ pub module
 import ./src/context
 import ./src/document { Document }
 import ./src/evidence { Evidence }
+import ./src/glossary
 import ./src/meaning
 import ./src/parentheticals
 import ./src/ranking
@@ -19,6 +20,10 @@ pub type Definition = document.Definition
 pub type Meaning = meaning.Meaning
 pub type Candidate = ranking.Candidate
 pub type Nearest = ranking.Nearest
+pub type Glossary = glossary.Glossary
+pub type Entry = glossary.Entry
+pub type Undefined = glossary.Undefined
+pub type Use = glossary.Use
 
 pub type AddError = duplicate_id(Text) | unsplit_brackets(Text)
 
@@ -145,6 +150,10 @@ pub fn Corpus.expand_among(self, short_form: Str, surrounding: [Text]) -> List<C
   form = @evidence.form_of(short_form)
   ranking.rank(form, @evidence.meanings(form), context.topic_words(surrounding, form), [], 0)
 }
+
+// Lists every short form that's defined, and every evident one that's used without a definition. It
+// reads all the documents again.
+pub fn Corpus.glossary(self) -> Glossary { glossary.compile(@documents, @evidence) }
 
 // Whether a ranking cites just the definitions of `form` in the documents, and takes each of its
 // expansions from one of them.

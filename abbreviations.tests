@@ -138,3 +138,28 @@ test "a use has to exist, but needn't be defined" {
   expect corpus.expand("b", 0) fails :no_such_document("b")
   expect corpus.expand("a", each(-1, 2, Int.max_value())) fails :no_such_token(_)
 }
+
+test "a glossary lists meanings, conflicts and undefined forms" {
+  found = corpus_of([
+    ("lab", "{lab} It took an MRI-guided sample of messenger RNA (mRNA)."),
+    ("clinic", "MRIs helped. {clinic} See TERMS OF USE."),
+    ("notes", "Messenger RNAs (mRNAs) and MS-related work"),
+  ]).glossary()
+
+  expect found.defined.map(entry => (entry.short_form, entry.meanings.size))
+    == [("mRNA", 1), ("MS", 2)]
+  expect found.conflicts().map(entry => entry.short_form) == ["MS"]
+  expect found.undefined.map(entry => entry.short_form) == ["MRI", "RNA"]
+  expect found.undefined[0].uses
+    == [Use { document: "clinic", position: 0 }, Use { document: "lab", position: 17 }]
+}
+
+test "removing documents settles a conflict, and then leaves the form undefined" {
+  var corpus = corpus_of([("clinic", clinic), ("lab", lab), ("memo", "MS")])
+  expect corpus.remove("lab")
+  expect corpus.glossary().conflicts().is_empty() and corpus.glossary().undefined.is_empty()
+
+  expect corpus.remove("clinic")
+  unexplained = Undefined { short_form: "MS", uses: [Use { document: "memo", position: 0 }] }
+  expect corpus.glossary() == Glossary { defined: [], undefined: [unexplained] }
+}

@@ -81,6 +81,8 @@ pub fn Evidence.meanings(self, form: Str) -> List<Frozen<Meaning>> {
     .map(key => filed.by_key[key])
 }
 
+pub fn Evidence.forms(self) -> List<Text> { @by_form.keys() }
+
 pub fn Evidence.defines(self, form: Str) -> Bool { @by_form.has(form) }
 
 // Returns the short form that a token is a use of. "MRI-guided" is a use of "MRI", unless the whole
