@@ -2,7 +2,7 @@
 
 import unicode
 import ./tokens { is_hyphen, kind }
-import ./words { is_function_word, is_word_char, without_possessive }
+import ./words { is_function_word, is_word_char, without_plural_mark, without_possessive }
 
 // Anything longer is a word in capitals or a code, and not an abbreviation.
 const max_chars = 12
@@ -19,14 +19,9 @@ pub type Shape =
 // Returns the spelling that a short form shares with its trivial variants, so "M.R.I.", "MRIs" and
 // "MRI's" all become "MRI". Case is kept, since "WHO" isn't "who".
 pub fn standard(token: Str) -> Text {
-  form = unicode.nfc(
-    unicode.split_where(without_possessive(token), c => c == '.' or is_hyphen(c)).join("")
-  )
-  if form.char_list() is [_, .., last, 's'] and (unicode.is_upper(last) or unicode.is_digit(last)) {
-    return form.trim_suffix("s")
-  }
-
-  form
+  parts = unicode.split_where(without_possessive(token), c => c == '.' or is_hyphen(c))
+  joined = unicode.nfc(parts.join(""))
+  without_plural_mark(joined)
 }
 
 // Takes a standard spelling, and returns none if it can't be a short form at all.

@@ -3,7 +3,7 @@
 import text_search
 import unicode
 
-// English words that carry no topic, and that a short form usually leaves out.
+// English words that carry no topic.
 const function_words: Set<Text> = word_set("""
   a about after all also an and any are as at be been before being between both but by can could did
   do does each for from had has have he her his how i if in into is it its may more most must no not
@@ -46,13 +46,20 @@ pub fn without_possessive(word: Str) -> Str {
   word
 }
 
+// Drops the s from the plural of a short form, such as "IDs" or "MP3s".
+pub fn without_plural_mark(word: Str) -> Str {
+  root = word.strip_suffix("s") else return word
+  [_, .., last] = root.char_list() else return word
+  if unicode.is_upper(last) or unicode.is_digit(last) { root } else { word }
+}
+
 // Returns the words of a text, in lower case and without accents or possessive endings. A hyphen or
 // any other punctuation ends a word.
 pub fn plain_words(text: Str) -> List<Text> {
   var found = List<Text>()
   for chunk in text.words() {
     for part in unicode.split_where(without_possessive(chunk), c => not is_word_char(c)) {
-      word = text_search.fold(part)
+      word = text_search.fold(without_plural_mark(part))
       if not word.is_empty() { found.push(word) }
     }
   }

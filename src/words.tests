@@ -19,6 +19,8 @@ test "trivial variants share a key" {
     ("Gaussian processes", "Gaussian process"),
     ("page caches", "page cache"),
     ("greenhouse gases", "greenhouse gas"),
+    ("object IDs", "object ID"),
+    ("virtual CPUs", "virtual CPU"),
     ("cable ties", "cable tie"),
   )
 
