@@ -1,7 +1,7 @@
 // Aligns a short form's letters with the words of a phrase, and scores the best alignment.
 
 import unicode
-import ./words { is_function_word, is_word_char, letters, without_possessive }
+import ./words { is_word_char, letters, without_possessive, word_set }
 
 pub const perfect_fit = 100
 
@@ -9,8 +9,11 @@ pub const perfect_fit = 100
 const initial_points = 10
 const inner_points = 5
 
-// What it costs to take no letter from a word. Function words are free to skip.
+// What it costs to take no letter from a word, unless it's one that only connects the others.
 const skipped_word_cost = 6
+const connecting_words: Set<Text> = word_set("""
+  a an and as at between by for from in into of on or over per the to with
+  """)
 
 // A percentage, which is 100 if the short form is just the initials of the words that matter.
 pub type Fit = Int where 1 <= it <= perfect_fit
@@ -63,7 +66,7 @@ fn word_parts(phrase: Str) -> List<Part> {
       part = Part {
         letters: letters(piece),
         word,
-        is_free_to_skip: is_function_word(piece.lower_ascii()),
+        is_free_to_skip: connecting_words.has(piece.lower_ascii()),
       }
 
       if not part.letters.is_empty() { parts.push(part) }

@@ -3,7 +3,7 @@
 import ./alignment { Fit, is_subsequence, perfect_fit }
 import ./short_forms
 import ./tokens { kind, spell }
-import ./words { letters, word_set }
+import ./words { letters, plain_words, variant_key, word_set }
 
 // Below this, letters line up by chance about as often as by design.
 const min_fit = 55
@@ -129,15 +129,18 @@ fn pair(tokens: [Text], position: Size, start: Size, end: Size) -> Pairing? {
 
   form = short_forms.standard(tokens[position])
   shape = try short_forms.shape(form)
-  phrase = tokens[start..end]
-  expansion = spell(phrase)
+  expansion = spell(tokens[start..end])
   fit = try alignment.fit(form, expansion)
   if fit < needed_fit(shape) or false_starts.has(tokens[start]) { return none }
-
-  // An expansion that only repeats its short form explains nothing.
-  if letters(expansion).size <= letters(tokens[position]).size { return none }
-  if phrase.any(token => short_forms.standard(token) == form) { return none }
+  if repeats_short_form(expansion, form) { return none }
   Pairing { short_form: form, position, expansion, start, end, fit }
+}
+
+// Such an expansion explains nothing, as in "an MRI image (MRI)" or "clusters export (CLUSTER)".
+fn repeats_short_form(expansion: Str, form: Str) -> Bool {
+  own = plain_words(form).join("")
+  parts = plain_words(expansion)
+  (parts + [parts.join("")]).any(part => part == own or part == "{own}s")
 }
 
 table needed_fit(shape: short_forms.Shape) -> Fit {

@@ -55,6 +55,12 @@ test "brackets that define nothing are passed over" {
     "in 19 of 99 (1999)",
     "an MRI image (MRI)",
     "Nasa (NASA)",
+    "M.R.I. (MRI)",
+    "clusters export (CLUSTER)",
+    "ftp-pasv (FTP)",
+    "10 minutes (10m)",
+    "in the firmware (if)",
+    "it can be used to sign certificate requests (CSR)",
     "a neural network (ANN)",
     "MS (see Miller and Smith)",
     "magnetic resonance imaging (MRI is slow)",

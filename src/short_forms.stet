@@ -33,6 +33,9 @@ pub fn shape(form: Str) -> Shape? {
 
   capitals = chars.count(unicode.is_upper)
   if capitals >= 2 and capitals >= chars.count(unicode.is_lower) { return :evident }
+
+  // These are a measurement, such as "10m", and a word such as "if".
+  if (capitals == 0 and unicode.is_digit(chars[0])) or is_function_word(form) { return none }
   if form.is_ascii() and not chars.any(is_vowel) { :vowelless } else { :wordlike }
 }
 
