@@ -1,0 +1,82 @@
+// Runs a large collection, a long document and some hostile texts through the built package.
+
+import abbreviations { Corpus, tokenize }
+
+const document_count = 50_000
+
+table Topic | expansion: Str       | words: Str {
+  medicine  | "multiple sclerosis" | "patients with brain lesions"
+  chemistry | "mass spectrometry"  | "ions of a peptide sample"
+}
+
+fn topic_of(number: Int) -> Topic {
+  if number % 10 == 0 { :chemistry } else { :medicine }
+}
+
+// Every use has tens of thousands of sources, so this is quadratic if an answer copies them.
+fn many_documents() {
+  var corpus = Corpus()
+  for n in 0..document_count {
+    topic = topic_of(n)
+    corpus.add("paper {n}", tokenize("In trial t{n}, {topic.words} had {topic.expansion} (MS)."))
+    corpus.add("note {n}", tokenize("The FDA asked about MS and {topic.words}."))
+  }
+
+  for n in 0..document_count {
+    if corpus.expand("note {n}", 4)[0].expansion != topic_of(n).expansion {
+      panic("a note was misread")
+    }
+  }
+
+  glossary = corpus.glossary()
+  if glossary.conflicts().size != 1 { panic("MS should be the only conflict") }
+  if glossary.undefined[0].uses.size != document_count { panic("a use of FDA was lost") }
+
+  for n in 0..document_count {
+    if not (corpus.remove("paper {n}") and corpus.remove("note {n}")) {
+      panic("a document was lost")
+    }
+  }
+
+  if corpus != Corpus() { panic("evidence outlived its documents") }
+}
+
+fn one_long_document() {
+  var corpus = Corpus()
+  tokens = tokenize("multiple sclerosis (MS) and mass spectrometry (MS). ".repeat(2_000))
+  corpus.add("book", tokens)
+  for position, token in tokens {
+    if token != "MS" { continue }
+    best = corpus.expand("book", position)[0]
+    if not best.expansion.ends_with(tokens[position - 2]) { panic("the nearest definition lost") }
+  }
+}
+
+fn hostile_texts() {
+  n = 100_000
+  texts = [
+    "(".repeat(n) + ")".repeat(n),
+    "a ".repeat(n) + "(AAAAAAAAAAAA)",
+    "AAAAAAAAAAAA (" + "also, ".repeat(n) + ")",
+    "aA".repeat(n) + " (AAAAAAAAAAAA)",
+    "alpha " + "- ".repeat(n) + "beta (AB)",
+    "alpha ".repeat(n) + "(" + "A".repeat(n) + ")",
+    "AB ".repeat(n),
+  ]
+
+  var corpus = Corpus()
+  for number, text in texts { corpus.add("{number}", tokenize(text)) }
+  if not corpus.glossary().defined.any(entry => entry.short_form == "AB") { panic("AB was missed") }
+}
+
+fn timed<E>(name: Str, work: fn() fails E) fails E {
+  start = Clock.monotonic()
+  work()
+  Console.print("{name}: {Clock.monotonic() - start}")
+}
+
+fn main() {
+  timed("many documents", many_documents)
+  timed("one long document", one_long_document)
+  timed("hostile texts", hostile_texts)
+}
