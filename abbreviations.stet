@@ -3,6 +3,7 @@
 
 pub module
 
+import ./src/alignment
 import ./src/context
 import ./src/document { Document }
 import ./src/evidence { Evidence }
@@ -12,10 +13,9 @@ import ./src/parentheticals
 import ./src/ranking
 import ./src/short_forms
 import ./src/tokens
-import ./src/alignment
+import ./src/words
 
 pub type Fit = alignment.Fit
-
 pub type Definition = document.Definition
 pub type Meaning = meaning.Meaning
 pub type Candidate = ranking.Candidate
@@ -130,7 +130,7 @@ pub fn Corpus.expand(self, id: Str, position: Int) -> List<Candidate> fails UseE
   claim if succeeds and @documents.get(id) is some(text) {
     every source in text.definitions {
       if source.position <= position
-          and source.short_form == short_forms.standard(text.tokens[position]) {
+          and source.short_form == @evidence.form_of(text.tokens[position]) {
         ranking.leads_with_earlier(result, text.definitions, source.position, position)
       }
     }
@@ -160,5 +160,21 @@ pub fn Corpus.glossary(self) -> Glossary { glossary.compile(@documents, @evidenc
 spec fn Corpus.is_full_answer(self, ranked: [Candidate], form: Str) -> Bool {
   (every candidate in ranked { candidate.is_attested() }) and every source: Definition {
     ranking.cites(ranked, source) == (source.short_form == form and is_supplied(@documents, source))
+  }
+}
+
+// Every expansion that's offered is quoted from a document that's here now, and has the short
+// form's letters in order.
+pub proof fn expansions_are_genuine(corpus: Corpus, ranked: [Candidate], form: Str) {
+  require corpus.is_full_answer(ranked, form)
+  claim every candidate in ranked {
+    alignment.is_subsequence(words.letters(form), words.letters(candidate.expansion))
+  }
+
+  claim every candidate in ranked { candidate.is_attested() }
+  claim every source: Definition {
+    if ranking.cites(ranked, source) {
+      corpus.documents.get(source.document) is some(text) and source.is_quoted_from(text.tokens)
+    }
   }
 }

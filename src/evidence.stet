@@ -88,6 +88,12 @@ pub fn Evidence.defines(self, form: Str) -> Bool { @by_form.has(form) }
 // Returns the short form that a token is a use of. "MRI-guided" is a use of "MRI", unless the whole
 // of it has a definition.
 pub fn Evidence.form_of(self, token: Str) -> Text {
+  claim every source: Definition {
+    if @has(source) and source.short_form == short_forms.standard(token) {
+      result == source.short_form
+    }
+  }
+
   whole = short_forms.standard(token)
   if @defines(whole) { whole } else { short_forms.evident_in(token) else whole }
 }
