@@ -12,3 +12,17 @@
 4. Removing a document withdraws all the evidence that it contributed, and no other.
 5. No meaning is hidden from me: a ranking has every meaning that the documents give the short form.
 6. The same documents give the same answers, in whatever order they were added.
+
+## Other rules
+- A short form is one token of 2 to 12 characters, with at least one letter. It may have digits, "&" and "/".
+- Periods, hyphens, a plural s and a possessive don't change which short form a token is. Case does, so "WHO" isn't "who".
+- "MRI-guided" and "anti-TNF" are uses of "MRI" and "TNF", unless the whole token has a definition.
+- Expansions are one meaning if they differ only in case, accents, spacing, punctuation, regular plurals, possessives, or "&" for "and".
+- Round and square brackets both make definitions, as do the Penn Treebank's names for them.
+- An expansion doesn't cross a bracket, or punctuation that ends a clause. It may have commas.
+- A word that gives letters to a short form has to give its initial, or the x of "ex". The first and last words have to give some.
+- A definition needs a fit of 55. If the short form could be an ordinary word, as "dpi" could, it needs 100.
+- One word may stand between an expansion and its bracket if the fit is 100, as in "Advanced Encryption Standard cipher (AES)".
+- An expansion can't begin with a lower-case article, "and", "or" or "of". Nor can it repeat its short form, so "GNU's Not Unix (GNU)" isn't learned.
+- A form is listed as undefined only if it has two or more capitals, and no more small letters than capitals. Prose in capitals, such as "TERMS OF USE", is left out.
+- A text is refused as unsplit only if it has a token such as "(MRI)," and no opening bracket that's a token of its own.
