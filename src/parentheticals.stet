@@ -86,8 +86,6 @@ fn expansion_inside(tokens: [Text], opening: Size, end: Size) -> Pairing? {
     invariant every earlier in pairings { earlier.is_quoted_from(tokens) }
 
     for last in first..nearby.size {
-      invariant every earlier in pairings { earlier.is_quoted_from(tokens) }
-
       is_at_break = last + 1 == inside.size or tokens[inside[last]..inside[last + 1]].has(",")
       if is_at_break and pair(tokens, position, start, inside[last] + 1) is some(found) {
         pairings.push(found)

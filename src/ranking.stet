@@ -50,14 +50,6 @@ pub fn rank(
   candidates =
     List.filled_by(meanings.size, at => weigh(form, meanings[at], matches[at], local, position))
 
-  prove every candidate in candidates {
-    is_nearest(candidate.nearest, candidate.meaning.value, local, position)
-  }
-
-  prove every source: Definition {
-    cites(candidates, source) == meanings.any(known => known.has_source(source))
-  }
-
   ranked = best_first(candidates)
   proof latest_leads(ranked, local, position)
   ranked

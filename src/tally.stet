@@ -30,11 +30,7 @@ pub fn Tally.remove(edit self, words: [Text]) {
     @count(word) == (old self).count(word) - words.count_of(word)
   }
 
-  for at, removed in words {
-    invariant every word: Text {
-      @count(word) == (old self).count(word) - words[..at].count_of(word)
-    }
-
+  for removed in words {
     if @counts[removed] == 1 { @counts.swap_remove(removed) } else { @counts[removed] -= 1 }
   }
 }

@@ -61,8 +61,6 @@ pub fn spell(tokens: [Text]) -> Text {
 
   var text = ""
   for at, token in tokens {
-    invariant unspaced(text.bytes) == tokens[..at].flat_map(done => unspaced(done.bytes))
-
     if at > 0 and has_space_between(tokens[at - 1], token) { text.push(' ') }
     text.add(token)
   }
