@@ -163,3 +163,14 @@ test "removing documents settles a conflict, and then leaves the form undefined"
   unexplained = Undefined { short_form: "MS", uses: [Use { document: "memo", position: 0 }] }
   expect corpus.glossary() == Glossary { defined: [], undefined: [unexplained] }
 }
+
+test "odd tokens around a definition neither hide it nor cause a panic" (odd: List<Text>) {
+  all = odd + tokenize(". heart rate (HR) . HR") + odd
+  var corpus = Corpus()
+  corpus.add("odd", all)
+  for position in 0..all.size { _ = corpus.expand("odd", position) }
+  expect corpus.expand("odd", odd.size + 7)[0].nearest is :earlier(source)
+    and source.expansion == "heart rate"
+  expect corpus.expand_among("HR", odd).all(candidate => 0.0 <= candidate.score <= 1.0)
+  expect corpus.glossary().defined.any(entry => entry.short_form == "HR")
+}
