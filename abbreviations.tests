@@ -174,3 +174,12 @@ test "odd tokens around a definition neither hide it nor cause a panic" (odd: Li
   expect corpus.expand_among("HR", odd).all(candidate => 0.0 <= candidate.score <= 1.0)
   expect corpus.glossary().defined.any(entry => entry.short_form == "HR")
 }
+
+test "a token that's too long for a short form is passed over, however well it lines up" {
+  corpus = corpus_of([
+    ("longest", "{"AN ".repeat(12)} ({"A".repeat(12)})"),
+    ("too long", "{"AN ".repeat(5000)} ({"A".repeat(each(13, 5000))})"),
+  ])
+
+  expect corpus.glossary().defined.map(entry => entry.short_form.size) == [12]
+}

@@ -1,6 +1,7 @@
 // Aligns a short form's letters with the words of a phrase, and scores the best alignment.
 
 import unicode
+import ./short_forms
 import ./words { is_word_char, letters, without_possessive, word_set }
 
 pub const perfect_fit = 100
@@ -43,6 +44,8 @@ fn has_in_order(wanted: [Char], all: [Char]) -> Bool {
 // Returns how well a short form abbreviates a phrase, or none if it doesn't. The phrase's first and
 // last words both have to give it a letter.
 pub fn fit(short_form: Str, phrase: Str) -> Fit? {
+  // The work grows with the square of the short form's length.
+  require short_form.char_count() <= short_forms.max_chars
   claim if result is not none { is_subsequence(letters(short_form), letters(phrase)) }
 
   wanted = letters(short_form)

@@ -79,5 +79,8 @@ test "the fit is that of the best alignment, for every small phrase" {
 }
 
 test "any text can be aligned without a panic" (short_form: Text, phrase: Text) {
-  _ = fit(short_form, phrase)
+  _ = fit(
+    short_form.char_list().first_items(short_forms.max_chars).map(c => "{c}").join(""),
+    phrase,
+  )
 }

@@ -5,7 +5,7 @@ import ./tokens { is_hyphen, kind }
 import ./words { is_function_word, is_word_char, without_plural_mark, without_possessive }
 
 // Anything longer is a word in capitals or a code, and not an abbreviation.
-const max_chars = 12
+pub const max_chars = 12
 
 // How far along a run of capitals to look for a sign that it's ordinary prose.
 const shouting_reach = 4
