@@ -155,6 +155,22 @@ pub fn Corpus.expand_among(self, short_form: Str, surrounding: [Text]) -> List<C
 // reads all the documents again.
 pub fn Corpus.glossary(self) -> Glossary { glossary.compile(@documents, @evidence) }
 
+// Whether a document that's here now defines a short form.
+spec fn Corpus.is_defined(self, form: Str) -> Bool {
+  any source: Definition {
+    source.short_form == form and is_supplied(@documents, source)
+  }
+}
+
+// Which short form a token is a use of depends on the documents that are here now, and on no
+// others.
+pub proof fn uses_follow_the_documents(corpus: Corpus, token: Str) {
+  spec whole = short_forms.standard(token)
+
+  claim corpus.evidence.form_of(token)
+    == if corpus.is_defined(whole) { whole } else { short_forms.evident_in(token) else whole }
+}
+
 // Whether a ranking cites just the definitions of `form` in the documents, and takes each of its
 // expansions from one of them.
 spec fn Corpus.is_full_answer(self, ranked: [Candidate], form: Str) -> Bool {

@@ -183,3 +183,15 @@ test "a token that's too long for a short form is passed over, however well it l
 
   expect corpus.glossary().defined.map(entry => entry.short_form.size) == [12]
 }
+
+test "a hyphenated token is a use of its part, except while the whole of it is defined" {
+  var corpus = corpus_of([("a", "tumor necrosis factor (TNF) and anti-TNF")])
+  before = copy corpus
+  expect corpus.expand("a", 7).map(found => found.expansion) == ["tumor necrosis factor"]
+
+  corpus.add("b", tokenize("another new trial in tumor necrosis factor (anti-TNF)"))
+  expect corpus.expand("a", 7)[0].meaning.sources().map(source => source.document) == ["b"]
+
+  expect corpus.remove("b")
+  expect corpus.expand("a", 7) == before.expand("a", 7) and corpus.glossary() == before.glossary()
+}

@@ -39,10 +39,17 @@ pub type Evidence { by_form: Map<Text, Meanings> }
     }
   }
 
+  // A form goes when its last definition does.
+  claim every _, filed in @by_form { not filed.by_key.is_empty() }
+
 pub Evidence is Equal
 
 pub spec fn Evidence.has(self, source: Definition) -> Bool {
   @by_form.get(source.short_form) is some(filed) and filed.has(source)
+}
+
+pub spec fn Evidence.has_definition_of(self, form: Str) -> Bool {
+  any source: Definition { @has(source) and source.short_form == form }
 }
 
 pub fn Evidence.new() -> Evidence {
@@ -83,7 +90,16 @@ pub fn Evidence.meanings(self, form: Str) -> List<Frozen<Meaning>> {
 
 pub fn Evidence.forms(self) -> List<Text> { @by_form.keys() }
 
-pub fn Evidence.defines(self, form: Str) -> Bool { @by_form.has(form) }
+pub fn Evidence.defines(self, form: Str) -> Bool {
+  claim result == @has_definition_of(form)
+
+  // Any definition that's filed under the form will do.
+  prove if @by_form.get(form) is some(filed) {
+    filed.has(filed.by_key.values()[0].definitions.keys()[0])
+  }
+
+  @by_form.has(form)
+}
 
 // Returns the short form that a token is a use of. "MRI-guided" is a use of "MRI", unless the whole
 // of it has a definition.
@@ -92,6 +108,10 @@ pub fn Evidence.form_of(self, token: Str) -> Text {
     if @has(source) and source.short_form == short_forms.standard(token) {
       result == source.short_form
     }
+  }
+
+  claim if not @has_definition_of(short_forms.standard(token)) {
+    result == (short_forms.evident_in(token) else short_forms.standard(token))
   }
 
   whole = short_forms.standard(token)
