@@ -153,7 +153,30 @@ pub fn Corpus.expand_among(self, short_form: Str, surrounding: [Text]) -> List<C
 
 // Lists every short form that's defined, and every evident one that's used without a definition. It
 // reads all the documents again.
-pub fn Corpus.glossary(self) -> Glossary { glossary.compile(@documents, @evidence) }
+pub fn Corpus.glossary(self) -> Glossary {
+  claim every form: Text {
+    result.defined.count(entry => entry.short_form == form) == if @is_defined(form) { 1 } else { 0 }
+  }
+
+  claim every entry in result.defined {
+    @evidence.are_meanings_of(entry.meanings, entry.short_form)
+  }
+
+  claim every form: Text {
+    every use: Use {
+      result.lists_undefined(form, use) == glossary.is_unexplained(@documents, @evidence, form, use)
+    }
+  }
+
+  // Nobody is sent to define a form that a document already defines, or that none uses.
+  claim every missing in result.undefined {
+    not @is_defined(missing.short_form)
+      and not missing.uses.is_empty()
+      and every entry in result.defined { entry.short_form != missing.short_form }
+  }
+
+  glossary.compile(@documents, @evidence)
+}
 
 // Whether a document that's here now defines a short form.
 spec fn Corpus.is_defined(self, form: Str) -> Bool {

@@ -72,15 +72,22 @@ pub fn Evidence.remove(edit self, source: Definition) {
   if filed.by_key.is_empty() { @by_form.swap_remove(source.short_form) }
 }
 
+// Whether a list has each of a short form's meanings once, with just the definitions that are here.
+pub spec fn Evidence.are_meanings_of(self, meanings: [Frozen<Meaning>], form: Str) -> Bool {
+  (every found in meanings { not found.definitions.is_empty() })
+    and (every later in 0..meanings.size {
+      every earlier in 0..later { meanings[earlier].variant_key != meanings[later].variant_key }
+    })
+    and every source: Definition {
+      (any found in meanings { found.has_source(source) })
+        == (source.short_form == form and @has(source))
+    }
+}
+
 // Returns a short form's meanings, the most often defined first. Ties go by key, so that the order
 // doesn't depend on when they were learned.
 pub fn Evidence.meanings(self, form: Str) -> List<Frozen<Meaning>> {
-  claim every source: Definition {
-    (any found in result { found.has_source(source) })
-      == (source.short_form == form and @has(source))
-  }
-
-  claim every found in result { not found.definitions.is_empty() }
+  claim @are_meanings_of(result, form)
 
   filed = @by_form.get(form) else return []
   filed.by_key.keys()
@@ -88,7 +95,13 @@ pub fn Evidence.meanings(self, form: Str) -> List<Frozen<Meaning>> {
     .map(key => filed.by_key[key])
 }
 
-pub fn Evidence.forms(self) -> List<Text> { @by_form.keys() }
+pub fn Evidence.forms(self) -> List<Text> {
+  claim every form: Text {
+    result.count_of(form) == if @defines(form) { 1 } else { 0 }
+  }
+
+  @by_form.keys()
+}
 
 pub fn Evidence.defines(self, form: Str) -> Bool {
   claim result == @has_definition_of(form)

@@ -20,7 +20,43 @@ pub data Glossary { defined: List<Entry>, undefined: List<Undefined> }
 // Returns the entries that have more than one meaning.
 pub fn Glossary.conflicts(self) -> List<Entry> { @defined.filter(entry => entry.meanings.size > 1) }
 
+pub spec fn Glossary.lists_undefined(self, form: Str, use: Use) -> Bool {
+  any entry in @undefined { entry.short_form == form and entry.uses.has(use) }
+}
+
+// Whether the token at `use` evidently holds the short form `form`, and nothing explains it.
+pub spec fn is_unexplained(
+  documents: Map<Text, Document>,
+  evidence: Evidence,
+  form: Str,
+  use: Use,
+) -> Bool {
+  documents.get(use.document) is some(text)
+    and text.tokens.get(use.position) is some(token)
+    and short_forms.evident_in(token) is some(evident)
+    and evident == form
+    and not evidence.defines(form)
+    and not evidence.defines(short_forms.standard(token))
+    and not short_forms.is_shouted(text.tokens, use.position)
+}
+
 pub fn compile(documents: Map<Text, Document>, evidence: Evidence) -> Glossary {
+  claim every form: Text {
+    result.defined.count(entry => entry.short_form == form)
+      == if evidence.defines(form) { 1 } else { 0 }
+  }
+
+  claim every entry in result.defined { evidence.are_meanings_of(entry.meanings, entry.short_form) }
+  claim every entry in result.undefined {
+    not evidence.defines(entry.short_form) and not entry.uses.is_empty()
+  }
+
+  claim every form: Text {
+    every use: Use {
+      result.lists_undefined(form, use) == is_unexplained(documents, evidence, form, use)
+    }
+  }
+
   uses = undefined_uses(documents, evidence)
   Glossary {
     defined: alphabetized(evidence.forms())
@@ -31,10 +67,35 @@ pub fn compile(documents: Map<Text, Document>, evidence: Evidence) -> Glossary {
 }
 
 fn undefined_uses(documents: Map<Text, Document>, evidence: Evidence) -> Map<Text, List<Use>> {
+  claim every form, found in result { not evidence.defines(form) and not found.is_empty() }
+  claim every form: Text {
+    every use: Use {
+      is_filed(result, form, use) == is_unexplained(documents, evidence, form, use)
+    }
+  }
+
   var uses = Map<Text, List<Use>>()
-  for id in documents.keys().sorted() {
+  ids = documents.keys().sorted()
+  for at, id in ids {
+    invariant every form, found in uses { not evidence.defines(form) and not found.is_empty() }
+    invariant every form: Text {
+      every use: Use {
+        is_filed(uses, form, use)
+          == (ids[..at].has(use.document) and is_unexplained(documents, evidence, form, use))
+      }
+    }
+
     tokens = documents[id].tokens
     for position, token in tokens {
+      invariant every form, found in uses { not evidence.defines(form) and not found.is_empty() }
+      invariant every form: Text {
+        every use: Use {
+          is_filed(uses, form, use)
+            == ((ids[..at].has(use.document) or (use.document == id and use.position < position))
+              and is_unexplained(documents, evidence, form, use))
+        }
+      }
+
       form = short_forms.evident_in(token) else continue
       if evidence.defines(evidence.form_of(token)) or short_forms.is_shouted(tokens, position) {
         continue
@@ -47,6 +108,12 @@ fn undefined_uses(documents: Map<Text, Document>, evidence: Evidence) -> Map<Tex
   uses
 }
 
+spec fn is_filed(uses: Map<Text, List<Use>>, form: Str, use: Use) -> Bool {
+  uses.get(form) is some(found) and found.has(use)
+}
+
 fn alphabetized(forms: [Text]) -> List<Text> {
+  claim is_permutation(result, forms)
+
   forms.sorted().sorted_by(form => text_search.fold(form))
 }
