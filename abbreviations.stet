@@ -109,6 +109,7 @@ pub fn Corpus.tokens(self, id: Str) -> [Text]? { (try @documents.get(id)).tokens
 
 // Returns everything that a short form is defined to mean, the most often defined first.
 pub fn Corpus.meanings(self, short_form: Str) -> List<Frozen<Meaning>> {
+  claim @evidence.are_meanings_of(result, short_forms.standard(short_form))
   claim every source: Definition {
     (any found in result { found.has_source(source) })
       == (source.short_form == short_forms.standard(short_form) and is_supplied(@documents, source))
@@ -160,6 +161,7 @@ pub fn Corpus.glossary(self) -> Glossary {
 
   claim every entry in result.defined {
     @evidence.are_meanings_of(entry.meanings, entry.short_form)
+      and (entry.meanings.size > 1) == @evidence.disagrees_on(entry.short_form)
   }
 
   claim every form: Text {
@@ -216,4 +218,39 @@ pub proof fn expansions_are_genuine(corpus: Corpus, ranked: [Candidate], form: S
       corpus.documents.get(source.document) is some(text) and source.is_quoted_from(text.tokens)
     }
   }
+}
+
+// So is every expansion and variant in the glossary, or in a list of a short form's meanings.
+pub proof fn meanings_are_genuine(
+  corpus: Corpus,
+  meanings: [Frozen<Meaning>],
+  form: Str,
+  at: Size,
+) {
+  require corpus.evidence.are_meanings_of(meanings, form) and at < meanings.size
+
+  spec found = meanings[at].value
+
+  claim if found.expansion() returns spelling { corpus.is_genuine(spelling, found, form) }
+  claim if found.variants() returns variants {
+    every variant in variants { corpus.is_genuine(variant.0, found, form) }
+  }
+
+  prove every source: Definition {
+    if found.has_source(source) { corpus.is_genuine(source.expansion, found, form) }
+  } by {
+    prove source.short_form == form and is_supplied(corpus.documents, source)
+  }
+}
+
+// Whether a spelling has the short form's letters in order, and one of the meaning's sources quotes
+// it from a document that's here now.
+spec fn Corpus.is_genuine(self, spelling: Str, found: Meaning, form: Str) -> Bool {
+  alignment.is_subsequence(words.letters(form), words.letters(spelling))
+    and any source: Definition {
+      found.has_source(source)
+        and source.expansion == spelling
+        and @documents.get(source.document) is some(text)
+        and source.is_quoted_from(text.tokens)
+    }
 }

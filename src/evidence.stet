@@ -52,6 +52,15 @@ pub spec fn Evidence.has_definition_of(self, form: Str) -> Bool {
   any source: Definition { @has(source) and source.short_form == form }
 }
 
+// Whether two of a short form's definitions aren't variants of each other.
+pub spec fn Evidence.disagrees_on(self, form: Str) -> Bool {
+  any one: Definition {
+    @has(one) and one.short_form == form and any other: Definition {
+      @has(other) and other.short_form == form and other.variant_key != one.variant_key
+    }
+  }
+}
+
 pub fn Evidence.new() -> Evidence {
   claim every source: Definition { not result.has(source) }
 
@@ -93,6 +102,18 @@ pub fn Evidence.meanings(self, form: Str) -> List<Frozen<Meaning>> {
   filed.by_key.keys()
     .sorted_by(key => (-filed.by_key[key].source_count(), key[..]))
     .map(key => filed.by_key[key])
+}
+
+pub proof fn rivals_disagree(evidence: Evidence, meanings: [Frozen<Meaning>], form: Str) {
+  require evidence.are_meanings_of(meanings, form)
+  claim (meanings.size > 1) == evidence.disagrees_on(form)
+
+  if meanings.size > 1 {
+    one = meanings[0].definitions.keys()[0]
+    other = meanings[1].definitions.keys()[0]
+    prove meanings[0].has_source(one) and meanings[1].has_source(other)
+    prove evidence.has(one) and evidence.has(other)
+  }
 }
 
 pub fn Evidence.forms(self) -> List<Text> {

@@ -2,7 +2,7 @@
 
 import text_search
 import ./document { Document }
-import ./evidence { Evidence }
+import ./evidence { Evidence, rivals_disagree }
 import ./meaning { Meaning }
 import ./short_forms
 
@@ -18,7 +18,12 @@ pub data Undefined { short_form: Text, uses: List<Use> }
 pub data Glossary { defined: List<Entry>, undefined: List<Undefined> }
 
 // Returns the entries that have more than one meaning.
-pub fn Glossary.conflicts(self) -> List<Entry> { @defined.filter(entry => entry.meanings.size > 1) }
+pub fn Glossary.conflicts(self) -> List<Entry> {
+  claim every entry in result { @defined.has(entry) and entry.meanings.size > 1 }
+  claim every entry in @defined { entry.meanings.size <= 1 or result.has(entry) }
+
+  @defined.filter(entry => entry.meanings.size > 1)
+}
 
 pub spec fn Glossary.lists_undefined(self, form: Str, use: Use) -> Bool {
   any entry in @undefined { entry.short_form == form and entry.uses.has(use) }
@@ -47,6 +52,12 @@ pub fn compile(documents: Map<Text, Document>, evidence: Evidence) -> Glossary {
   }
 
   claim every entry in result.defined { evidence.are_meanings_of(entry.meanings, entry.short_form) }
+  claim every entry in result.defined {
+    (entry.meanings.size > 1) == evidence.disagrees_on(entry.short_form)
+  } by {
+    rivals_disagree(evidence, entry.meanings, entry.short_form)
+  }
+
   claim every entry in result.undefined {
     not evidence.defines(entry.short_form) and not entry.uses.is_empty()
   }

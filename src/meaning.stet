@@ -61,7 +61,13 @@ pub fn Meaning.expansion(self) -> Text {
 }
 
 // Returns the spellings that were merged, each with its number of definitions, commonest first.
-pub fn Meaning.variants(self) -> List<(Text, Int)> { @spellings.ranked() }
+pub fn Meaning.variants(self) -> List<(Text, Int)> {
+  claim every variant in result {
+    any source in @definitions { source.expansion == variant.0 }
+  }
+
+  @spellings.ranked()
+}
 
 // Returns the words that surround the definitions, each with the number of definitions that it's
 // near, commonest first.

@@ -44,5 +44,8 @@ pub fn Tally.commonest(self) -> Text? {
 
 // Returns each word with its count, commonest first.
 pub fn Tally.ranked(self) -> List<(Text, Int)> {
+  claim every entry in result { entry.1 == @count(entry.0) and entry.1 > 0 }
+  claim every word, count in @counts { result.has((word, count)) }
+
   @counts.map((word, count) => (Text(word), count)).sorted_by(((word, count)) => (-count, word[..]))
 }
