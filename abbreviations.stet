@@ -137,6 +137,11 @@ pub fn Corpus.expand(self, id: Str, position: Int) -> List<Candidate> fails UseE
     }
   }
 
+  // That holds all the way down the ranking, and not just at its top.
+  claim if succeeds and @documents.get(id) is some(text) {
+    ranking.puts_earlier_first(result, text.definitions, position)
+  }
+
   text = @documents.get(id) else fail :no_such_document(id)
   token = text.tokens.get(position) else fail :no_such_token(position)
   form = @evidence.form_of(token)

@@ -118,6 +118,22 @@ test "the nearest earlier definition wins, even over a later one that's closer" 
   expect best_in("multiple sclerosis (MS), MS (Microsoft)") == "Microsoft"
 }
 
+test "every meaning that's defined earlier beats other documents, however they agree" {
+  var corpus = Corpus()
+  for n in 0..100 { corpus.add("clinic {n}", tokenize(clinic)) }
+  all = tokenize(
+    "Microsoft (MS), manuscript (MS), main store (MS) {"and ".repeat(5000)} brain lesions MS"
+  )
+  corpus.add("new", all)
+  expect corpus.expand("new", all.size - 1).map(candidate => candidate.expansion)
+    == ["main store", "manuscript", "Microsoft", "multiple sclerosis"]
+}
+
+test "two meanings that share one short form's token both beat other documents" {
+  expect ranked_in("Microsoft (MS (manuscript)), brain lesions MS").map(found => found.expansion)
+    == ["manuscript", "Microsoft", "multiple sclerosis", "mass spectrometry"]
+}
+
 test "a later definition counts for less the further off it is" {
   expect best_in("MS lesion | {"and ".repeat(30)} main store (MS)") == "main store"
   expect best_in("MS lesion | {"and ".repeat(3000)} main store (MS)") == "multiple sclerosis"

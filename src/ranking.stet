@@ -46,6 +46,8 @@ pub fn rank(
     }
   }
 
+  claim puts_earlier_first(result, local, position)
+
   matches = context_matches(meanings, context)
   candidates =
     List.filled_by(meanings.size, at => weigh(form, meanings[at], matches[at], local, position))
@@ -72,7 +74,11 @@ proof fn latest_leads(ranked: [Candidate], local: [Definition], position: Size) 
 
 fn best_first(candidates: [Candidate]) -> List<Candidate> {
   claim is_permutation(result, candidates)
-  claim every candidate in result { candidate.earlier_position() <= result[0].earlier_position() }
+  claim every lower in 0..result.size {
+    every higher in 0..=lower {
+      result[lower].earlier_position() <= result[higher].earlier_position()
+    }
+  }
 
   // The second sort is stable, and keeps earlier definitions on top however scores are tuned.
   by_score = candidates.sorted_by(candidate => -candidate.score)
@@ -102,6 +108,23 @@ pub spec fn leads_with_earlier(
     and local.has(winner)
     and from <= winner.position <= to
     and ranked[0].meaning.has_source(winner)
+}
+
+// Whether a meaning that one of `local` defines up to `position` is only outranked by meanings that
+// `local` defines at least as near.
+pub spec fn puts_earlier_first(ranked: [Candidate], local: [Definition], position: Int) -> Bool {
+  every lower in 0..ranked.size {
+    every source in local {
+      if source.position <= position and ranked[lower].meaning.has_source(source) {
+        every higher in 0..lower {
+          any rival in local {
+            source.position <= rival.position <= position
+              and ranked[higher].meaning.has_source(rival)
+          }
+        }
+      }
+    }
+  }
 }
 
 // This is -1 if there's no earlier definition, so that any real position outranks it.
