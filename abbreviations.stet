@@ -13,7 +13,6 @@ import ./src/parentheticals
 import ./src/ranking
 import ./src/short_forms
 import ./src/tokens
-import ./src/words
 
 pub type Fit = alignment.Fit
 pub type Definition = document.Definition
@@ -213,9 +212,7 @@ spec fn Corpus.is_full_answer(self, ranked: [Candidate], form: Str) -> Bool {
 // form's letters in order.
 pub proof fn expansions_are_genuine(corpus: Corpus, ranked: [Candidate], form: Str) {
   require corpus.is_full_answer(ranked, form)
-  claim every candidate in ranked {
-    alignment.is_subsequence(words.letters(form), words.letters(candidate.expansion))
-  }
+  claim every candidate in ranked { alignment.has_letters_of(candidate.expansion, form) }
 
   claim every candidate in ranked { candidate.is_attested() }
   claim every source: Definition {
@@ -251,11 +248,10 @@ pub proof fn meanings_are_genuine(
 // Whether a spelling has the short form's letters in order, and one of the meaning's sources quotes
 // it from a document that's here now.
 spec fn Corpus.is_genuine(self, spelling: Str, found: Meaning, form: Str) -> Bool {
-  alignment.is_subsequence(words.letters(form), words.letters(spelling))
-    and any source: Definition {
-      found.has_source(source)
-        and source.expansion == spelling
-        and @documents.get(source.document) is some(text)
-        and source.is_quoted_from(text.tokens)
-    }
+  alignment.has_letters_of(spelling, form) and any source: Definition {
+    found.has_source(source)
+      and source.expansion == spelling
+      and @documents.get(source.document) is some(text)
+      and source.is_quoted_from(text.tokens)
+  }
 }

@@ -2,7 +2,7 @@
 
 import unicode
 import ./short_forms
-import ./words { is_word_char, letters, without_possessive, word_set }
+import ./words { ascii_letters, is_all_ascii, is_word_char, letters, without_possessive, word_set }
 
 pub const perfect_fit = 100
 
@@ -19,8 +19,19 @@ const connecting_words: Set<Text> = word_set("""
 // A percentage, which is 100 if the short form is just the initials of the words that matter.
 pub type Fit = Int where 1 <= it <= perfect_fit
 
+// Whether a short form has letters, and a phrase holds them in order. For ASCII, that's said again
+// without `letters`, so that no slip there can make it easier to meet.
+pub spec fn has_letters_of(phrase: Str, short_form: Str) -> Bool {
+  wanted = short_form.char_list()
+  all = phrase.char_list()
+  not letters(short_form).is_empty()
+    and is_subsequence(letters(short_form), letters(phrase))
+    and (not (is_all_ascii(wanted) and is_all_ascii(all))
+      or is_subsequence(ascii_letters(wanted), ascii_letters(all)))
+}
+
 // Whether leaving out some of the letters in `all` gives `wanted`.
-pub spec fn is_subsequence(wanted: [Char], all: [Char]) -> Bool {
+spec fn is_subsequence(wanted: [Char], all: [Char]) -> Bool {
   last_wanted = wanted.last() else return true
   last = all.last() else return false
   rest = all[..all.size - 1]
@@ -46,7 +57,7 @@ fn has_in_order(wanted: [Char], all: [Char]) -> Bool {
 pub fn fit(short_form: Str, phrase: Str) -> Fit? {
   // The work grows with the square of the short form's length.
   require short_form.char_count() <= short_forms.max_chars
-  claim if result is not none { is_subsequence(letters(short_form), letters(phrase)) }
+  claim if result is not none { has_letters_of(phrase, short_form) }
 
   wanted = letters(short_form)
   if wanted.is_empty() or not has_in_order(wanted, letters(phrase)) { return none }

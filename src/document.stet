@@ -1,10 +1,10 @@
 // Reads one text by itself, so that what it contributes never depends on the other documents.
 
-import ./alignment { Fit, is_subsequence }
+import ./alignment { Fit, has_letters_of }
 import ./context
 import ./parentheticals { Pairing }
 import ./tokens { spell }
-import ./words { letters }
+import ./words
 
 // One place where a text defines a short form. Positions count the document's tokens from 0.
 pub type Definition {
@@ -18,7 +18,7 @@ pub type Definition {
   pub readonly context: List<Text>,  // The topic words in the definition and around it.
   internal readonly variant_key: Text,
 }
-  claim is_subsequence(letters(@short_form), letters(@expansion))
+  claim has_letters_of(@expansion, @short_form)
 
 pub Definition is Equal
 

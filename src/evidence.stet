@@ -99,9 +99,11 @@ pub fn Evidence.meanings(self, form: Str) -> List<Frozen<Meaning>> {
   claim @are_meanings_of(result, form)
 
   filed = @by_form.get(form) else return []
-  filed.by_key.keys()
-    .sorted_by(key => (-filed.by_key[key].source_count(), key[..]))
-    .map(key => filed.by_key[key])
+  keys = filed.by_key.keys().sorted_by(key => (-filed.by_key[key].source_count(), key[..]))
+
+  // Sorting loses no meaning.
+  prove every key: Text { keys.has(key) == filed.by_key.has(key) }
+  keys.map(key => filed.by_key[key])
 }
 
 pub proof fn rivals_disagree(evidence: Evidence, meanings: [Frozen<Meaning>], form: Str) {

@@ -1,9 +1,9 @@
 // Finds definitions of the forms "expansion (SHORT)" and "SHORT (expansion)" in a list of tokens.
 
-import ./alignment { Fit, is_subsequence, perfect_fit }
+import ./alignment { Fit, has_letters_of, perfect_fit }
 import ./short_forms
 import ./tokens { kind, spell }
-import ./words { letters, plain_words, variant_key, word_set }
+import ./words { plain_words, variant_key, word_set }
 
 // Below this, letters line up by chance about as often as by design.
 const min_fit = 55
@@ -26,7 +26,7 @@ pub type Pairing {
   pub readonly end: Size,
   pub readonly fit: Fit,
 }
-  claim is_subsequence(letters(@short_form), letters(@expansion))
+  claim has_letters_of(@expansion, @short_form)
 
 pub spec fn Pairing.is_quoted_from(self, tokens: [Text]) -> Bool {
   @start < @end <= tokens.size and @expansion == spell(tokens[@start..@end])

@@ -26,7 +26,11 @@ pub fn word_set(text: Str) -> Set<Text> {
 // The word has to be in lower case.
 pub fn is_function_word(word: Str) -> Bool { function_words.has(word) }
 
-pub fn is_letter_or_digit(c: Char) -> Bool { unicode.is_letter(c) or unicode.is_digit(c) }
+pub fn is_letter_or_digit(c: Char) -> Bool {
+  claim if Int(c) < 128 { result == (c is 'a'..='z' | 'A'..='Z' | '0'..='9') }
+
+  unicode.is_letter(c) or unicode.is_digit(c)
+}
 
 // An accent that's typed as a character of its own belongs to its word.
 pub fn is_word_char(c: Char) -> Bool {
@@ -35,7 +39,23 @@ pub fn is_word_char(c: Char) -> Bool {
 
 // Returns the letters and digits of a text, in lower case and without accents.
 pub fn letters(text: Str) -> List<Char> {
+  claim if is_all_ascii(text.char_list()) { result == ascii_letters(text.char_list()) }
+
+  // `fold` would give the same answer for ASCII, but nothing can be proved about it.
+  chars = text.char_list()
+  if chars.all(c => Int(c) < 128) {
+    return chars.filter(is_letter_or_digit).map(c => c.lower_ascii())
+  }
+
   text_search.fold(text).char_list().filter(is_letter_or_digit)
+}
+
+pub spec fn is_all_ascii(chars: [Char]) -> Bool {
+  every c in chars { Int(c) < 128 }
+}
+
+pub spec fn ascii_letters(chars: [Char]) -> [Char] {
+  chars.filter(c => c is 'a'..='z' | 'A'..='Z' | '0'..='9').map(c => c.lower_ascii())
 }
 
 pub fn without_possessive(word: Str) -> Str {

@@ -1,6 +1,27 @@
 expect letters("É.U.-2") == ['e', 'u', '2']
 expect letters("E\u{301}U") == ['e', 'u']
 expect letters("(&)").is_empty()
+expect letters("ООН, Ωμέγα") == "оонωμεγα".char_list()
+expect letters("Straße ﬁＡＢ") == "strassefiab".char_list()
+
+test "an ASCII character gives the same letters beside one that isn't" {
+  for code in 0..128 {
+    c = Char(u8(code))
+    expect letters("{c}é") == letters("{c}") + ['e']
+  }
+}
+
+test "no cased letter or digit of any script is lost, and punctuation gives none" {
+  // The later planes have no such characters.
+  for code in 0..0x2_0000 {
+    c = Char.of(u32(code)) else continue
+    match unicode.category(c) {
+      :uppercase_letter | :lowercase_letter | :decimal_number => expect letters("{c}").size > 0
+      :dash_punctuation | :other_punctuation | :space_separator => expect letters("{c}").is_empty()
+      else => {}
+    }
+  }
+}
 
 expect plain_words("Hodgkin's T-cell  Lymphoma") == ["hodgkin", "t", "cell", "lymphoma"]
 expect plain_words("re\u{301}sume\u{301}") == ["resume"]
