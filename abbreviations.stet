@@ -136,7 +136,16 @@ pub fn Corpus.expand(self, id: Str, position: Int) -> List<Candidate> fails UseE
     }
   }
 
-  // That holds all the way down the ranking, and not just at its top.
+  // A token that's spelled like one that the document has defined is never read another way.
+  claim if succeeds and @documents.get(id) is some(text) {
+    every source in text.definitions {
+      if source.position <= position and text.tokens[source.position] == text.tokens[position] {
+        ranking.leads_with_earlier(result, text.definitions, source.position, position)
+      }
+    }
+  }
+
+  // Earlier definitions come first all the way down the ranking, and not just at its top.
   claim if succeeds and @documents.get(id) is some(text) {
     ranking.puts_earlier_first(result, text.definitions, position)
   }

@@ -3,6 +3,7 @@
 import ./alignment { Fit, has_letters_of }
 import ./context
 import ./parentheticals { Pairing }
+import ./short_forms
 import ./tokens { spell }
 import ./words
 
@@ -22,9 +23,12 @@ pub type Definition {
 
 pub Definition is Equal
 
-// Whether a definition's expansion really is at the place that it names.
+// Whether a definition's expansion and short form really are at the places that it names.
 pub spec fn Definition.is_quoted_from(self, tokens: [Text]) -> Bool {
-  @start < @end <= tokens.size and @expansion == spell(tokens[@start..@end])
+  @start < @end <= tokens.size
+    and @expansion == spell(tokens[@start..@end])
+    and @position < tokens.size
+    and @short_form == short_forms.standard(tokens[@position])
 }
 
 pub type Document {

@@ -29,7 +29,10 @@ pub type Pairing {
   claim has_letters_of(@expansion, @short_form)
 
 pub spec fn Pairing.is_quoted_from(self, tokens: [Text]) -> Bool {
-  @start < @end <= tokens.size and @expansion == spell(tokens[@start..@end])
+  @start < @end <= tokens.size
+    and @expansion == spell(tokens[@start..@end])
+    and @position < tokens.size
+    and @short_form == short_forms.standard(tokens[@position])
 }
 
 // Returns the pairing that the bracket at `opening` makes, if it makes one.

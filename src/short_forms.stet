@@ -19,9 +19,18 @@ pub type Shape =
 // Returns the spelling that a short form shares with its trivial variants, so "M.R.I.", "MRIs" and
 // "MRI's" all become "MRI". Case is kept, since "WHO" isn't "who".
 pub fn standard(token: Str) -> Text {
+  claim if is_plain_capitals(token) { result == token }
+
   parts = unicode.split_where(without_possessive(token), c => c == '.' or is_hyphen(c))
   joined = unicode.nfc(parts.join(""))
+  prove if is_plain_capitals(token) { without_possessive(token) == token }
+  prove if is_plain_capitals(token) { parts.size == 1 and parts[0] == token }
+  prove if is_plain_capitals(token) { joined == token }
   without_plural_mark(joined)
+}
+
+spec fn is_plain_capitals(token: Str) -> Bool {
+  every byte in token.bytes { byte is 'A'..='Z' | '0'..='9' }
 }
 
 // Takes a standard spelling, and returns none if it can't be a short form at all.

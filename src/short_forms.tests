@@ -35,3 +35,23 @@ test "a standard spelling is its own standard spelling" (token: Text) {
   form = standard(token)
   if shape(form) is not none { expect standard(form) == form }
 }
+
+type Capital = Int where 0 <= it < 30
+type Capitals = List<Capital> where 2 <= it.size <= 12
+
+test "however a short form is written, it's a use of the same one" (picks: Capitals) {
+  alphabet = "ABCDEFGHIJKLMNOPQRSTUVWXYZÉÖЖΩ".char_list()
+  capitals = picks.map(pick => "{alphabet[pick]}")
+  form = capitals.join("")
+  for spelling in [form, capitals.join(".") + ".", capitals.join("-"), capitals.join("\u{2011}")] {
+    for ending in ["", "s", "'s", "’s"] {
+      expect standard("{spelling}{ending}") == form
+      expect evident_in("{spelling}{ending}") == form
+      expect evident_in("anti-{spelling}{ending}") == form
+    }
+
+    expect evident_in("{spelling}-guided") == form
+    expect standard(unicode.lower(spelling)) == unicode.lower(form)
+    expect evident_in(unicode.lower(spelling)) is none
+  }
+}

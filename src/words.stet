@@ -59,6 +59,8 @@ pub spec fn ascii_letters(chars: [Char]) -> [Char] {
 }
 
 pub fn without_possessive(word: Str) -> Str {
+  claim result == word or word.bytes.last() == 's'
+
   for ending in possessive_endings {
     if word.strip_suffix(ending) is some(owner) { return owner }
   }
