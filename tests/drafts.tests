@@ -1,6 +1,8 @@
 // Writes documents out of generated pieces, and keeps note of what each token stands for. So a
 // model can know what a document says without using any of the package's code.
 
+import random
+
 // Two forms and a few words, so that documents often define the same things.
 pub table Form | letters: Str | first: Str | other_first: Str | last: Str | other_last: Str {
   ms           | "MS"         | "main"     | "metal"          | "store"   | "signal"
@@ -67,6 +69,28 @@ pub fn Draft.new(pieces: [Piece]) -> Draft {
 }
 
 pub fn Draft.texts(self) -> List<Text> { @tokens.map(token => token.text) }
+
+pub fn random_piece(edit rng: random.Rng) -> Piece {
+  form = pick(edit rng, Form.all)
+  sense = Sense {
+    form,
+    has_other_first: rng.below(2) == 0,
+    has_other_last: rng.below(2) == 0,
+    skips_a_word: rng.below(2) == 0,
+  }
+
+  match rng.below(7) {
+    0 => :expansion_first(sense, pick(edit rng, Style.all), pick(edit rng, Spelling.all))
+    1 => :short_form_first(sense, pick(edit rng, Style.all), pick(edit rng, Spelling.all))
+    2 => :use(form, pick(edit rng, Spelling.all))
+    3 => :hyphenated_use(form)
+    4 => :word(pick(edit rng, Topic.all))
+    5 => :plural_word(pick(edit rng, Topic.all))
+    else => :gap(1 + rng.below(24))
+  }
+}
+
+fn pick<T: Copy>(edit rng: random.Rng, choices: [T]) -> T { choices[rng.below(choices.size)] }
 
 fn mark(text: Str) -> Token { Token { text } }
 

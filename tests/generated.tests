@@ -1,8 +1,9 @@
 // Compares a corpus with a model that reads all its documents again for each answer, through random
 // additions and removals of generated documents.
 
-import abbreviations { Corpus, Meaning }
-import ./drafts { Draft, Form, Piece, Written }
+import abbreviations { Candidate, Corpus, Meaning }
+import random
+import ./drafts { Draft, Form, Piece, Written, random_piece }
 
 const ids: List<Text> = ["", "a", "A", "a b", "b", "10", "9", "é"]
 
@@ -111,6 +112,86 @@ fn expect_listings(corpus: Corpus, model: Model) {
   }
 }
 
+// A word votes for each meaning in proportion to the share of its definitions that it's near. One
+// more vote is never cast.
+fn context_match(sources: [Source], modeled: [List<Source>], topics: [Text]) -> F64 {
+  voters = topics.filter(topic => modeled.any(rival => share_near(rival, topic) > 0.0))
+  votes =
+    voters.sum(topic => share_near(sources, topic) / modeled.sum(rival => share_near(rival, topic)))
+  votes / F64(voters.size + 1)
+}
+
+fn share_near(sources: [Source], topic: Text) -> F64 {
+  F64(sources.count(source => source.context.has(topic))) / F64(sources.size)
+}
+
+fn nearness(distance: Int) -> F64 { 1.0 / (1.0 + F64(distance) / 500.0) }
+
+// The model does its arithmetic in another order, so the last bits may differ.
+fn is_close(a: F64, b: F64) -> Bool { (a - b).abs() < 1e-12 }
+
+// The use is at `position` in `document`, which is none for a use outside the corpus.
+fn expect_ranking(
+  ranked: [Candidate],
+  modeled: [List<Source>],
+  topics: [Text],
+  document: Text?,
+  position: Int,
+) {
+  counterparts = ranked.map(candidate => counterpart(candidate.meaning.value, modeled))
+  expect counterparts.size == modeled.size and modeled.all(sources => counterparts.has(sources))
+  for at, candidate in ranked {
+    sources = counterparts[at]
+    expect candidate.expansion == variants(sources)[0].0
+    expect sources.all(
+      one => one.written.expansion != candidate.expansion or one.written.fit == candidate.fit
+    )
+    expect is_close(candidate.context_match, context_match(sources, modeled, topics))
+
+    local = sources.filter(one => one.document == document).map(one => one.written.position)
+    support = 0.4 * candidate.context_match + 0.2 * F64(candidate.fit) / 100.0
+    if local.filter(place => place <= position).max() is some(place) {
+      expect candidate.nearest is :earlier(one)
+        and one.document == document
+        and one.position == place
+      expect is_close(candidate.score, 1.0 + nearness(position - place))
+    } else if local.min() is some(place) {
+      expect candidate.nearest is :later(one) and one.document == document and one.position == place
+      expect is_close(candidate.score, support + 0.4 * nearness(place - position))
+    } else {
+      expect candidate.nearest == :elsewhere and is_close(candidate.score, support)
+    }
+  }
+
+  expect ranked.map(candidate => (-candidate.score, -candidate.meaning.source_count())).is_sorted()
+}
+
+// Each answer is also compared, to the last bit, with that of a corpus which has had no removals
+// and got the same documents in another order.
+fn expect_rankings(corpus: Corpus, model: Model, edit rng: random.Rng) {
+  var order = model.documents.keys(), fresh = Corpus()
+  rng.shuffle(edit order)
+  for id in order { fresh.add(id, model.documents[id].texts()) }
+  expect corpus == fresh and corpus.glossary() == fresh.glossary()
+
+  for form in Form.all {
+    modeled = model.meanings(form)
+    for (id, position) in model.uses(form) {
+      ranked = corpus.expand(id, position)
+      topics = topics_near(model.documents[id], position, position, form)
+      expect_ranking(ranked, modeled, topics, id, position)
+      expect ranked == fresh.expand(id, position)
+    }
+
+    // Outside the corpus, all the tokens that are given count, however many there are.
+    for _, draft in model.documents {
+      ranked = corpus.expand_among(form.letters, draft.texts())
+      expect_ranking(ranked, modeled, topics_near(draft, 0, draft.tokens.size, form), none, 0)
+      expect ranked == fresh.expand_among("anti-{form.letters}", draft.texts())
+    }
+  }
+}
+
 fn remove(edit corpus: Corpus, edit model: Model, id: Str) {
   expect corpus.remove(id) == (model.documents.swap_remove(id) is not none)
 }
@@ -141,4 +222,30 @@ test "after each change, the meanings and the glossary are those of the document
 
   for id in ids { remove(edit corpus, edit model, id) }
   expect corpus == Corpus()
+}
+
+test "every use is scored as the README says, whatever the corpus's history" (
+  steps: Steps,
+  seed: u64,
+) {
+  var corpus = Corpus(), model = Model {}, rng = random.new(seed)
+  for step in steps { apply(edit corpus, edit model, step) }
+  expect_rankings(corpus, model, edit rng)
+}
+
+// Generated steps are few, and seldom give a form many meanings that each have many sources.
+test "the model holds for forty documents that come and go" {
+  var corpus = Corpus(), model = Model {}, rng = random.new(each(1, 2))
+  for _ in 0..150 {
+    id = "paper {rng.below(40)}"
+    if rng.below(5) == 0 {
+      remove(edit corpus, edit model, id)
+    } else {
+      put(edit corpus, edit model, id, Draft(List.filled_by(12, _ => random_piece(edit rng))))
+    }
+  }
+
+  expect Form.all.all(form => model.meanings(form).size == 8)
+  expect_listings(corpus, model)
+  expect_rankings(corpus, model, edit rng)
 }
