@@ -211,3 +211,21 @@ test "a hyphenated token is a use of its part, except while the whole of it is d
   expect corpus.remove("b")
   expect corpus.expand("a", 7) == before.expand("a", 7) and corpus.glossary() == before.glossary()
 }
+
+test "forms that differ only in case or accents are listed in one order, whichever came first" {
+  texts = [
+    ("a", "Department of Defense (DoD) and PhD"),
+    ("b", "date of death (DOD) and PHD"),
+    ("c", "dóra ó dea (DÓD) and PĤD"),
+  ]
+
+  found = corpus_of(if each(false, true) { texts.reversed() } else { texts }).glossary()
+  expect found.defined.map(entry => entry.short_form) == ["DOD", "DoD", "DÓD"]
+  expect found.undefined.map(entry => entry.short_form) == ["PHD", "PhD", "PĤD"]
+}
+
+test "two sources that share a position keep their order through a removal" {
+  var corpus = corpus_of([("a", "heart rate (HR)"), ("b", "heart rate (HR (heart rate))")])
+  expect corpus.remove("a")
+  expect corpus.meanings("HR")[0].sources().map(source => source.start) == [0, 5]
+}
