@@ -68,3 +68,37 @@ test "brackets that define nothing are passed over" {
 
   expect pairs(text).is_empty()
 }
+
+test "a definition needs a fit of 55" {
+  enough = "alpha {"zoo ".repeat(6)}bravo charlie delta echo foxtrot golf hotel"
+  expect alignment.fit("ABCDEFGH", enough) == 55
+  expect pairs("{enough} (ABCDEFGH)") == ["ABCDEFGH = {enough}"]
+
+  too_little = "abcdefx zoo zoo golf hotel"
+  expect alignment.fit("ABCDEFGH", too_little) == 54
+  expect pairs("{too_little} (ABCDEFGH)").is_empty()
+}
+
+test "a form that could be a word, or is a word away from its expansion, needs a perfect fit" {
+  expect pairs("deoxyribonucleic acid (DNA)") == ["DNA = deoxyribonucleic acid"]
+  expect pairs("deoxyribonucleic acid (dna)").is_empty()
+  expect pairs("deoxyribonucleic acid test (DNA)").is_empty()
+  expect pairs("heart rate test value (HR)").is_empty()
+}
+
+test "an expansion begins with an article or a conjunction only if that has a capital" {
+  start = each("A", "An", "And", "Of", "Or", "The")
+  form = "{start[..1]}HR"
+  expect pairs("{start} heart rate ({form})") == ["{form} = {start} heart rate"]
+  expect pairs("{start.lower_ascii()} heart rate ({form})").is_empty()
+}
+
+test "an expansion doesn't cross a bracket or the end of a clause" {
+  mark = each("(", ")", "[", "]", ".", ";", ":", "?", "!", "—")
+  expect pairs(each("blood {mark} pressure (BP)", "BP (blood {mark} pressure)")).is_empty()
+}
+
+test "every kind of bracket makes a definition" {
+  (opening, closing) = each(("[", "]"), ("（", "）"), ("-LRB-", "-RRB-"), ("-LSB-", "-RSB-"))
+  expect found_in(["heart", "rate", opening, "HR", closing]) == ["HR = heart rate"]
+}

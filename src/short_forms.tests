@@ -9,7 +9,7 @@ test "case, an ampersand and an s that isn't a plural are kept" {
   expect standard(form) == form
 }
 
-expect shape(each("MRI", "mRNA", "PhD", "R&D", "I/O", "B2B", "ООН")) == :evident
+expect shape(each("MRI", "mRNA", "PhD", "R&D", "I/O", "B2B", "SaaS", "ООН")) == :evident
 expect shape(each("Hb", "ms", "T3")) == :vowelless
 expect shape(each("aka", "Paris", "McDonald", "мир")) == :wordlike
 expect shape(each("", "A", "1999", "O_RDONLY", "ACKNOWLEDGMENTS")) is none
