@@ -21,6 +21,12 @@ test "trivial variants are one meaning, and other expansions aren't" {
   expect corpus.meanings(each("cpu", "GPU", "")).is_empty()
 }
 
+test "a heading in capitals defines the same meaning as the prose under it" {
+  corpus = corpus_of([("a", "ALZHEIMER'S DISEASE (AD). Alzheimer's disease (AD) is common.")])
+  expect corpus.meanings("AD").map(found => found.sources().map(source => source.fit))
+    == [[100, 100]]
+}
+
 test "a source leads back to its tokens" {
   corpus = corpus_of([("a", "Her heart rate (HR) fell.")])
   source = corpus.meanings("HR")[0].sources()[0]

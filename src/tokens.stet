@@ -71,7 +71,7 @@ pub fn spell(tokens: [Text]) -> Text {
 spec fn unspaced(bytes: [u8]) -> [u8] { bytes.filter(byte => byte != ' ') }
 
 fn has_space_between(left: Str, right: Str) -> Bool {
-  not (is_joiner(left) or is_joiner(right) or right is "," | "'" | "’" | "'s" | "’s")
+  not (is_joiner(left) or is_joiner(right) or right is "," | "'" | "’" | "'s" | "’s" | "'S" | "’S")
 }
 
 fn is_joiner(token: Str) -> Bool {

@@ -14,6 +14,7 @@ expect kind(each(".", ";", ":", "?", "—", "--", "=")) == :stop
 
 expect spell(["T", "-", "cell", "receptor"]) == "T-cell receptor"
 expect spell(["Crohn", "'s", "disease"]) == "Crohn's disease"
+expect spell(["CROHN", "'S", "DISEASE"]) == "CROHN'S DISEASE"
 expect spell(["extract", ",", "transform", "&", "load"]) == "extract, transform & load"
 
 test "tokenizing loses nothing but the spaces" (text: Text) {

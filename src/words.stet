@@ -12,7 +12,7 @@ const function_words: Set<Text> = word_set("""
   you your
   """)
 
-const possessive_endings: List<Text> = ["'s", "’s"]
+const possessive_endings: List<Text> = ["'s", "’s", "'S", "’S"]
 
 // After one of these, an English plural adds "es".
 const hissing_endings: List<Text> = ["s", "x", "z", "ch", "sh"]
@@ -37,6 +37,9 @@ pub fn is_word_char(c: Char) -> Bool {
   is_letter_or_digit(c) or unicode.category(c) is :nonspacing_mark | :spacing_mark
 }
 
+// An apostrophe doesn't end a word, so that a possessive can still be found at the word's end.
+fn ends_word(c: Char) -> Bool { not is_word_char(c) and c is not '\'' | '’' }
+
 // Returns the letters and digits of a text, in lower case and without accents.
 pub fn letters(text: Str) -> List<Char> {
   claim if is_all_ascii(text.char_list()) { result == ascii_letters(text.char_list()) }
@@ -59,7 +62,7 @@ pub spec fn ascii_letters(chars: [Char]) -> [Char] {
 }
 
 pub fn without_possessive(word: Str) -> Str {
-  claim result == word or word.bytes.last() == 's'
+  claim result == word or possessive_endings.any(ending => word.ends_with(ending))
 
   for ending in possessive_endings {
     if word.strip_suffix(ending) is some(owner) { return owner }
@@ -79,7 +82,7 @@ pub fn without_plural_mark(word: Str) -> Str {
 // any other punctuation ends a word.
 pub fn plain_words(text: Str) -> List<Text> {
   var found = List<Text>()
-  for chunk in text.words() {
+  for chunk in unicode.split_where(text, ends_word) {
     for part in unicode.split_where(without_possessive(chunk), c => not is_word_char(c)) {
       word = text_search.fold(without_plural_mark(part))
       if not word.is_empty() { found.push(word) }

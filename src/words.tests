@@ -33,6 +33,9 @@ test "trivial variants share a key" {
     ("data base", "database"),
     ("Électricité de France", "Electricite de France"),
     ("Alzheimer’s disease", "Alzheimer diseases"),
+    ("Alzheimer's disease", "ALZHEIMER'S DISEASE"),
+    ("Alzheimer's-type dementia", "Alzheimer's type dementia"),
+    ("“Crohn’s” disease", "Crohn’s disease"),
     ("research & development", "research and development"),
     ("case studies", "case study"),
     ("session cookies", "session cookie"),
