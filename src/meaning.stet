@@ -66,12 +66,18 @@ pub fn Meaning.variants(self) -> List<(Text, Int)> {
     any source in @definitions { source.expansion == variant.0 }
   }
 
+  claim @spellings.is_listed_in(result)
+
   @spellings.ranked()
 }
 
 // Returns the words that surround the definitions, each with the number of definitions that it's
 // near, commonest first.
-pub fn Meaning.vocabulary(self) -> List<(Text, Int)> { @context_words.ranked() }
+pub fn Meaning.vocabulary(self) -> List<(Text, Int)> {
+  claim @context_words.is_listed_in(result)
+
+  @context_words.ranked()
+}
 
 // Returns the definitions, in order of document id and then of position.
 pub fn Meaning.sources(self) -> List<Definition> {

@@ -42,10 +42,15 @@ pub fn Tally.commonest(self) -> Text? {
   @counts.entry_list().min_by(entry => (-entry.value, entry.key[..]))?.key
 }
 
+// Whether a list has just the words that were counted, each with its count.
+pub spec fn Tally.is_listed_in(self, entries: [(Text, Int)]) -> Bool {
+  (every entry in entries { entry.1 == @count(entry.0) and entry.1 > 0 })
+    and every word, count in @counts { entries.has((word, count)) }
+}
+
 // Returns each word with its count, commonest first.
 pub fn Tally.ranked(self) -> List<(Text, Int)> {
-  claim every entry in result { entry.1 == @count(entry.0) and entry.1 > 0 }
-  claim every word, count in @counts { result.has((word, count)) }
+  claim @is_listed_in(result)
 
   @counts.map((word, count) => (Text(word), count)).sorted_by(((word, count)) => (-count, word[..]))
 }
