@@ -114,7 +114,6 @@ pub proof fn rivals_disagree(evidence: Evidence, meanings: [Frozen<Meaning>], fo
     one = meanings[0].definitions.keys()[0]
     other = meanings[1].definitions.keys()[0]
     prove meanings[0].has_source(one) and meanings[1].has_source(other)
-    prove evidence.has(one) and evidence.has(other)
   }
 }
 

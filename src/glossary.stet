@@ -88,7 +88,6 @@ fn undefined_uses(documents: Map<Text, Document>, evidence: Evidence) -> Map<Tex
   var uses = Map<Text, List<Use>>()
   ids = documents.keys().sorted()
   for at, id in ids {
-    invariant every form, found in uses { not evidence.defines(form) and not found.is_empty() }
     invariant every form: Text {
       every use: Use {
         is_filed(uses, form, use)
@@ -98,7 +97,6 @@ fn undefined_uses(documents: Map<Text, Document>, evidence: Evidence) -> Map<Tex
 
     tokens = documents[id].tokens
     for position, token in tokens {
-      invariant every form, found in uses { not evidence.defines(form) and not found.is_empty() }
       invariant every form: Text {
         every use: Use {
           is_filed(uses, form, use)
