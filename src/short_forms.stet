@@ -21,12 +21,17 @@ pub type Shape =
 pub fn standard(token: Str) -> Text {
   claim if is_plain_capitals(token) { result == token }
 
-  parts = unicode.split_where(without_possessive(token), c => c == '.' or is_hyphen(c))
-  joined = unicode.nfc(parts.join(""))
-  prove if is_plain_capitals(token) { without_possessive(token) == token }
-  prove if is_plain_capitals(token) { parts.size == 1 and parts[0] == token }
-  prove if is_plain_capitals(token) { joined == token }
-  without_plural_mark(joined)
+  without_plural_mark(unicode.nfc(without_separators(without_possessive(token))))
+}
+
+fn without_separators(word: Str) -> Text {
+  claim if is_plain_capitals(word) { result == word }
+
+  parts = unicode.split_where(word, c => c == '.' or is_hyphen(c))
+
+  // There's nothing to split such a word at.
+  prove if is_plain_capitals(word) { parts.size == 1 and parts[0] == word }
+  parts.join("")
 }
 
 spec fn is_plain_capitals(token: Str) -> Bool {
