@@ -4,6 +4,9 @@
 - Do digits count among a short form's "letters"? Here they do, so "interleukin 2 (IL-2)" is learned, and "two-factor authentication (2FA)" isn't.
 - If a document defines a short form twice before a use, which definition wins? Here the nearer one does, whatever the surrounding words say.
 - Does a definition later in the same document count? Here it raises that meaning's score, but other evidence can outweigh it.
+- Should variants always merge, even if that sometimes hides a meaning? The rule on variants below falls short where spacing or case decides whether an ending looks like part of a plural: "sales force" and "salesforce", "pulse width" and "pulsewidth", and "object IDs" and "object ids" each stay two meanings. Ignoring such endings everywhere would merge "reset potential" with "rest potential", so here rule 5 comes first.
+- If one token is defined twice, as in "Microsoft (MS (manuscript))", which definition is nearer? Here they tie, and the meaning that's defined more often in the corpus goes first.
+- If a document defines "TNF" and then uses "anti-TNF", which only another document defines, does rule 3 apply? Here it doesn't, since they're two short forms, so the other document's meaning is the only one offered.
 
 ## Rules that must always hold
 1. Every expansion that I'm shown is in a text that I supplied, at the place that its source names.

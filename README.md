@@ -68,14 +68,21 @@ Ranking takes time for each meaning and each definition in the use's own documen
 source.
 
 ## What's proved
-These hold for every call that returns.
-- Every expansion in a ranking is that of one of its sources, and every source is in a document that's in the corpus now. Apart from spaces, the expansion is exactly the tokens at the place that the source names.
-- Every expansion contains its short form's letters in order. Picking out a text's letters, and ignoring their case and accents, is only tested.
-- If a short form's definition was found at or before a use in the same document, the first candidate is the meaning of the nearest such definition. Deciding which short form a token is a use of is only tested.
-- A ranking cites all the definitions of its short form that were found, and no others.
-- Removing a document withdraws all its definitions and no others. A meaning's counts of spellings and of surrounding words are always those of its remaining definitions.
+These hold for every call that returns. A "definition" is one that the package found in a document
+that's in the corpus now.
+- **Expansions are quoted.** Every expansion or variant in a ranking, a list of meanings or the glossary is that of one of its sources. Apart from spaces, it's exactly the tokens at the place that the source names, and the source's short form is the standard spelling of the token at its `position`.
+- **They have the letters.** A defined short form has at least one letter or digit, and each of its expansions contains them all in order. If either text isn't all ASCII, picking out its letters and ignoring their case and accents is only tested.
+- **Earlier definitions win.** If a document defines a short form at or before a use, the first candidate is the meaning of the nearest such definition. Each other meaning that it has defined by then is outranked only by ones that it defines at least as near.
+- **Uses follow the documents.** A token is a use of its standard spelling if that has a definition, so a token that's spelled like a defined one always is. Otherwise it's a use of the evident short form inside it, if it has one. A token of just A to Z and digits is its own standard spelling. Other tokens' standard spellings, and finding "MRI" inside "MRI-guided", are only tested.
+- **Nothing is hidden.** A ranking, a list of meanings and a glossary entry each cite all the definitions of their short form, and no others.
+- **The glossary agrees with the documents.** A form is listed as defined, and only once, just if it has a definition. It's a conflict just if two of those aren't variants of each other. No form is both defined and undefined. The undefined uses are just the tokens that hold an evident short form, where neither that nor the whole token is defined, outside prose in capitals. Recognizing evident forms and such prose is only tested.
+- **Removal is exact.** Removing a document withdraws all its definitions and no others. The counts in a meaning's `variants()` and `vocabulary()` are always those of its remaining definitions.
+
+Two of those rest on tests at run time. The letters are checked on each phrase before it's scored,
+and one that lacks them is passed over. Asking a meaning for its expansion, or for that expansion's
+fit, panics if it has none.
 
 ## What's only tested
-Which definitions are found, their fit, which variants merge, the scores, the order after the first
-candidate, the glossary, tokenizing, that answers don't depend on the order of additions and
-removals, and that no input causes a panic.
+- **Against a model, on generated documents that are added and removed at random** (tests/generated.tests): the scores and their reasons, the 20-token reach, the order of the candidates that aren't defined earlier, the order of the other lists, and that answers don't depend on the order of additions and removals. Those documents have two short forms, with up to eight meanings each.
+- **Against a slow search, on small phrases:** the letter fit.
+- **By examples and generated inputs:** which definitions are found, which variants merge, tokenizing, and that no input causes a panic.

@@ -56,6 +56,7 @@ test "different meanings have different keys" {
     ("multiple sclerosis", "mass spectrometry"),
     ("mass spectrometer", "mass spectrometry"),
     ("control plane", "control plan"),
+    ("reset potential", "rest potential"),
     ("type 1 diabetes", "type 2 diabetes"),
     ("Department of Education", "Department for Education"),
   )
