@@ -235,3 +235,10 @@ test "two sources that share a position keep their order through a removal" {
   expect corpus.remove("a")
   expect corpus.meanings("HR")[0].sources().map(source => source.start) == [0, 5]
 }
+
+test "the Penn Treebank's names for brackets aren't short forms" {
+  var corpus = Corpus()
+  corpus.add("a", ["least", "significant", "bit", "-LRB-", "LSB", "-RRB-", "-LSB-", "1", "-RSB-"])
+  expect corpus.glossary().undefined.map(entry => entry.short_form) == []
+  expect corpus.expand("a", 6).is_empty()
+}
