@@ -190,6 +190,15 @@ pub fn Corpus.glossary(self) -> Glossary {
       and every entry in result.defined { entry.short_form != missing.short_form }
   }
 
+  // Nor is anybody sent to define a bracket or a punctuation mark.
+  claim every form: Text {
+    every use: Use {
+      if result.lists_undefined(form, use) {
+        tokens.kind(@documents[use.document].tokens[use.position]) == :word
+      }
+    }
+  }
+
   glossary.compile(@documents, @evidence)
 }
 

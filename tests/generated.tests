@@ -1,7 +1,7 @@
 // Compares a corpus with a model that reads all its documents again for each answer, through random
 // additions and removals of generated documents.
 
-import abbreviations { Candidate, Corpus, Meaning }
+import abbreviations { Candidate, Corpus, Meaning, tokenize }
 import random
 import ./drafts { Draft, Form, Piece, Written, random_piece }
 
@@ -248,4 +248,28 @@ test "the model holds for forty documents that come and go" {
   expect Form.all.all(form => model.meanings(form).size == 8)
   expect_listings(corpus, model)
   expect_rankings(corpus, model, edit rng)
+}
+
+fn treebank_name(token: Str) -> Text {
+  match token {
+    "(" => "-LRB-"
+    ")" => "-RRB-"
+    "[" => "-LSB-"
+    "]" => "-RSB-"
+    "\{" => "-LCB-"
+    "}" => "-RCB-"
+    else => token
+  }
+}
+
+test "no answer depends on how the brackets are written" (pieces: Pieces) {
+  all = Draft(pieces).texts() + tokenize(". \{lower side band (LSB), red rubber ball [RRB]}")
+  var plain = Corpus(), named = Corpus()
+  plain.add("a", all)
+  named.add("a", all.map(token => treebank_name(token)))
+  for position in 0..all.size {
+    expect named.expand("a", position) == plain.expand("a", position)
+  }
+
+  expect named.glossary() == plain.glossary()
 }
