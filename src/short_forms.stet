@@ -21,6 +21,8 @@ pub type Shape =
 pub fn standard(token: Str) -> Text {
   claim if is_plain_capitals(token) { result == token }
 
+  // Without its hyphens, the bracket "-LSB-" would look like a short form.
+  if kind(token) != :word { return token }
   without_plural_mark(unicode.nfc(without_separators(without_possessive(token))))
 }
 
@@ -58,7 +60,9 @@ fn is_vowel(c: Char) -> Bool { c.lower_ascii() is 'a' | 'e' | 'i' | 'o' | 'u' | 
 // Returns the evident short form in a token, if there is one. It may be hyphenated to ordinary
 // words, as in "MRI-guided" and "anti-TNF".
 pub fn evident_in(token: Str) -> Text? {
-  if not token.chars.any(unicode.is_upper) { return none }
+  claim if result is not none { kind(token) == :word }
+
+  if not token.chars.any(unicode.is_upper) or kind(token) != :word { return none }
   parts = unicode.split_where(token, is_hyphen).filter(part => not is_ordinary_word(part))
   form = standard(parts.join(""))
   if shape(form) == :evident { form } else { none }

@@ -11,6 +11,7 @@ pub fn kind(token: Str) -> Kind {
     "(" | "[" | "（" | "-LRB-" | "-LSB-" => :opening
     ")" | "]" | "）" | "-RRB-" | "-RSB-" => :closing
     "," => :comma
+    "-LCB-" | "-RCB-" => :stop
     _ if token.chars.any(is_letter_or_digit) => :word
     _ if token != "--" and token.chars.all(is_link_char) => :link
     else => :stop
