@@ -242,3 +242,13 @@ test "the Penn Treebank's names for brackets aren't short forms" {
   expect corpus.glossary().undefined.map(entry => entry.short_form) == []
   expect corpus.expand("a", 6).is_empty()
 }
+
+test "a hyphenated token's short form isn't made up from parts that are apart" {
+  corpus = corpus_of([
+    ("a", "N-methyl-D-aspartate, DNS-over-TLS, Suspend-to-RAM, ex-CEO"),
+    ("b", "North Dakota (ND)"),
+  ])
+
+  expect corpus.expand("a", 0).map(candidate => candidate.expansion) == []
+  expect corpus.glossary().undefined.map(entry => entry.short_form) == ["CEO", "DNS", "RAM"]
+}
