@@ -55,3 +55,17 @@ test "however a short form is written, it's a use of the same one" (picks: Capit
     expect evident_in(unicode.lower(spelling)) is none
   }
 }
+
+type Ordinary = anti | guided | over | to | on | ex | co
+
+test "ordinary words are never part of a short form, and never join two into one" (
+  before: List<Ordinary>,
+  between: Ordinary,
+  after: List<Ordinary>,
+) {
+  (written, form) = each(("DNS", "DNS"), ("IL-2", "IL2"), ("hs-CRP", "hsCRP"))
+  middle: List<Text> = [written, between.name, each("TLS", "D", "2", "text")]
+  parts = before.map(word => Text(word.name)) + middle + after.map(word => Text(word.name))
+  expect evident_in(parts.join("-")) == form
+  expect evident_in("N-{between.name}-D") is none
+}
