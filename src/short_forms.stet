@@ -57,20 +57,22 @@ pub fn shape(form: Str) -> Shape? {
 
 fn is_vowel(c: Char) -> Bool { c.lower_ascii() is 'a' | 'e' | 'i' | 'o' | 'u' | 'y' }
 
-// Returns the evident short form in a token, if there is one. It may be hyphenated to ordinary
-// words, as in "MRI-guided" and "anti-TNF".
+// Returns the first evident short form in a token, if there is one. It may be hyphenated to
+// ordinary words, as in "MRI-guided" and "anti-TNF".
 pub fn evident_in(token: Str) -> Text? {
   claim if result is not none { kind(token) == :word }
 
   if not token.chars.any(unicode.is_upper) or kind(token) != :word { return none }
-  parts = unicode.split_where(token, is_hyphen).filter(part => not is_ordinary_word(part))
-  form = standard(parts.join(""))
-  if shape(form) == :evident { form } else { none }
+  parts = unicode.split_where(token, is_hyphen)
+  forms = parts.split_where(part => is_ordinary_word(part)).map(run => standard(run.join("")))
+  forms.first_where(form => shape(form) == :evident)
 }
 
+// Two letters can also be part of a short form, as in "hs-CRP", so they have to be a known word.
 fn is_ordinary_word(part: Str) -> Bool {
   chars = part.char_list()
-  chars.size >= 3 and chars[1..].all(unicode.is_lower)
+  if chars.size < 2 or not chars[1..].all(unicode.is_lower) { return false }
+  chars.size > 2 or is_function_word(part) or part.lower_ascii() is "co" | "de" | "ex" | "re" | "un"
 }
 
 // Whether a token is part of prose that's written in capitals, such as "TERMS OF USE". A function
