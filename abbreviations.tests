@@ -252,3 +252,11 @@ test "a hyphenated token's short form isn't made up from parts that are apart" {
   expect corpus.expand("a", 0).map(candidate => candidate.expansion) == []
   expect corpus.glossary().undefined.map(entry => entry.short_form) == ["CEO", "DNS", "RAM"]
 }
+
+test "another document can't take a hyphenated use away from an earlier definition" {
+  var corpus = corpus_of([("a", "multiple sclerosis (MS) and ex-MS")])
+  expect corpus.expand("a", 6)[0].expansion == "multiple sclerosis"
+
+  corpus.add("b", tokenize("exact mass spectrometry (exMS)"))
+  expect corpus.expand("a", 6)[0].expansion == "multiple sclerosis"
+}
