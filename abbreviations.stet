@@ -145,6 +145,19 @@ pub fn Corpus.expand(self, id: Str, position: Int) -> List<Candidate> fails UseE
     }
   }
 
+  // No other document can change that for a form inside a token, such as the "TNF" in "anti-TNF".
+  claim if succeeds and @documents.get(id) is some(text) {
+    every source in text.definitions {
+      if source.position <= position
+          and short_forms.evident_in(text.tokens[position]) == source.short_form
+          and text.definitions.all(
+            own => own.short_form != short_forms.standard(text.tokens[position])
+          ) {
+        ranking.leads_with_earlier(result, text.definitions, source.position, position)
+      }
+    }
+  }
+
   // Earlier definitions come first all the way down the ranking, and not just at its top.
   claim if succeeds and @documents.get(id) is some(text) {
     ranking.puts_earlier_first(result, text.definitions, position)
