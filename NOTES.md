@@ -6,7 +6,7 @@
 - Does a definition later in the same document count? Here it raises that meaning's score, but other evidence can outweigh it.
 - Should variants always merge, even if that sometimes hides a meaning? The rule on variants below falls short where spacing or case decides whether an ending looks like part of a plural: "sales force" and "salesforce", "pulse width" and "pulsewidth", and "object IDs" and "object ids" each stay two meanings. Ignoring such endings everywhere would merge "reset potential" with "rest potential", so here rule 5 comes first.
 - If one token is defined twice, as in "Microsoft (MS (manuscript))", which definition is nearer? Here they tie, and the meaning that's defined more often in the corpus goes first.
-- If a document defines "TNF" and then uses "anti-TNF", which only another document defines, does rule 3 apply? Here it doesn't, since they're two short forms, so the other document's meaning is the only one offered.
+- If a document defines "TNF" and then uses "anti-TNF", which only another document defines, should that other meaning be offered too? Here rule 3 makes it a use of "TNF", and a ranking covers one short form, so it isn't.
 
 ## Rules that must always hold
 1. Every expansion that I'm shown is in a text that I supplied, at the place that its source names.
@@ -19,7 +19,7 @@
 ## Other rules
 - A short form is one token of 2 to 12 characters, with at least one letter. It may have digits, "&" and "/".
 - Periods, hyphens, a plural s and a possessive don't change which short form a token is. Case does, so "WHO" isn't "who".
-- "MRI-guided" and "anti-TNF" are uses of "MRI" and "TNF", unless the whole token has a definition. A token is a use of one form at most, so "DNS-over-TLS" is one of "DNS".
+- "MRI-guided" and "anti-TNF" are uses of "MRI" and "TNF", unless the whole token has a definition. Another document's definition of the whole doesn't count once this one has defined the part. A token is a use of one form at most, so "DNS-over-TLS" is one of "DNS".
 - Expansions are one meaning if they differ only in case, accents, spacing, punctuation, regular plurals, possessives, or "&" for "and".
 - Round and square brackets both make definitions, as do the Penn Treebank's names for them.
 - An expansion doesn't cross a bracket, or punctuation that ends a clause. It may have commas.

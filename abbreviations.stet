@@ -123,7 +123,7 @@ pub fn Corpus.expand(self, id: Str, position: Int) -> List<Candidate> fails UseE
   claim succeeds == (@documents.get(id) is some(text) and 0 <= position < text.tokens.size)
 
   claim if succeeds and @documents.get(id) is some(text) {
-    @is_full_answer(result, @evidence.form_of(text.tokens[position]))
+    @is_full_answer(result, @form_at(text, position))
   }
 
   // An earlier definition in the same document only loses to a nearer one.
@@ -164,10 +164,27 @@ pub fn Corpus.expand(self, id: Str, position: Int) -> List<Candidate> fails UseE
   }
 
   text = @documents.get(id) else fail :no_such_document(id)
-  token = text.tokens.get(position) else fail :no_such_token(position)
-  form = @evidence.form_of(token)
+  if not (0 <= position < text.tokens.size) { fail :no_such_token(position) }
+  form = @form_at(text, position)
   surrounding = context.around(text.tokens, position, position + 1, form)
   ranking.rank(form, @evidence.meanings(form), surrounding, text.definitions, position)
+}
+
+// Returns the short form that a document's token is a use of. Once the document has defined "TNF",
+// its "anti-TNF" is a use of that, unless it defines the whole token too.
+fn Corpus.form_at(self, text: Document, position: Size) -> Text {
+  require position < text.tokens.size
+  claim result == @evidence.form_of(text.tokens[position])
+    or (short_forms.evident_in(text.tokens[position]) == result
+      and text.definitions.any(own => own.short_form == result and own.position <= position))
+
+  token = text.tokens[position]
+  form = @evidence.form_of(token)
+  part = short_forms.evident_in(token) else return form
+  if part == form or text.definitions.any(own => own.short_form == form) { return form }
+  is_defined_earlier =
+    text.definitions.any(own => own.short_form == part and own.position <= position)
+  if is_defined_earlier { part } else { form }
 }
 
 // Ranks the meanings of a short form that's used outside the corpus, as in a search query.

@@ -207,14 +207,17 @@ test "a token that's too long for a short form is passed over, however well it l
 }
 
 test "a hyphenated token is a use of its part, except while the whole of it is defined" {
-  var corpus = corpus_of([("a", "tumor necrosis factor (TNF) and anti-TNF")])
+  var corpus = corpus_of([("a", "tumor necrosis factor (TNF) and anti-TNF"), ("c", "anti-TNF")])
   before = copy corpus
+  expect corpus.expand("c", 0).map(found => found.expansion) == ["tumor necrosis factor"]
   expect corpus.expand("a", 7).map(found => found.expansion) == ["tumor necrosis factor"]
 
   corpus.add("b", tokenize("another new trial in tumor necrosis factor (anti-TNF)"))
-  expect corpus.expand("a", 7)[0].meaning.sources().map(source => source.document) == ["b"]
+  expect corpus.expand("c", 0)[0].meaning.sources().map(source => source.document) == ["b"]
+  expect corpus.expand("a", 7) == before.expand("a", 7)
 
   expect corpus.remove("b")
+  expect corpus.expand("c", 0) == before.expand("c", 0)
   expect corpus.expand("a", 7) == before.expand("a", 7) and corpus.glossary() == before.glossary()
 }
 
@@ -259,4 +262,9 @@ test "another document can't take a hyphenated use away from an earlier definiti
 
   corpus.add("b", tokenize("exact mass spectrometry (exMS)"))
   expect corpus.expand("a", 6)[0].expansion == "multiple sclerosis"
+}
+
+test "a document that defines both a token and its part means the whole token" {
+  corpus = corpus_of([("a", "exact mass spectrometry (exMS), multiple sclerosis (MS), ex-MS")])
+  expect corpus.expand("a", 13).map(found => found.expansion) == ["exact mass spectrometry"]
 }
