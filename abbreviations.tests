@@ -268,3 +268,16 @@ test "a document that defines both a token and its part means the whole token" {
   corpus = corpus_of([("a", "exact mass spectrometry (exMS), multiple sclerosis (MS), ex-MS")])
   expect corpus.expand("a", 13).map(found => found.expansion) == ["exact mass spectrometry"]
 }
+
+test "a possessive changes neither a meaning nor its fit, whatever follows it" {
+  text = each(
+    "‘Alzheimer’s’ type dementia (ATD)",
+    "Alzheimer's-type dementia (ATD)",
+    "Alzheimer ' s type dementia (ATD)",
+  )
+  corpus = corpus_of([("a", "Alzheimer type dementia (ATD)"), ("b", text)])
+  expect corpus.meanings("ATD").map(found => found.sources().map(source => source.fit))
+    == [[100, 100]]
+}
+
+expect corpus_of([("a", "heart rate (HR)")]).expansions("HRs'") == ["heart rate"]
