@@ -84,3 +84,17 @@ test "any text can be aligned without a panic" (short_form: Text, phrase: Text) 
     phrase,
   )
 }
+
+test "a possessive changes neither the fit nor the words, before any punctuation" {
+  ending = each("'s", "’s", "'S", "’S", "'", "’")
+  marks = " -–,/&+'’\"”»".char_list()
+  for first in marks {
+    for second in marks {
+      // An apostrophe between two letters is inside a word.
+      if first is '\'' | '’' and second is '\'' | '’' { continue }
+      phrase = "Moody{ending}{first}{second}credit rating{ending}{first}"
+      expect fit("MCR", phrase) == 100 and fit("MSCR", phrase) is none
+      expect words.plain_words(phrase) == ["moody", "credit", "rating"]
+    }
+  }
+}

@@ -44,7 +44,7 @@ test "however a short form is written, it's a use of the same one" (picks: Capit
   capitals = picks.map(pick => "{alphabet[pick]}")
   form = capitals.join("")
   for spelling in [form, capitals.join(".") + ".", capitals.join("-"), capitals.join("\u{2011}")] {
-    for ending in ["", "s", "'s", "’s", "'S", "’S"] {
+    for ending in ["", "s", "'s", "’s", "'S", "’S", "s'", "s’"] {
       expect standard("{spelling}{ending}") == form
       expect evident_in("{spelling}{ending}") == form
       expect evident_in("anti-{spelling}{ending}") == form
