@@ -2,7 +2,7 @@
 
 import unicode
 import ./short_forms
-import ./words { ascii_letters, is_all_ascii, is_word_char, letters, without_possessive, word_set }
+import ./words { ascii_letters, bare_words, is_all_ascii, letters, word_set }
 
 pub const perfect_fit = 100
 
@@ -76,7 +76,7 @@ type Part { letters: List<Char>, word: Int, is_free_to_skip: Bool }
 fn word_parts(phrase: Str) -> List<Part> {
   var parts = List<Part>()
   for word, spelling in phrase.words().list() {
-    for piece in split_word(without_possessive(spelling)) {
+    for piece in bare_words(spelling).flat_map(bare => split_word(bare)) {
       part = Part {
         letters: letters(piece),
         word,
@@ -90,15 +90,14 @@ fn word_parts(phrase: Str) -> List<Part> {
   parts
 }
 
-// Splits at punctuation, before a capital that follows a small letter, and around a number.
+// Splits before a capital that follows a small letter, and around a number.
 fn split_word(word: Str) -> List<Text> {
   var pieces = List<Text>(), piece = "", previous: Char = ' '
   for c in word.chars {
-    is_new_piece = not is_word_char(previous)
-      or (unicode.is_lower(previous) and unicode.is_upper(c))
+    is_new_piece = (unicode.is_lower(previous) and unicode.is_upper(c))
       or unicode.is_digit(previous) != unicode.is_digit(c)
     if is_new_piece { pieces.push(replace(edit piece, "")) }
-    if is_word_char(c) { piece.push_char(c) }
+    piece.push_char(c)
     previous = c
   }
 

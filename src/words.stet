@@ -12,7 +12,7 @@ const function_words: Set<Text> = word_set("""
   you your
   """)
 
-const possessive_endings: List<Text> = ["'s", "’s", "'S", "’S"]
+const possessive_endings: List<Text> = ["'s", "’s", "'S", "’S", "'", "’"]
 
 // After one of these, an English plural adds "es".
 const hissing_endings: List<Text> = ["s", "x", "z", "ch", "sh"]
@@ -37,8 +37,10 @@ pub fn is_word_char(c: Char) -> Bool {
   is_letter_or_digit(c) or unicode.category(c) is :nonspacing_mark | :spacing_mark
 }
 
+fn is_apostrophe(c: Char) -> Bool { c is '\'' | '’' }
+
 // An apostrophe doesn't end a word, so that a possessive can still be found at the word's end.
-fn ends_word(c: Char) -> Bool { not is_word_char(c) and c is not '\'' | '’' }
+fn ends_word(c: Char) -> Bool { not (is_word_char(c) or is_apostrophe(c)) }
 
 // Returns the letters and digits of a text, in lower case and without accents.
 pub fn letters(text: Str) -> List<Char> {
@@ -78,18 +80,25 @@ pub fn without_plural_mark(word: Str) -> Str {
   if unicode.is_upper(last) or unicode.is_digit(last) { root } else { word }
 }
 
-// Returns the words of a text, in lower case and without accents or possessive endings. A hyphen or
-// any other punctuation ends a word.
-pub fn plain_words(text: Str) -> List<Text> {
+// Returns the words of a text, without possessive endings. A hyphen or any other punctuation ends a
+// word.
+pub fn bare_words(text: Str) -> List<Text> {
   var found = List<Text>()
   for chunk in unicode.split_where(text, ends_word) {
-    for part in unicode.split_where(without_possessive(chunk), c => not is_word_char(c)) {
-      word = text_search.fold(without_plural_mark(part))
-      if not word.is_empty() { found.push(word) }
+    (unquoted, _) = unicode.split_suffix_where(chunk, is_apostrophe)
+    for word in unicode.split_where(without_possessive(unquoted), is_apostrophe) {
+      found.push(word)
     }
   }
 
   found
+}
+
+// Returns those words in lower case and without accents.
+pub fn plain_words(text: Str) -> List<Text> {
+  bare_words(text)
+    .map(word => text_search.fold(without_plural_mark(word)))
+    .filter(word => not word.is_empty())
 }
 
 // Returns the singular of a regular English plural, or else the word itself. Spelling can't tell
