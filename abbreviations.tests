@@ -281,3 +281,10 @@ test "a possessive changes neither a meaning nor its fit, whatever follows it" {
 }
 
 expect corpus_of([("a", "heart rate (HR)")]).expansions("HRs'") == ["heart rate"]
+
+test "a plural in -es is the same surrounding word as its singular" {
+  corpus = corpus_of([("a", "main store (MS)"), ("b", "metal signal (MS) processes viruses")])
+  expect corpus.expand_among("MS", [each("process", "virus")])[0].expansion == "metal signal"
+  expect corpus.meanings("MS")[1].vocabulary().map(entry => entry.0)
+    == ["metal", "process", "signal", "virus"]
+}
