@@ -63,3 +63,45 @@ test "different meanings have different keys" {
 
   expect variant_key(one) != variant_key(other)
 }
+
+// Every way to spell a regular plural, with the nouns that look like another kind.
+const nouns: List<(Text, Text)> = [
+  ("unit", "units"),
+  ("rate", "rates"),
+  ("key", "keys"),
+  ("area", "areas"),
+  ("ratio", "ratios"),
+  ("study", "studies"),
+  ("cookie", "cookies"),
+  ("tie", "ties"),
+  ("series", "series"),
+  ("process", "processes"),
+  ("box", "boxes"),
+  ("hash", "hashes"),
+  ("buzz", "buzzes"),
+  ("size", "sizes"),
+  ("match", "matches"),
+  ("cache", "caches"),
+  ("pulse", "pulses"),
+  ("base", "bases"),
+  ("noise", "noises"),
+  ("use", "uses"),
+  ("cause", "causes"),
+  ("abuse", "abuses"),
+  ("bus", "buses"),
+  ("virus", "viruses"),
+  ("menu", "menus"),
+  ("bureau", "bureaus"),
+  ("wiki", "wikis"),
+  ("gas", "gases"),
+  ("ligase", "ligases"),
+  ("lens", "lenses"),
+  ("bias", "biases"),
+  ("phobia", "phobias"),
+  ("echo", "echoes"),
+  ("shoe", "shoes"),
+]
+
+test "a noun and its plural have the noun as their singular" {
+  for (one, many) in nouns { expect (singular(one), singular(many)) == (one, one) }
+}
