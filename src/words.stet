@@ -17,6 +17,17 @@ const possessive_endings: List<Text> = ["'s", "’s", "'S", "’S", "'", "’"]
 // After one of these, an English plural adds "es".
 const hissing_endings: List<Text> = ["s", "x", "z", "ch", "sh"]
 
+const singular_endings: List<Text> = ["ss", "us", "is"]
+const es_endings: List<Text> = ["sses", "xes", "zzes", "ches", "shes", "oes"]
+
+// Common nouns whose endings suggest the wrong singular. They count at the end of a compound too.
+const misleading_nouns: List<Text> = word_set("""
+  abuse alias apparatus atlas avalanche bias bonus bureau bus cache calorie campus canvas census
+  cookie diabetes emoji fetus focus gas headache iris lens ligase menu movie niche pancreas phobia
+  plateau plus series shoe sinus species status virus wiki zombie
+  """)
+  .keys()
+
 pub fn word_set(text: Str) -> Set<Text> {
   var set = Set<Text>()
   for word in text.words() { set.add(word) }
@@ -101,12 +112,24 @@ pub fn plain_words(text: Str) -> List<Text> {
     .filter(word => not word.is_empty())
 }
 
-// Returns the singular of a regular English plural, or else the word itself. Spelling can't tell
-// "viruses" from "diseases", so both keep their last e.
+// Returns the singular of a regular English plural, or else the word itself. It's a guess, since
+// spelling can't tell "viruses" from "causes".
 pub fn singular(word: Str) -> Text {
-  if word.size <= 3 or ["ss", "us", "is"].any(ending => word.ends_with(ending)) { return word }
+  if word.size <= 3 or not word.ends_with("s") { return word }
+  for ending in ["s", "", "es"] {
+    if word.strip_suffix(ending) is some(root) and ends_with_any(root, misleading_nouns) {
+      return root
+    }
+  }
+
+  if ends_with_any(word, singular_endings) { return word }
   if word.size > 4 and word.strip_suffix("ies") is some(root) { return "{root}y" }
+  if word.size > 4 and ends_with_any(word, es_endings) { return word.trim_suffix("es") }
   word.trim_suffix("s")
+}
+
+fn ends_with_any(word: Str, endings: [Text]) -> Bool {
+  endings.any(ending => word.ends_with(ending))
 }
 
 // Returns a key that a word shares with its plural. It needn't be a word itself.
