@@ -288,3 +288,18 @@ test "a plural in -es is the same surrounding word as its singular" {
   expect corpus.meanings("MS")[1].vocabulary().map(entry => entry.0)
     == ["metal", "process", "signal", "virus"]
 }
+
+test "spacing, case or a plural doesn't make a conflict" {
+  text = each(
+    "pulse width (PW), pulsewidth (PW)",
+    "base pair (bp), basepairs (bp)",
+    "follow-up (FU), follow-ups (FUs)",
+    "object IDs (OIDs), object ids (OIDs)",
+    "guest OS (GOS), guest OSes (GOSes)",
+  )
+
+  expect corpus_of([("a", text)])
+      .glossary().defined
+      .map(entry => entry.meanings.map(found => found.source_count()))
+    == [[2]]
+}
