@@ -57,6 +57,8 @@ test "different meanings have different keys" {
     ("mass spectrometer", "mass spectrometry"),
     ("control plane", "control plan"),
     ("reset potential", "rest potential"),
+    ("lapse rate", "lap rate"),
+    ("time lapse", "time lap"),
     ("type 1 diabetes", "type 2 diabetes"),
     ("Department of Education", "Department for Education"),
   )
@@ -104,4 +106,28 @@ const nouns: List<(Text, Text)> = [
 
 test "a noun and its plural have the noun as their singular" {
   for (one, many) in nouns { expect (singular(one), singular(many)) == (one, one) }
+}
+
+// Spelling only shows that these are plurals if they end a phrase.
+const last_nouns: List<(Text, Text)> = [
+  ("up", "ups"),
+  ("ID", "IDs"),
+  ("CPU", "CPUs"),
+  ("API", "APIs"),
+  ("cactus", "cactuses"),
+  ("trie", "tries"),
+  ("canoe", "canoes"),
+]
+
+test "phrases have the same key just if they have the same nouns, however they're written" {
+  var keys = Set<Text>()
+  for (first, firsts) in nouns {
+    for (last, lasts) in nouns + last_nouns {
+      key = variant_key("{first} {last}")
+      expect keys.add(key)
+      for phrase in ["{first}{last}", "{first}{lasts}", "{first}-{lasts}", "{firsts} {last}"] {
+        expect variant_key(phrase) == key and variant_key(phrase.upper_ascii()) == key
+      }
+    }
+  }
 }
