@@ -4,7 +4,7 @@
 - Do digits count among a short form's "letters"? Here they do, so "interleukin 2 (IL-2)" is learned, and "two-factor authentication (2FA)" isn't.
 - If a document defines a short form twice before a use, which definition wins? Here the nearer one does, whatever the surrounding words say.
 - Does a definition later in the same document count? Here it raises that meaning's score, but other evidence can outweigh it.
-- Should variants always merge, even if that sometimes hides a meaning? The rule on variants below falls short where spacing or case decides whether an ending looks like part of a plural: "sales force" and "salesforce", "pulse width" and "pulsewidth", and "object IDs" and "object ids" each stay two meanings. Ignoring such endings everywhere would merge "reset potential" with "rest potential", so here rule 5 comes first.
+- Should variants always merge, even if that sometimes hides a meaning? The rule on variants below can fail for a plural before the last word: "sales force" and "salesforce" stay two meanings, as do "IDs list" and "ids list". Ignoring such endings everywhere would merge "reset potential" with "rest potential", so here rule 5 comes first. It cuts the other way too: "news service" looks like a plural of "new service", so they're one meaning.
 - If one token is defined twice, as in "Microsoft (MS (manuscript))", which definition is nearer? Here they tie, and the meaning that's defined more often in the corpus goes first.
 - If a document defines "TNF" and then uses "anti-TNF", which only another document defines, should that other meaning be offered too? Here rule 3 makes it a use of "TNF", and a ranking covers one short form, so it isn't.
 
@@ -18,7 +18,7 @@
 
 ## Other rules
 - A short form is one token of 2 to 12 characters, with at least one letter. It may have digits, "&" and "/".
-- Periods, hyphens, a plural s and a possessive don't change which short form a token is. Case does, so "WHO" isn't "who".
+- Periods, hyphens, a plural s, the es of "OSes" and a possessive don't change which short form a token is. Case does, so "WHO" isn't "who".
 - "MRI-guided" and "anti-TNF" are uses of "MRI" and "TNF", unless the whole token has a definition. Another document's definition of the whole doesn't count once this one has defined the part. A token is a use of one form at most, so "DNS-over-TLS" is one of "DNS".
 - Expansions are one meaning if they differ only in case, accents, spacing, punctuation, regular plurals, possessives, or "&" for "and".
 - Round and square brackets both make definitions, as do the Penn Treebank's names for them.

@@ -14,11 +14,14 @@ const function_words: Set<Text> = word_set("""
 
 const possessive_endings: List<Text> = ["'s", "’s", "'S", "’S", "'", "’"]
 
-// After one of these, an English plural adds "es".
-const hissing_endings: List<Text> = ["s", "x", "z", "ch", "sh"]
+// After one of these, an English plural may add "es".
+const endings_before_es: List<Text> = ["s", "x", "z", "ch", "sh", "o"]
 
-const singular_endings: List<Text> = ["ss", "us", "is"]
+// A plural that ends like this has most likely done so.
 const es_endings: List<Text> = ["sses", "xes", "zzes", "ches", "shes", "oes"]
+
+// A word that ends like this is seldom a plural.
+const singular_endings: List<Text> = ["ss", "us", "is"]
 
 // Common nouns whose endings suggest the wrong singular. They count at the end of a compound too.
 const misleading_nouns: List<Text> = word_set("""
@@ -84,9 +87,10 @@ pub fn without_possessive(word: Str) -> Str {
   word
 }
 
-// Drops the s from the plural of a short form, such as "IDs" or "MP3s".
+// Drops the ending from the plural of a short form, such as "IDs", "MP3s" or "OSes".
 pub fn without_plural_mark(word: Str) -> Str {
   root = word.strip_suffix("s") else return word
+  if root.bytes is [.., 'A'..='Z', 'S' | 'X' | 'Z', 'e'] { return root.trim_suffix("e") }
   [_, .., last] = root.char_list() else return word
   if unicode.is_upper(last) or unicode.is_digit(last) { root } else { word }
 }
@@ -132,19 +136,27 @@ fn ends_with_any(word: Str, endings: [Text]) -> Bool {
   endings.any(ending => word.ends_with(ending))
 }
 
-// Returns a key that a word shares with its plural. It needn't be a word itself.
+// Returns a key that a word shares with its plural. It needn't be a word itself, so unlike
+// `singular` it doesn't have to guess.
 fn stem(word: Str) -> Text {
-  one = singular(word)
-  if one.size > 3 and one.strip_suffix("ie") is some(root) { return "{root}y" }
-  if one.strip_suffix("e") is some(root) and hissing_endings.any(end => root.ends_with(end)) {
-    return root
+  one = if word.ends_with("ss") { word } else { word.trim_suffix("s") }
+  if one.strip_suffix("ie") is some(root) { return "{root}y" }
+  root = one.strip_suffix("e") else return one
+
+  // A singular such as "virus" or "lens" has lost its s above, so its plural has to as well.
+  if root.ends_with("us") or root.ends_with("is") or ends_with_any(root, misleading_nouns) {
+    return root.trim_suffix("s")
   }
 
-  one
+  if ends_with_any(root, endings_before_es) { root } else { one }
 }
 
 // Two expansions are trivial variants of each other if they have the same key. It ignores case,
 // accents, spacing, punctuation, plurals, possessives, and "&" in place of "and".
 pub fn variant_key(expansion: Str) -> Text {
-  plain_words(expansion.replace("&", " and ")).map(word => stem(word)).join("")
+  var parts = plain_words(expansion.replace("&", " and "))
+  last = parts.pop() else return ""
+
+  // Only the end is stemmed, or "pulse width" would lose an e that "pulsewidth" keeps.
+  stem(parts.map(word => singular(word)).join("") + last)
 }
