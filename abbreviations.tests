@@ -303,3 +303,8 @@ test "spacing, case or a plural doesn't make a conflict" {
       .map(entry => entry.meanings.map(found => found.source_count()))
     == [[2]]
 }
+
+test "other documents' C doesn't replace my C++" {
+  corpus = corpus_of([("a", "C++ compiler (CC)"), ("b", "C compiler (CC), C compiler (CC)")])
+  expect corpus.expand("a", 5).map(found => found.expansion) == ["C++ compiler", "C compiler"]
+}
