@@ -1,3 +1,5 @@
+import ./tokens
+
 expect letters("É.U.-2") == ['e', 'u', '2']
 expect letters("E\u{301}U") == ['e', 'u']
 expect letters("(&)").is_empty()
@@ -128,6 +130,17 @@ test "phrases have the same key just if they have the same nouns, however they'r
       for phrase in ["{first}{last}", "{first}{lasts}", "{first}-{lasts}", "{firsts} {last}"] {
         expect variant_key(phrase) == key and variant_key(phrase.upper_ascii()) == key
       }
+    }
+  }
+}
+
+test "no symbol that an expansion can run across is ignored, as punctuation is" {
+  for code in 0..0x2_0000 {
+    c = Char.of(u32(code)) else continue
+    if unicode.category(c) is :math_symbol | :currency_symbol | :other_symbol
+        and tokens.kind("{c}") != :stop {
+      phrases: List<Text> = ["C cell", "C{c} cell", "C{c}{c} cell"]
+      expect Set.of(phrases.map(phrase => variant_key(phrase))).size == 3
     }
   }
 }
