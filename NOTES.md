@@ -20,7 +20,7 @@
 - A short form is one token of 2 to 12 characters, with at least one letter. It may have digits, "&" and "/".
 - Periods, hyphens, a plural s, the es of "OSes" and a possessive don't change which short form a token is. Case does, so "WHO" isn't "who".
 - "MRI-guided" and "anti-TNF" are uses of "MRI" and "TNF", unless the whole token has a definition. Another document's definition of the whole doesn't count once this one has defined the part. A token is a use of one form at most, so "DNS-over-TLS" is one of "DNS".
-- Expansions are one meaning if they differ only in case, accents, spacing, punctuation, regular plurals, possessives, or "&" for "and".
+- Expansions are one meaning if they differ only in case, accents, spacing, punctuation, regular plurals, possessives, or "&" for "and". A plus sign isn't punctuation, so "C++" isn't "C".
 - Round and square brackets both make definitions, as do the Penn Treebank's names for them.
 - An expansion doesn't cross a bracket, or punctuation that ends a clause. It may have commas.
 - A word that gives letters to a short form has to give its initial, or the x of "ex". The first and last words have to give some.

@@ -73,7 +73,9 @@ spec fn unspaced(bytes: [u8]) -> [u8] { bytes.filter(byte => byte != ' ') }
 
 fn has_space_between(left: Str, right: Str) -> Bool {
   if left is "'" | "’" and right == "s" { return false }
-  not (is_joiner(left) or is_joiner(right) or right is "," | "'" | "’" | "'s" | "’s" | "'S" | "’S")
+  not (is_joiner(left)
+    or is_joiner(right)
+    or right is "," | "+" | "'" | "’" | "'s" | "’s" | "'S" | "’S")
 }
 
 fn is_joiner(token: Str) -> Bool {

@@ -152,9 +152,10 @@ fn stem(word: Str) -> Text {
 }
 
 // Two expansions are trivial variants of each other if they have the same key. It ignores case,
-// accents, spacing, punctuation, plurals, possessives, and "&" in place of "and".
+// accents, spacing, punctuation, plurals, possessives, and "&" in place of "and". A plus sign isn't
+// punctuation, since "C++" isn't "C".
 pub fn variant_key(expansion: Str) -> Text {
-  var parts = plain_words(expansion.replace("&", " and "))
+  var parts = plain_words(expansion.replace("&", " and ").replace("+", " plus "))
   last = parts.pop() else return ""
 
   // Only the end is stemmed, or "pulse width" would lose an e that "pulsewidth" keeps.
