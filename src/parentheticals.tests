@@ -102,3 +102,5 @@ test "every kind of bracket makes a definition" {
   (opening, closing) = each(("[", "]"), ("（", "）"), ("-LRB-", "-RRB-"), ("-LSB-", "-RSB-"))
   expect found_in(["heart", "rate", opening, "HR", closing]) == ["HR = heart rate"]
 }
+
+expect pairs("М.Г.У. (Московский государственный университет)").size == 1
