@@ -1,3 +1,5 @@
+import unicode
+
 expect tokenize("").is_empty()
 
 expect tokenize("T-cell receptors (TCRs), too.")
@@ -21,4 +23,15 @@ test "tokenizing loses nothing but the spaces" (text: Text) {
   tokens = tokenize(text)
   expect tokens.join("").char_list() == text.char_list().filter(c => not c.is_space())
   expect not tokens.has("")
+}
+
+test "a dotted short form is one token, in any alphabet and however its accents are typed" {
+  for code in 0..0x2_0000 {
+    c = Char.of(u32(code)) else continue
+    if not unicode.is_upper(c) { continue }
+    for letter in [Text("{c}"), unicode.nfd("{c}")] {
+      expect tokenize("{letter}.{letter}. (").size == 2
+      expect tokenize("{letter}.{letter}{letter}.").last() == "."
+    }
+  }
 }
