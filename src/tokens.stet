@@ -1,5 +1,6 @@
 // Splits text into tokens, tells what kind each one is, and joins them again.
 
+import unicode
 import ./words { is_letter_or_digit, is_word_char }
 
 // A stop ends a clause. A link, such as a hyphen, can stand inside an expansion.
@@ -53,7 +54,10 @@ fn continues_word(word: Str, c: Char, next: Char?) -> Bool {
   }
 
   (_, after_period) = word.cut_last('.')
-  c == '.' and after_period is some(last) and last.size == 1 and last[0].is_letter()
+  c == '.'
+    and after_period is some(last)
+    and last.char_list().filter(is_letter_or_digit) is [initial]
+    and unicode.is_letter(initial)
 }
 
 // Joins tokens with spaces, except where writing has none, as around a hyphen.

@@ -1,5 +1,3 @@
-import unicode
-
 expect tokenize("").is_empty()
 
 expect tokenize("T-cell receptors (TCRs), too.")
@@ -28,7 +26,7 @@ test "tokenizing loses nothing but the spaces" (text: Text) {
 test "a dotted short form is one token, in any alphabet and however its accents are typed" {
   for code in 0..0x2_0000 {
     c = Char.of(u32(code)) else continue
-    if not unicode.is_upper(c) { continue }
+    if unicode.category(c) != :uppercase_letter { continue }
     for letter in [Text("{c}"), unicode.nfd("{c}")] {
       expect tokenize("{letter}.{letter}. (").size == 2
       expect tokenize("{letter}.{letter}{letter}.").last() == "."
