@@ -104,3 +104,8 @@ test "every kind of bracket makes a definition" {
 }
 
 expect pairs("М.Г.У. (Московский государственный университет)").size == 1
+
+expect pairs("Food and Drug Administration (hereafter, FDA)")
+  == ["FDA = Food and Drug Administration"]
+
+expect pairs("also known as (aka)") == ["aka = also known as"]
