@@ -109,3 +109,12 @@ expect pairs("Food and Drug Administration (hereafter, FDA)")
   == ["FDA = Food and Drug Administration"]
 
 expect pairs("also known as (aka)") == ["aka = also known as"]
+
+test "every lead-in works both ways round, with or without a comma or a remark" {
+  comma = each("", ",")
+  remark = each("", ", see below", "; 1999")
+  for word in lead_ins {
+    expect pairs("blood pressure ({word}{comma} BP{remark})") == ["BP = blood pressure"]
+    expect pairs("BP ({word}{comma} blood pressure{remark})") == ["BP = blood pressure"]
+  }
+}
