@@ -52,9 +52,7 @@ fn ends_clause(token: Str) -> Bool { kind(token) is :opening | :closing | :stop 
 fn short_form_inside(tokens: [Text], opening: Size, end: Size) -> Pairing? {
   claim if result is some(found) { found.is_quoted_from(tokens) }
 
-  remark = opening + (tokens[opening..end].find(",") else { end - opening })
-  [position] = word_positions(tokens, opening, remark).filter(at => not lead_ins.has(tokens[at]))
-    else return none
+  position = try lone_word(tokens, opening, end)
   clause = (tokens[..opening].find_last_where(token => ends_clause(token)) else -1) + 1
   nearby = word_positions(tokens, clause, opening)
   if best_ending_with(tokens, position, nearby) is some(found) { return found }
@@ -64,6 +62,15 @@ fn short_form_inside(tokens: [Text], opening: Size, end: Size) -> Pairing? {
   if nearby.is_empty() { return none }
   earlier = try best_ending_with(tokens, position, nearby[..nearby.size - 1])
   if earlier.fit == perfect_fit { earlier } else { none }
+}
+
+// Returns the position of the only word in start..end, apart from lead-ins and a remark after it.
+fn lone_word(tokens: [Text], start: Size, end: Size) -> Size? {
+  inside = word_positions(tokens, start, end)
+  if inside is [only] { return only }
+  others = inside.filter(at => not lead_ins.has(tokens[at]))
+  if others is [first, second, ..] and not tokens[first..second].has(",") { return none }
+  others.first()
 }
 
 // Returns the best expansion that ends with the last of these words.
