@@ -118,3 +118,5 @@ test "every lead-in works both ways round, with or without a comma or a remark" 
     expect pairs("BP ({word}{comma} blood pressure{remark})") == ["BP = blood pressure"]
   }
 }
+
+expect pairs("gas analyzer (GA)") == ["GA = gas analyzer"]
