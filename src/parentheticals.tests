@@ -120,3 +120,10 @@ test "every lead-in works both ways round, with or without a comma or a remark" 
 }
 
 expect pairs("gas analyzer (GA)") == ["GA = gas analyzer"]
+
+test "a plural repeats its short form, and a singular that ends in s doesn't" {
+  (word, count) =
+    each(("bus", 1), ("bias", 1), ("lens", 1), ("iris", 1), ("ids", 0), ("cpus", 0), ("maps", 0))
+  form = word.trim_suffix("s").upper_ascii()
+  expect pairs("{word} {form.last_bytes(1)}xx ({form})").size == count
+}
