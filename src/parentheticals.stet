@@ -3,7 +3,7 @@
 import ./alignment { Fit, has_letters_of, perfect_fit }
 import ./short_forms
 import ./tokens { kind, spell }
-import ./words { plain_words, variant_key, word_set }
+import ./words { is_plural_of, plain_words, word_set }
 
 // Below this, letters line up by chance about as often as by design.
 const min_fit = 55
@@ -148,7 +148,7 @@ fn pair(tokens: [Text], position: Size, start: Size, end: Size) -> Pairing? {
 fn repeats_short_form(expansion: Str, form: Str) -> Bool {
   own = plain_words(form).join("")
   parts = plain_words(expansion)
-  (parts + [parts.join("")]).any(part => part == own or part == "{own}s")
+  (parts + [parts.join("")]).any(part => part == own or is_plural_of(part, own))
 }
 
 table needed_fit(shape: short_forms.Shape) -> Fit {

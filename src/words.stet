@@ -132,6 +132,11 @@ pub fn singular(word: Str) -> Text {
   word.trim_suffix("s")
 }
 
+// Whether a word is another with a plural s, as "cpus" is and "gas" isn't.
+pub fn is_plural_of(word: Str, root: Str) -> Bool {
+  word == "{root}s" and not misleading_nouns.has(word)
+}
+
 fn ends_with_any(word: Str, endings: [Text]) -> Bool {
   endings.any(ending => word.ends_with(ending))
 }
