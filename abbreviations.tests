@@ -308,3 +308,10 @@ test "other documents' C doesn't replace my C++" {
   corpus = corpus_of([("a", "C++ compiler (CC)"), ("b", "C compiler (CC), C compiler (CC)")])
   expect corpus.expand("a", 5).map(found => found.expansion) == ["C++ compiler", "C compiler"]
 }
+
+test "a subscript or a soft hyphen doesn't leave half a word to be read" {
+  corpus =
+    corpus_of([("a", "NO₂ isn't nitric oxide (NO). Inter\u{ad}national normalized ratio (INR)")])
+  expect corpus.expand("a", 0).map(found => found.expansion) == []
+  expect corpus.meanings("INR").map(found => found.sources()[0].fit) == [100]
+}
