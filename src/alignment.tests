@@ -98,3 +98,11 @@ test "a possessive changes neither the fit nor the words, before any punctuation
     }
   }
 }
+
+test "a soft hyphen anywhere in a word changes neither the fit nor the words" {
+  phrase = "heart rate variability"
+  at = each(1..phrase.size)
+  if phrase[at - 1] == ' ' or phrase[at] == ' ' { return }
+  broken = "{phrase[..at]}\u{ad}{phrase[at..]}"
+  expect fit("HRV", broken) == 100 and words.plain_words(broken) == words.plain_words(phrase)
+}

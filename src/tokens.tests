@@ -33,3 +33,10 @@ test "a dotted short form is one token, in any alphabet and however its accents 
     }
   }
 }
+
+test "a word isn't cut at a subscript digit or a soft hyphen" {
+  for c in "₀₁₂₃₄₅₆₇₈₉\u{ad}".chars {
+    all: List<Text> = ["H{c}O", "CO{c}", "CO{c}-rich", "C{c}{c}"]
+    expect tokenize(all.join(" ")) == all
+  }
+}
