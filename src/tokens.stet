@@ -1,7 +1,7 @@
 // Splits text into tokens, tells what kind each one is, and joins them again.
 
 import unicode
-import ./words { is_letter_or_digit, is_word_char }
+import ./words { is_letter_or_digit, is_word_char, soft_hyphen }
 
 // A stop ends a clause. A link, such as a hyphen, can stand inside an expansion.
 pub type Kind = word | opening | closing | comma | link | stop
@@ -49,6 +49,7 @@ pub fn tokenize(text: Str) -> List<Text> {
 fn continues_word(word: Str, c: Char, next: Char?) -> Bool {
   if is_word_char(c) { return true }
   if word.is_empty() { return false }
+  if c == soft_hyphen or c is '₀'..='₉' { return true }
   if next is some(following) and is_word_char(following) {
     return is_hyphen(c) or c is '\'' | '’' | '.' | '&' | '/' | '_'
   }

@@ -12,6 +12,9 @@ const function_words: Set<Text> = word_set("""
   you your
   """)
 
+// This is invisible, and only marks where a word may be broken at the end of a line.
+pub const soft_hyphen: Char = '\u{ad}'
+
 const possessive_endings: List<Text> = ["'s", "’s", "'S", "’S", "'", "’"]
 
 // After one of these, an English plural may add "es".
@@ -98,8 +101,9 @@ pub fn without_plural_mark(word: Str) -> Str {
 // Returns the words of a text, without possessive endings. A hyphen or any other punctuation ends a
 // word.
 pub fn bare_words(text: Str) -> List<Text> {
+  unbroken = text.replace("{soft_hyphen}", "")
   var found = List<Text>()
-  for chunk in unicode.split_where(text, ends_word) {
+  for chunk in unicode.split_where(unbroken, ends_word) {
     (unquoted, _) = unicode.split_suffix_where(chunk, is_apostrophe)
     for word in unicode.split_where(without_possessive(unquoted), is_apostrophe) {
       found.push(word)
