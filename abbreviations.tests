@@ -315,3 +315,8 @@ test "a subscript or a soft hyphen doesn't leave half a word to be read" {
   expect corpus.expand("a", 0).map(found => found.expansion) == []
   expect corpus.meanings("INR").map(found => found.sources()[0].fit) == [100]
 }
+
+test "a list of short forms is undefined even if one of them spells a function word" {
+  found = corpus_of([("a", "AML, ALL, CML and other leukemias")]).glossary()
+  expect found.undefined.map(entry => entry.short_form) == ["ALL", "AML", "CML"]
+}
