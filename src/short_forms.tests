@@ -69,3 +69,11 @@ test "ordinary words are never part of a short form, and never join two into one
   expect evident_in(parts.join("-")) == form
   expect evident_in("N-{between.name}-D") is none
 }
+
+type Item = aml | cml | all | no | at | her
+
+test "single words between commas are a list, and never prose" (items: List<Item>) {
+  expect shouted(items.map(item => item.name.upper_ascii()).join(", ")) == []
+}
+
+expect shouted("EXPRESS OR IMPLIED, INCLUDING") == ["EXPRESS", "OR", "IMPLIED", "INCLUDING"]
