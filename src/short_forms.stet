@@ -87,7 +87,14 @@ pub fn is_shouted(tokens: [Text], position: Size) -> Bool {
     position - before.size + (before.find_last_where(token => ends_shouting(token)) else -1) + 1
   end = position + (after.find_where(token => ends_shouting(token)) else after.size)
   run = tokens[start..end]
-  run.count(token => is_capitals(token)) >= 3 and run.any(token => is_shouted_function_word(token))
+  run.count(token => is_capitals(token)) >= 3
+    and run.split_where(token => token == ",").any(phrase => is_prose(phrase))
+}
+
+// A function word that stands alone is an item in a list, as in "AML, ALL, CML".
+fn is_prose(phrase: [Text]) -> Bool {
+  phrase.count(token => is_capitals(token)) >= 2
+    and phrase.any(token => is_shouted_function_word(token))
 }
 
 fn is_capitals(token: Str) -> Bool {
