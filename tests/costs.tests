@@ -3,15 +3,47 @@
 import abbreviations { Candidate, Corpus, tokenize }
 import sim
 
+// Each one adds a source to the same meaning, and a word to its vocabulary.
+fn paper(n: Int) -> List<Text> { tokenize("MS in trial t{n} is multiple sclerosis (MS).") }
+
 test "keeping each document's answer doesn't copy all the sources before it" {
   var corpus = Corpus(), answers = List<Candidate>()
   bytes = sim.bytes_allocated(() => {
     for n in 0..1000 {
-      corpus.add("{n}", tokenize("MS in trial t{n} is multiple sclerosis (MS)."))
+      corpus.add("{n}", paper(n))
       answers.push(corpus.expand("{n}", 0)[0])
     }
   })
 
   expect bytes < 100_000_000
   for n, answer in answers { expect answer.meaning.source_count() == n + 1 }
+}
+
+type Call = add | remove | expand | expand_among | meanings
+
+fn bytes_for(call: Call, source_count: Int) -> Int {
+  var corpus = Corpus()
+  for n in 0..source_count { corpus.add("{n}", paper(n)) }
+
+  var total = 0
+  for n in 0..20 {
+    kept = corpus.meanings("MS")[0]
+    before = (kept.source_count(), kept.variants(), kept.vocabulary())
+    total += sim.bytes_allocated(() => match call {
+      :add => corpus.add("new {n}", paper(source_count + n))
+      :remove => { _ = corpus.remove("{n}") }
+      :expand => { _ = corpus.expand("{n}", 0) }
+      :expand_among => { _ = corpus.expand_among("MS", paper(n)) }
+      :meanings => { _ = corpus.meanings("MS") }
+    })
+
+    expect (kept.source_count(), kept.variants(), kept.vocabulary()) == before
+  }
+
+  total
+}
+
+test "with sixteen times the sources, no call takes twice the memory, though an answer is kept" {
+  call = each(Call.all)
+  expect bytes_for(call, 1600) < 2 * bytes_for(call, 100)
 }
