@@ -43,6 +43,28 @@ pub spec fn CountTree.total(self, item: Item) -> Int {
   }
 }
 
+pub spec fn CountTree.members(self) -> [Item] {
+  match self {
+    :leaf(counts) => counts.keys()
+    :fork(left, right) => left.members() + right.members()
+  }
+}
+
+pub proof fn members_are_counted<Item: Key + Hashed + Copy + Owned>(
+  tree: CountTree<Item>,
+  depth: Int,
+) {
+  require tree.is_valid(depth)
+  claim every item: Item {
+    tree.total(item) >= 0 and tree.members().count_of(item) == min(tree.total(item), 1)
+  }
+
+  if tree is :fork(left, right) {
+    members_are_counted(left.value, depth + 1)
+    members_are_counted(right.value, depth + 1)
+  }
+}
+
 pub fn CountTree.count(self, item: Item, depth: Int) -> Int {
   proved require @is_valid(depth)
   claim result == @total(item) and result >= 0
@@ -59,6 +81,7 @@ fn tree_of<Item: Key + Hashed + Copy + Owned>(
   depth: Size,
 ) -> CountTree<Item> {
   proved require every _, count in counts { count > 0 }
+  claim terminates
   claim result.is_valid(depth)
   claim every item: Item { result.total(item) == ((old counts).get(item) else 0) }
 
@@ -66,6 +89,8 @@ fn tree_of<Item: Key + Hashed + Copy + Owned>(
   var left = copy counts, right = counts
   left.retain((item, _) => goes_left(item, depth))
   right.retain((item, _) => not goes_left(item, depth))
+
+  // allow(deep-input): there's at most one level for each bit of a hash
   :fork(Frozen.of(tree_of(left, depth + 1)), Frozen.of(tree_of(right, depth + 1)))
 }
 
@@ -90,23 +115,26 @@ pub fn CountTree.set(edit self, item: Item, count: Int, depth: Size) {
       }
 
       if left is :leaf(one) and right is :leaf(other) and one.size + other.size <= max_leaf_size {
-        var merged = copy one
-        for key, value in other { merged[key] = value }
-        self = :leaf(merged)
+        self = :leaf(merged(one, other))
       }
     }
   }
 }
 
+fn merged<Item: Key + Copy + Owned>(one: Map<Item, Int>, other: Map<Item, Int>) -> Map<Item, Int> {
+  claim every item: Item { result.get(item) == (other.get(item) else one.get(item)) }
+
+  var both = copy one
+  for item, count in other { both[item] = count }
+  both
+}
+
 // Returns each item once, in no particular order.
-pub fn CountTree.items(self, depth: Int) -> List<Item> {
-  proved require @is_valid(depth)
-  claim every item: Item {
-    result.count_of(item) == if @total(item) != 0 { 1 } else { 0 }
-  }
+pub fn CountTree.items(self) -> List<Item> {
+  claim identical(result, @members())
 
   match self {
     :leaf(counts) => counts.keys()
-    :fork(left, right) => left.items(depth + 1) + right.items(depth + 1)
+    :fork(left, right) => left.items() + right.items()
   }
 }

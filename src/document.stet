@@ -1,7 +1,9 @@
 // Reads one text by itself, so that what it contributes never depends on the other documents.
 
+import xxh
 import ./alignment { Fit, has_letters_of }
 import ./context
+import ./count_tree { Hashed }
 import ./parentheticals { Pairing }
 import ./short_forms
 import ./tokens { spell }
@@ -22,6 +24,10 @@ pub type Definition {
   claim has_letters_of(@expansion, @short_form)
 
 pub Definition is Equal
+
+pub Definition is Hashed {
+  fn hash(self) -> u64 { xxh.xxh64(@document, u64(@position)) }
+}
 
 // Whether a definition's expansion and short form really are at the places that it names.
 pub spec fn Definition.is_quoted_from(self, tokens: [Text]) -> Bool {

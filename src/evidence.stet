@@ -7,7 +7,7 @@ import ./short_forms
 // One short form's meanings, by variant key. Answers share them, so that the cost of an answer
 // doesn't grow with the number of its sources.
 type Meanings { by_key: Map<Text, Frozen<Meaning>> = Map() }
-  claim every _, filed in @by_key { not filed.definitions.is_empty() }
+  claim every _, filed in @by_key { filed.source_count() > 0 }
   claim every key, filed in @by_key { filed.variant_key == key }
 
 Meanings is Equal
@@ -29,7 +29,7 @@ fn Meanings.remove(edit self, source: Definition) {
 
   edit filed = @by_key.get(source.variant_key) else return
   filed.edit_value(it => it.remove(source))
-  if filed.definitions.is_empty() { @by_key.swap_remove(source.variant_key) }
+  if filed.source_count() == 0 { @by_key.swap_remove(source.variant_key) }
 }
 
 pub type Evidence { by_form: Map<Text, Meanings> }
@@ -83,7 +83,7 @@ pub fn Evidence.remove(edit self, source: Definition) {
 
 // Whether a list has each of a short form's meanings once, with just the definitions that are here.
 pub spec fn Evidence.are_meanings_of(self, meanings: [Frozen<Meaning>], form: Str) -> Bool {
-  (every found in meanings { not found.definitions.is_empty() })
+  (every found in meanings { found.source_count() > 0 })
     and (every later in 0..meanings.size {
       every earlier in 0..later { meanings[earlier].variant_key != meanings[later].variant_key }
     })
@@ -111,8 +111,8 @@ pub proof fn rivals_disagree(evidence: Evidence, meanings: [Frozen<Meaning>], fo
   claim (meanings.size > 1) == evidence.disagrees_on(form)
 
   if meanings.size > 1 {
-    one = meanings[0].definitions.keys()[0]
-    other = meanings[1].definitions.keys()[0]
+    one = meanings[0].definitions.members()[0]
+    other = meanings[1].definitions.members()[0]
     prove meanings[0].has_source(one) and meanings[1].has_source(other)
   }
 }
@@ -130,7 +130,7 @@ pub fn Evidence.defines(self, form: Str) -> Bool {
 
   // Any definition that's filed under the form will do.
   prove if @by_form.get(form) is some(filed) {
-    filed.has(filed.by_key.values()[0].definitions.keys()[0])
+    filed.has(filed.by_key.values()[0].definitions.members()[0])
   }
 
   @by_form.has(form)

@@ -1,56 +1,91 @@
-// Counts words in a way that can be undone exactly.
+// Counts items in a way that can be undone exactly. A tally is cheap to copy, and then to change.
 
-// A word whose count falls to 0 is dropped, so that it leaves no trace.
-pub type Tally { pub readonly counts: Map<Text, Int> }
-  claim every _, count in @counts { count > 0 }
+import ./count_tree { CountTree, Hashed, members_are_counted }
+
+// An item whose count falls to 0 is dropped, so that it leaves no trace.
+pub type Tally<Item: Key + Hashed + Copy + Owned> { tree: CountTree<Item> }
+  claim @tree.is_valid(0)
 
 pub Tally is Equal
 
-pub fn Tally.new() -> Tally { Tally { counts: Map() } }
+pub fn Tally.new() -> Tally<Item> {
+  claim every item: Item { result.count(item) == 0 }
 
-pub fn Tally.count(self, word: Str) -> Int { @counts.get(word) else 0 }
+  Tally { tree: :leaf(Map()) }
+}
 
-pub fn Tally.add(edit self, words: [Text]) {
-  claim every word: Text {
-    @count(word) == (old self).count(word) + words.count_of(word)
+pub fn Tally.count(self, item: Item) -> Int {
+  claim result == @tree.total(item) and result >= 0
+
+  @tree.count(item, 0)
+}
+
+pub fn Tally.has(self, item: Item) -> Bool { @count(item) > 0 }
+
+pub spec fn Tally.members(self) -> [Item] {
+  claim every item: Item { result.count_of(item) == min(@tree.total(item), 1) }
+
+  proof members_are_counted(@tree, 0)
+
+  @tree.members()
+}
+
+// Returns each item once, in no particular order.
+pub fn Tally.items(self) -> List<Item> {
+  claim identical(result, @members())
+
+  @tree.items()
+}
+
+pub fn Tally.add(edit self, items: [Item]) {
+  claim every item: Item {
+    @count(item) == (old self).count(item) + items.count_of(item)
   }
 
-  for at, added in words {
-    invariant every word: Text {
-      @count(word) == (old self).count(word) + words[..at].count_of(word)
+  for at, added in items {
+    invariant every item: Item {
+      @count(item) == (old self).count(item) + items[..at].count_of(item)
     }
 
-    @counts.get_or_insert(added, 0) += 1
+    @tree.set(added, @count(added) + 1, 0)
   }
 }
 
-pub fn Tally.remove(edit self, words: [Text]) {
-  proved require every word: Text { @count(word) >= words.count_of(word) }
-  claim every word: Text {
-    @count(word) == (old self).count(word) - words.count_of(word)
+pub fn Tally.remove(edit self, items: [Item]) {
+  proved require every item: Item { @count(item) >= items.count_of(item) }
+  claim every item: Item {
+    @count(item) == (old self).count(item) - items.count_of(item)
   }
 
-  for removed in words {
-    if @counts[removed] == 1 { @counts.swap_remove(removed) } else { @counts[removed] -= 1 }
+  for at, removed in items {
+    invariant every item: Item {
+      @count(item) == (old self).count(item) - items[..at].count_of(item)
+    }
+
+    @tree.set(removed, @count(removed) - 1, 0)
   }
 }
 
-// Returns the word with the highest count. A tie goes to the one that sorts first.
-pub fn Tally.commonest(self) -> Text? {
-  claim if result is some(word) { @count(word) > 0 } else { @counts.is_empty() }
+// Returns the item with the highest count. A tie goes to the one that sorts first.
+pub fn Tally.commonest<Item: Key + Hashed + Copy + Owned + Ordered>(self) -> Item? {
+  claim if result is some(found) {
+    @has(found)
+  } else {
+    every item: Item { not @has(item) }
+  }
 
-  @counts.entry_list().min_by(entry => (-entry.value, entry.key[..]))?.key
+  @items().min_by(item => (-@count(item), item))
 }
 
-// Whether a list has just the words that were counted, each with its count.
-pub spec fn Tally.is_listed_in(self, entries: [(Text, Int)]) -> Bool {
+// Whether a list has just the items that were counted, each with its count.
+pub spec fn Tally.is_listed_in(self, entries: [(Item, Int)]) -> Bool {
   (every entry in entries { entry.1 == @count(entry.0) and entry.1 > 0 })
-    and every word, count in @counts { entries.has((word, count)) }
+    and every item: Item { not @has(item) or entries.has((item, @count(item))) }
 }
 
-// Returns each word with its count, commonest first.
-pub fn Tally.ranked(self) -> List<(Text, Int)> {
+// Returns each item with its count, commonest first.
+pub fn Tally.ranked<Item: Key + Hashed + Copy + Owned + Ordered>(self) -> List<(Item, Int)> {
   claim @is_listed_in(result)
 
-  @counts.map((word, count) => (Text(word), count)).sorted_by(((word, count)) => (-count, word[..]))
+  @items().map(item => (item, @count(item))).sorted_by(((item, count)) => (-count, item))
 }
