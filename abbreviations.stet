@@ -104,7 +104,15 @@ pub fn Corpus.remove(edit self, id: Str) -> Bool {
 }
 
 // Returns a document's tokens, as for quoting a source, or none if there's no such document.
-pub fn Corpus.tokens(self, id: Str) -> [Text]? { (try @documents.get(id)).tokens }
+pub fn Corpus.tokens(self, id: Str) -> [Text]? {
+  claim if @documents.get(id) is some(text) {
+    result is some(all) and all == text.tokens
+  } else {
+    result is none
+  }
+
+  (try @documents.get(id)).tokens
+}
 
 // Returns everything that a short form is defined to mean, the most often defined first.
 pub fn Corpus.meanings(self, short_form: Str) -> List<Frozen<Meaning>> {

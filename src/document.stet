@@ -58,6 +58,11 @@ pub spec fn is_in_order(definitions: [Definition]) -> Bool {
 pub fn Document.new(id: Str, take tokens: List<Text>) -> Document {
   claim result.id == id and result.tokens == old tokens
 
+  // Which meaning a definition has depends on its expansion, and on nothing else.
+  claim every found in result.definitions {
+    found.variant_key == words.variant_key(found.expansion)
+  }
+
   var definitions = List<Definition>()
   for opening in 0..tokens.size {
     pairing = parentheticals.pairing_at(tokens, opening) else continue
