@@ -42,13 +42,7 @@ pub fn Tally.add(edit self, items: [Item]) {
     @count(item) == (old self).count(item) + items.count_of(item)
   }
 
-  for at, added in items {
-    invariant every item: Item {
-      @count(item) == (old self).count(item) + items[..at].count_of(item)
-    }
-
-    @tree.set(added, @count(added) + 1, 0)
-  }
+  for added in items { @tree.set(added, @count(added) + 1, 0) }
 }
 
 pub fn Tally.remove(edit self, items: [Item]) {
