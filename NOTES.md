@@ -4,9 +4,13 @@
 - Do digits count among a short form's "letters"? Here they do, so "interleukin 2 (IL-2)" is learned, and "two-factor authentication (2FA)" isn't.
 - If a document defines a short form twice before a use, which definition wins? Here the nearer one does, whatever the surrounding words say.
 - Does a definition later in the same document count? Here it raises that meaning's score, but other evidence can outweigh it.
-- Should variants always merge, even if that sometimes hides a meaning? The rule on variants below can fail for a plural before the last word: "sales force" and "salesforce" stay two meanings, as do "IDs list" and "ids list". Ignoring such endings everywhere would merge "reset potential" with "rest potential", so here rule 5 comes first. It cuts the other way too: "news service" looks like a plural of "new service", so they're one meaning.
+- Should variants always merge, even if that sometimes hides a meaning? The rule on variants below can fail for a plural before the last word: "sales force" and "salesforce" stay two meanings, as do "IDs list" and "ids list". Ignoring such endings everywhere would merge "reset potential" with "rest potential", so here rule 5 comes first. It cuts the other way too: "news service" looks like a plural of "new service", so they're one meaning, as are "root DNS" and "root DN".
 - If one token is defined twice, as in "Microsoft (MS (manuscript))", which definition is nearer? Here they tie, and the meaning that's defined more often in the corpus goes first.
 - If a document defines "TNF" and then uses "anti-TNF", which only another document defines, should that other meaning be offered too? Here rule 3 makes it a use of "TNF", and a ranking covers one short form, so it isn't.
+- Should "LC-MS", "MRI/CT" and "HIV-1" be uses of their parts? Here each is a form of its own, and is listed as undefined even if its parts are defined.
+- Should a noun before the bracket be left out whenever the words before it fit perfectly? Here it stays if it can give a letter, which is right for "Network Information Control Center (NIC)", and wrong for "Advanced Encryption Standard scheme (AES)".
+- May an expansion begin inside a token? Here it can't, so "treated with anti-tumor necrosis factor (TNF)" takes its T from "treated".
+- Should more texts be refused as unsplit? Here one with the tokens "[HR]" or "(magnetic" is accepted, and those definitions are silently missed. Refusing it would also refuse real tokens, such as "[CLS]".
 
 ## Rules that must always hold
 1. Every expansion that I'm shown is in a text that I supplied, at the place that its source names.
@@ -17,7 +21,7 @@
 6. The same documents give the same answers, in whatever order they were added.
 
 ## Other rules
-- A short form is one token of 2 to 12 characters, with at least one letter. It may have digits, "&" and "/".
+- A short form is one token of 2 to 12 characters, with at least one letter. It may have digits, "&" and "/", but no subscripts, so "NO₂" is neither a short form nor a use of "NO".
 - Periods, hyphens, a plural s, the es of "OSes" and a possessive don't change which short form a token is. Case does, so "WHO" isn't "who".
 - "MRI-guided" and "anti-TNF" are uses of "MRI" and "TNF", unless the whole token has a definition. Another document's definition of the whole doesn't count once this one has defined the part. A token is a use of one form at most, so "DNS-over-TLS" is one of "DNS".
 - Expansions are one meaning if they differ only in case, accents, spacing, punctuation, regular plurals, possessives, or "&" for "and". A plus sign isn't punctuation, so "C++" isn't "C".
@@ -27,5 +31,5 @@
 - A definition needs a fit of 55. If the short form could be an ordinary word, as "dpi" could, it needs 100.
 - One word may stand between an expansion and its bracket if the fit is 100, as in "Advanced Encryption Standard cipher (AES)".
 - An expansion can't begin with a lower-case article, "and", "or" or "of". Nor can it repeat its short form, so "GNU's Not Unix (GNU)" isn't learned.
-- A form is listed as undefined only if it has two or more capitals, and no more small letters than capitals. Prose in capitals, such as "TERMS OF USE", is left out.
+- A form is listed as undefined only if it has two or more capitals, and no more small letters than capitals. Prose in capitals, such as "TERMS OF USE", is left out, and a list such as "AML, ALL, CML" isn't.
 - A text is refused as unsplit only if it has a token such as "(MRI)," and no opening bracket that's a token of its own.

@@ -34,7 +34,7 @@ demo/main.stet is a longer example, which `stet run demo/main.stet` builds and r
 | Call | What it does |
 |-|-|
 | `tokenize(text)` | Splits text into words and punctuation. Any tokenizer will do, if it makes each bracket a token and keeps each short form whole. |
-| `corpus.add(id, tokens)` | Learns a document's definitions. It fails, and changes nothing, if the id is taken or the text was plainly split only at spaces. |
+| `corpus.add(id, tokens)` | Learns a document's definitions. It fails, and changes nothing, if the id is taken or a token such as "(MRI)," shows that the text was split only at spaces. |
 | `corpus.remove(id)` | Forgets a document and its evidence. Returns false if there was none. |
 | `corpus.expand(id, position)` | Returns `Candidate`s for the token at that position, best first. It fails if there's no such document or token. |
 | `corpus.expand_among(short_form, tokens)` | The same, for a use outside the corpus, among these surrounding tokens. It learns nothing from them. |
@@ -60,12 +60,12 @@ A tie goes to the meaning that's defined more often.
 
 ## Limits
 - Finding definitions is a heuristic. Letters can line up by chance, and a definition without brackets isn't seen.
-- Any alphabet with capitals works, but plurals and function words are only known for English.
+- Any alphabet with capitals works, but plurals and function words are only known for English. Plurals are guessed from spelling, so irregular ones, such as "analyses", aren't merged.
 - A lone word in capitals, such as the heading "NOTES", can't be told from a short form, and is listed as undefined.
 
-In one run, 17 million tokens of manual pages took 2 seconds to tokenize and add, and under 1 GB.
-Ranking takes time for each meaning and each definition in the use's own document, but not for each
-source.
+In one run, 84 MB of manual pages took 3.4 seconds to tokenize and add, and 1 GB. For each meaning,
+ranking takes time for its spellings and for each definition in the use's own document, but not for
+each source. An answer stays as it was when the corpus changes, and is cheap to keep.
 
 ## What's proved
 These hold for every call that returns. A "definition" is one that the package found in a document
@@ -73,16 +73,21 @@ that's in the corpus now.
 - **Expansions are quoted.** Every expansion or variant in a ranking, a list of meanings or the glossary is that of one of its sources. Apart from spaces, it's exactly the tokens at the place that the source names, and the source's short form is the standard spelling of the token at its `position`.
 - **They have the letters.** A defined short form has at least one letter or digit, and each of its expansions contains them all in order. If either text isn't all ASCII, picking out its letters and ignoring their case and accents is only tested.
 - **Earlier definitions win.** If a document defines a short form at or before a use, the first candidate is the meaning of the nearest such definition. Each other meaning that it has defined by then is outranked only by ones that it defines at least as near.
-- **Uses follow the documents.** A token is a use of its standard spelling if that has a definition, so a token that's spelled like a defined one always is. Otherwise it's a use of the evident short form inside it, if it has one. A token of just A to Z and digits is its own standard spelling. Other tokens' standard spellings, and finding "MRI" inside "MRI-guided", are only tested.
+- **Uses follow the documents.** A token is a use of its standard spelling if that has a definition, so a token that's spelled like a defined one always is. Otherwise it's a use of the evident short form inside it, if it has one. Once a document has defined that inner form, only its own definition of the whole token can displace it. A token of just A to Z and digits is its own standard spelling. Other tokens' standard spellings, and finding "MRI" inside "MRI-guided", are only tested.
 - **Nothing is hidden.** A ranking, a list of meanings and a glossary entry each cite all the definitions of their short form, and no others.
-- **The glossary agrees with the documents.** A form is listed as defined, and only once, just if it has a definition. It's a conflict just if two of those aren't variants of each other. No form is both defined and undefined. The undefined uses are just the tokens that hold an evident short form, where neither that nor the whole token is defined, outside prose in capitals. Recognizing evident forms and such prose is only tested.
+- **The glossary agrees with the documents.** A form is listed as defined, and only once, just if it has a definition. It's a conflict just if two of those aren't variants of each other. No form is both defined and undefined. The undefined uses are just the tokens that hold an evident short form, where neither that nor the whole token is defined, outside prose in capitals, and none is a bracket or a punctuation mark. Recognizing evident forms and such prose is only tested.
 - **Removal is exact.** Removing a document withdraws all its definitions and no others. The counts in a meaning's `variants()` and `vocabulary()` are always those of its remaining definitions.
 
-Two of those rest on tests at run time. The letters are checked on each phrase before it's scored,
-and one that lacks them is passed over. Asking a meaning for its expansion, or for that expansion's
-fit, panics if it has none.
+The rules about meanings hold however expansions are grouped into them. That the right ones are
+merged is only tested, and if two are merged wrongly, a ranking shows the commoner, even to the
+document that defined the other.
+
+Two of the rules rest on tests at run time. The letters are checked on each phrase before it's
+scored, and one that lacks them is passed over. Asking a meaning for its expansion, or for that
+expansion's fit, panics if it has none.
 
 ## What's only tested
 - **Against a model, on generated documents that are added and removed at random** (tests/generated.tests): the scores and their reasons, the 20-token reach, the order of the candidates that aren't defined earlier, the order of the other lists, and that answers don't depend on the order of additions and removals. Those documents have two short forms, with up to eight meanings each.
 - **Against a slow search, on small phrases:** the letter fit.
+- **By counting allocations:** that keeping an answer doesn't make later calls copy its sources.
 - **By examples and generated inputs:** which definitions are found, which variants merge, tokenizing, and that no input causes a panic.
