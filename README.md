@@ -73,7 +73,7 @@ that's in the corpus now.
 - **Expansions are quoted.** Every expansion or variant in a ranking, a list of meanings or the glossary is that of one of its sources. Apart from spaces, it's exactly the tokens at the place that the source names, and the source's short form is the standard spelling of the token at its `position`.
 - **They have the letters.** A defined short form has at least one letter or digit, and each of its expansions contains them all in order. If either text isn't all ASCII, picking out its letters and ignoring their case and accents is only tested.
 - **Earlier definitions win.** If a document defines a short form at or before a use, the first candidate is the meaning of the nearest such definition. Each other meaning that it has defined by then is outranked only by ones that it defines at least as near.
-- **Uses follow the documents.** A token is a use of its standard spelling if that has a definition, so a token that's spelled like a defined one always is. Otherwise it's a use of the evident short form inside it, if it has one. Once a document has defined that inner form, only its own definition of the whole token can displace it. A token of just A to Z and digits is its own standard spelling. Other tokens' standard spellings, and finding "MRI" inside "MRI-guided", are only tested.
+- **Uses follow the documents.** A token is a use of its standard spelling if that has a definition. Otherwise it's a use of the evident short form inside it, if it has one. But once a document has defined that inner form, only its own definition of the whole token can displace it. A token of just A to Z and digits is its own standard spelling. Other tokens' standard spellings, and finding "MRI" inside "MRI-guided", are only tested.
 - **Nothing is hidden.** A ranking, a list of meanings and a glossary entry each cite all the definitions of their short form, and no others.
 - **The glossary agrees with the documents.** A form is listed as defined, and only once, just if it has a definition. It's a conflict just if two of those aren't variants of each other. No form is both defined and undefined. The undefined uses are just the tokens that hold an evident short form, where neither that nor the whole token is defined, outside prose in capitals, and none is a bracket or a punctuation mark. Recognizing evident forms and such prose is only tested.
 - **Removal is exact.** Removing a document withdraws all its definitions and no others. The counts in a meaning's `variants()` and `vocabulary()` are always those of its remaining definitions.
