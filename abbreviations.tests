@@ -320,3 +320,41 @@ test "a list of short forms is undefined even if one of them spells a function w
   found = corpus_of([("a", "AML, ALL, CML and other leukemias")]).glossary()
   expect found.undefined.map(entry => entry.short_form) == ["ALL", "AML", "CML"]
 }
+
+fn Corpus.offered_at(self, id: Str, position: Int) -> List<Text> {
+  @expand(id, position).map(candidate => candidate.expansion)
+}
+
+test "my own wording is shown to me, and the commonest to a document that has none" {
+  corpus = corpus_of([
+    ("a", "our new service (NS)"),
+    ("b", "a new service (NS)"),
+    ("c", "NS is the news service (NS), and NS pays"),
+    ("d", "NS"),
+  ])
+
+  expect corpus.offered_at("c", each(0, 10)) == ["news service"]
+  expect corpus.offered_at("d", 0) == ["new service"]
+  expect corpus.glossary().defined is [entry]
+    and entry.short_form == "NS"
+    and entry.meanings is [only]
+    and only.expansion() == "new service"
+    and only.source_count() == 3
+}
+
+test "other documents' root DN doesn't replace my root DNS" {
+  corpus = corpus_of([("a", "root DN (RD), root DN (RD)"), ("b", "root DNS (RD) RD")])
+  expect corpus.offered_at("b", 5) == ["root DNS"]
+}
+
+test "of my own two spellings, a use gets the nearest earlier one" {
+  corpus = corpus_of([("a", "Heart Rates (HR) HR, heart rate (HR) HR")])
+  expect corpus.offered_at("a", 5) == ["Heart Rates"]
+  expect corpus.offered_at("a", 12) == ["heart rate"]
+}
+
+test "my own definition gives the fit, before or after the use" {
+  corpus = corpus_of([("a", "pulse width (PW), pulse width (PW)"), ("b", "PW. pulsewidth (PW) PW")])
+  expect corpus.expand("b", each(0, 6)).map(candidate => candidate.fit) == [75]
+  expect corpus.expand_among("PW", []).map(candidate => candidate.fit) == [100]
+}
