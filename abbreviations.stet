@@ -171,6 +171,11 @@ pub fn Corpus.expand(self, id: Str, position: Int) -> List<Candidate> fails UseE
     ranking.puts_earlier_first(result, text.definitions, position)
   }
 
+  // A document is never shown another's words for a meaning that it defines itself.
+  claim if succeeds and @documents.get(id) is some(text) {
+    every candidate in result { candidate.keeps_wording_of(text.definitions) }
+  }
+
   text = @documents.get(id) else fail :no_such_document(id)
   if not (0 <= position < text.tokens.size) { fail :no_such_token(position) }
   form = @form_at(text, position)

@@ -47,6 +47,7 @@ pub fn rank(
   }
 
   claim puts_earlier_first(result, local, position)
+  claim every candidate in result { candidate.keeps_wording_of(local) }
 
   matches = context_matches(meanings, context)
   candidates =
@@ -62,6 +63,7 @@ pub fn rank(
 proof fn latest_leads(ranked: [Candidate], local: [Definition], position: Size) {
   require every candidate in ranked {
     is_nearest(candidate.nearest, candidate.meaning.value, local, position)
+      and candidate.keeps_wording_of(local)
       and candidate.earlier_position() <= ranked[0].earlier_position()
   }
 
@@ -96,7 +98,20 @@ pub spec fn Candidate.is_attested(self) -> Bool {
   }
 }
 
-// Whether the first candidate is a meaning that one of `local` defines, somewhere in from..=to.
+// If any of `local` defines the candidate's meaning, it names one of those as nearest, and has that
+// one's wording and fit. Otherwise it names none.
+pub spec fn Candidate.keeps_wording_of(self, local: [Definition]) -> Bool {
+  match @nearest {
+    :earlier(own) | :later(own) => local.has(own)
+      and @meaning.has_source(own)
+      and @expansion == own.expansion
+      and @fit == own.fit
+    :elsewhere => every source in local { not @meaning.has_source(source) }
+  }
+}
+
+// Whether the first candidate is, word for word, what one of `local` defines somewhere in
+// from..=to.
 pub spec fn leads_with_earlier(
   ranked: [Candidate],
   local: [Definition],
@@ -108,6 +123,7 @@ pub spec fn leads_with_earlier(
     and local.has(winner)
     and from <= winner.position <= to
     and ranked[0].meaning.has_source(winner)
+    and ranked[0].expansion == winner.expansion
 }
 
 // Whether a meaning that one of `local` defines up to `position` is only outranked by meanings that
@@ -142,6 +158,7 @@ fn weigh(
   proved require document.is_in_order(local)
   claim identical(result.meaning, meaning) and result.is_attested()
   claim is_nearest(result.nearest, meaning.value, local, position)
+  claim result.keeps_wording_of(local)
 
   expansion = meaning.expansion()
   fit = alignment.fit(form, expansion) else panic("an expansion is only learned if it fits")

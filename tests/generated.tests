@@ -142,13 +142,15 @@ fn expect_ranking(
   expect counterparts.size == modeled.size and modeled.all(sources => counterparts.has(sources))
   for at, candidate in ranked {
     sources = counterparts[at]
-    expect candidate.expansion == variants(sources)[0].0
+    own = sources.filter(one => one.document == document).map(one => one.written)
+    nearest = own.last_where(one => one.position <= position) else own.first()
+    expect candidate.expansion == (nearest?.expansion else variants(sources)[0].0)
     expect sources.all(
       one => one.written.expansion != candidate.expansion or one.written.fit == candidate.fit
     )
     expect is_close(candidate.context_match, context_match(sources, modeled, topics))
 
-    local = sources.filter(one => one.document == document).map(one => one.written.position)
+    local = own.map(one => one.position)
     support = 0.4 * candidate.context_match + 0.2 * F64(candidate.fit) / 100.0
     if local.filter(place => place <= position).max() is some(place) {
       expect candidate.nearest is :earlier(one)
