@@ -15,7 +15,7 @@
 ## Rules that must always hold
 1. Every expansion that I'm shown is in a text that I supplied, at the place that its source names.
 2. Every expansion contains its short form's letters, in order.
-3. A definition earlier in the same document beats any amount of evidence from other documents.
+3. A definition earlier in the same document beats any amount of evidence from other documents. The first expansion for a use is word for word that of its nearest earlier definition, whatever other documents are added or removed.
 4. Removing a document withdraws all the evidence that it contributed, and no other.
 5. No meaning is hidden from me: a ranking has every meaning that the documents give the short form.
 6. The same documents give the same answers, in whatever order they were added.

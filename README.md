@@ -42,7 +42,7 @@ demo/main.stet is a longer example, which `stet run demo/main.stet` builds and r
 | `corpus.glossary()` | Returns the `defined` forms, their `conflicts()`, and the `undefined` forms with their uses. |
 | `corpus.tokens(id)` | Returns a document's tokens, for quoting a source. |
 
-- A **Candidate** has an `expansion`, its `meaning`, a `score`, and the reasons for that score: `fit`, `context_match` and the `nearest` definition in the same document.
+- A **Candidate** has an `expansion`, its `meaning`, a `score`, and the reasons for that score: `fit`, `context_match` and the `nearest` definition in the same document. If there is one, before or after the use, the `expansion` and `fit` are that definition's. Otherwise they're those of the meaning's commonest spelling.
 - A **Meaning** has its commonest spelling as `expansion()`, all its `variants()`, the `vocabulary()` around it, and its `sources()`.
 - A source is a **Definition**, which has a `document`, the short form's `position`, and the expansion's tokens as `start..end`. Positions count tokens from 0.
 
@@ -72,22 +72,23 @@ These hold for every call that returns. A "definition" is one that the package f
 that's in the corpus now.
 - **Expansions are quoted.** Every expansion or variant in a ranking, a list of meanings or the glossary is that of one of its sources. Apart from spaces, it's exactly the tokens at the place that the source names, and the source's short form is the standard spelling of the token at its `position`.
 - **They have the letters.** A defined short form has at least one letter or digit, and each of its expansions contains them all in order. If either text isn't all ASCII, picking out its letters and ignoring their case and accents is only tested.
-- **Earlier definitions win.** If a document defines a short form at or before a use, the first candidate is the meaning of the nearest such definition. Each other meaning that it has defined by then is outranked only by ones that it defines at least as near.
+- **Earlier definitions win.** If a document defines a short form at or before a use, the first candidate is the meaning of the nearest such definition, and has its expansion word for word. Each other meaning that it has defined by then is outranked only by ones that it defines at least as near.
+- **A document is shown its own words.** If the use's document defines a candidate's meaning anywhere, the candidate names one of those definitions as `nearest`, and has its wording and fit.
 - **Uses follow the documents.** A token is a use of its standard spelling if that has a definition. Otherwise it's a use of the evident short form inside it, if it has one. But once a document has defined that inner form, only its own definition of the whole token can displace it. A token of just A to Z and digits is its own standard spelling. Other tokens' standard spellings, and finding "MRI" inside "MRI-guided", are only tested.
 - **Nothing is hidden.** A ranking, a list of meanings and a glossary entry each cite all the definitions of their short form, and no others.
 - **The glossary agrees with the documents.** A form is listed as defined, and only once, just if it has a definition. It's a conflict just if two of those aren't variants of each other. No form is both defined and undefined. The undefined uses are just the tokens that hold an evident short form, where neither that nor the whole token is defined, outside prose in capitals, and none is a bracket or a punctuation mark. Recognizing evident forms and such prose is only tested.
 - **Removal is exact.** Removing a document withdraws all its definitions and no others. The counts in a meaning's `variants()` and `vocabulary()` are always those of its remaining definitions.
 
 The rules about meanings hold however expansions are grouped into them. That the right ones are
-merged is only tested, and if two are merged wrongly, a ranking shows the commoner, even to the
-document that defined the other.
+merged is only tested, and if two are merged wrongly, a document that defines neither is shown the
+commoner.
 
 Two of the rules rest on tests at run time. The letters are checked on each phrase before it's
 scored, and one that lacks them is passed over. Asking a meaning for its expansion, or for that
 expansion's fit, panics if it has none.
 
 ## What's only tested
-- **Against a model, on generated documents that are added and removed at random** (tests/generated.tests): the scores and their reasons, the 20-token reach, the order of the candidates that aren't defined earlier, the order of the other lists, and that answers don't depend on the order of additions and removals. Those documents have two short forms, with up to eight meanings each.
+- **Against a model, on generated documents that are added and removed at random** (tests/generated.tests): the scores and their reasons, which later definition is nearest, which spelling is commonest, the 20-token reach, the order of the candidates that aren't defined earlier, the order of the other lists, and that answers don't depend on the order of additions and removals. Those documents have two short forms, with up to eight meanings each.
 - **Against a slow search, on small phrases:** the letter fit.
 - **By counting allocations:** that keeping an answer doesn't make later calls copy its sources.
 - **By examples and generated inputs:** which definitions are found, which variants merge, tokenizing, and that no input causes a panic.

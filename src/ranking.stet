@@ -17,7 +17,7 @@ pub type Nearest = earlier(Definition) | later(Definition) | elsewhere
 
 // One thing that a use may stand for, and why it ranks where it does.
 pub data Candidate {
-  expansion: Text,
+  expansion: Text,  // As `nearest` words it, or else the meaning's commonest spelling.
   meaning: Frozen<Meaning>,
   fit: Fit,
   context_match: F64,  // From 0 to 1: how much the surrounding words favor it over its rivals.
@@ -160,9 +160,8 @@ fn weigh(
   claim is_nearest(result.nearest, meaning.value, local, position)
   claim result.keeps_wording_of(local)
 
-  expansion = meaning.expansion()
-  fit = alignment.fit(form, expansion) else panic("an expansion is only learned if it fits")
   nearest = nearest_definition(meaning.value, local, position)
+  (expansion, fit) = wording(form, meaning.value, nearest)
   support = fit_weight * F64(fit) / F64(perfect_fit) + context_weight * context_match
   score = match nearest {
     :earlier(source) => 1.0 + nearness(position - source.position)
@@ -171,6 +170,18 @@ fn weigh(
   }
 
   Candidate { expansion, meaning, fit, context_match, nearest, score }
+}
+
+// A document gets its own words back, since a meaning can merge "news service" with "new service".
+fn wording(form: Str, meaning: Meaning, nearest: Nearest) -> (Text, Fit) {
+  match nearest {
+    :earlier(own) | :later(own) => (own.expansion, own.fit)
+    :elsewhere => {
+      expansion = meaning.expansion()
+      fit = alignment.fit(form, expansion) else panic("an expansion is only learned if it fits")
+      (expansion, fit)
+    }
+  }
 }
 
 fn nearness(distance: Int) -> F64 { half_distance / (half_distance + F64(distance)) }
