@@ -358,3 +358,46 @@ test "my own definition gives the fit, before or after the use" {
   expect corpus.expand("b", each(0, 6)).map(candidate => candidate.fit) == [75]
   expect corpus.expand_among("PW", []).map(candidate => candidate.fit) == [100]
 }
+
+test "a term that's joined to the word before it doesn't conflict with the term alone" {
+  var corpus = corpus_of([
+    ("a", "Patients were treated with anti-tumor necrosis factor (TNF) agents."),
+    ("b", "tumor necrosis factor (TNF)"),
+  ])
+
+  expect corpus.meanings("TNF").map(found => found.variants()) == [[("tumor necrosis factor", 2)]]
+  expect corpus.glossary().conflicts().is_empty()
+  expect corpus.meanings("TNF")[0].sources().map(one => (one.document, one.fit, one.start, one.end))
+    == [("a", 100, 4, 7), ("b", 100, 0, 3)]
+
+  expect corpus.remove("b")
+  expect corpus.meanings("TNF").map(found => found.variants()) == [[("tumor necrosis factor", 1)]]
+  expect corpus.meanings("TNF")[0].source_count() == 1
+}
+
+test "a term is learned after a hyphen or a slash" {
+  corpus = corpus_of([
+    ("a", "We used liquid chromatography-mass spectrometry (MS)."),
+    ("b", "positron emission tomography/computed tomography (CT)"),
+    ("c", "We stained α-smooth muscle actin (SMA)."),
+  ])
+
+  expect corpus.expansions("MS") == ["mass spectrometry"]
+  expect corpus.expansions("CT") == ["computed tomography"]
+  expect corpus.expansions("SMA") == ["smooth muscle actin"]
+  expect corpus.glossary().undefined.is_empty()
+}
+
+test "a token that begins with the short form's first letter is kept whole" {
+  corpus = corpus_of([
+    ("a", "non-negative matrix factorization (NMF)"),
+    ("b", "non-small cell lung cancer (NSCLC)"),
+  ])
+
+  expect corpus.expand("a", 4).map(found => (found.expansion, found.fit))
+    == [("non-negative matrix factorization", 80)]
+  expect corpus.expand("b", 5).map(found => (found.expansion, found.fit))
+    == [("non-small cell lung cancer", 100)]
+}
+
+expect corpus_of([("a", "state-of-the-art tool (TAT)")]).glossary().defined.is_empty()
