@@ -1,3 +1,4 @@
+import random
 import ./tokens { tokenize }
 
 fn found_in(all: [Text]) -> List<Text> {
@@ -126,4 +127,53 @@ test "a plural repeats its short form, and a singular that ends in s doesn't" {
     each(("bus", 1), ("bias", 1), ("lens", 1), ("iris", 1), ("ids", 0), ("cpus", 0), ("maps", 0))
   form = word.trim_suffix("s").upper_ascii()
   expect pairs("{word} {form.last_bytes(1)}xx ({form})").size == count
+}
+
+// Returns the fit that a phrase gets as a text of its own, if all of it is accepted.
+fn fit_alone(form: Str, phrase: Str) -> Fit? {
+  all = tokenize("{form} {phrase}")
+  pair(all, 0, 1, all.size)?.fit
+}
+
+// A word, and the space, hyphen or slash that's before it.
+type Term { gap: Text, word: Text }
+
+fn written(terms: [Term]) -> Text { terms.map(term => term.gap + term.word).join("") }
+
+// Tries every word at which an expansion may begin, and returns the best with its fit.
+fn slow_best(form: Str, terms: [Term]) -> (Text, Fit)? {
+  var accepted = List<(Text, Fit)>(), may_cut = false
+  for at, term in terms {
+    if term.gap == " " {
+      may_cut = words.letters(term.word)[0] != words.letters(form)[0]
+    } else if not may_cut or term.word is "a" | "an" | "and" | "of" | "or" | "the" {
+      continue
+    }
+
+    shown = term.word + written(terms[at + 1..])
+    if fit_alone(form, shown) is some(fit) { accepted.push((shown, fit)) }
+  }
+
+  accepted.min_by(((shown, fit)) => (-fit, shown.size))
+}
+
+fn pick(edit rng: random.Rng, choices: [Str]) -> Text { choices[rng.below(choices.size)] }
+
+test "the best expansion is found wherever it begins, however its words are joined" {
+  vocabulary = "a at as art Árt t to the The of tool tumor's tA TAs x extra 2 2nd α".words().list()
+  var rng = random.new(each(1, 2)), found_count = 0
+  for _ in 0..10_000 {
+    form = pick(edit rng, ["TA", "AT", "TT", "TAT", "ATT", "ÁTA", "XT", "2TA", "tat"])
+    terms = List.filled_by(1 + rng.below(7), at => Term {
+      gap: if at == 0 { " " } else { pick(edit rng, [" ", " ", "-", "-", "/", "–", "\u{2011}"]) },
+      word: pick(edit rng, vocabulary),
+    })
+
+    all = tokenize(form + written(terms))
+    found = best_ending_with(all, 0, word_positions(all, 1, all.size))
+    expect found.map(one => (one.expansion, one.fit)) == slow_best(form, terms)
+    if found is not none { found_count += 1 }
+  }
+
+  expect found_count > 500
 }

@@ -17,6 +17,13 @@ pub type Style = spaced | hyphenated | closed_up | capitals | plural
 // How a short form is spelled.
 pub type Spelling = bare | dotted | plural | possessive
 
+// What joins an expansion to the word before it.
+pub table Joiner | mark: Str {
+  hyphen         | "-"
+  dash           | "–"
+  slash          | "/"
+}
+
 pub data Sense { form: Form, has_other_first: Bool, has_other_last: Bool, skips_a_word: Bool }
 
 // Gaps fall on both sides of the 20 tokens that count as surrounding.
@@ -24,6 +31,7 @@ pub type Gap = Int where 1 <= it <= 24
 
 pub type Piece =
   | expansion_first(Sense, Style, Spelling)
+  | joined_expansion(Topic, Joiner, Sense, Style)
   | short_form_first(Sense, Style, Spelling)
   | use(Form, Spelling)
   | hyphenated_use(Form)
@@ -47,6 +55,14 @@ pub fn Draft.new(pieces: [Piece]) -> Draft {
         draft.tokens += [mark(".")]
           + words
           + [mark("("), short_form(sense.form, spelling), mark(")")]
+        draft.definitions.push(written(sense, style, start: at + 1, position: at + words.size + 2))
+      }
+      :joined_expansion(topic, joiner, sense, style) => {
+        var words = expansion(sense, style)
+        prefix = "{topic.name}{joiner.mark}"
+        words[0].text.insert(0, prefix)
+        words[0].topics.push(topic.name)
+        draft.tokens += [mark(".")] + words + [mark("("), short_form(sense.form, :bare), mark(")")]
         draft.definitions.push(written(sense, style, start: at + 1, position: at + words.size + 2))
       }
       :short_form_first(sense, style, spelling) => {
@@ -79,13 +95,19 @@ pub fn random_piece(edit rng: random.Rng) -> Piece {
     skips_a_word: rng.below(2) == 0,
   }
 
-  match rng.below(7) {
+  match rng.below(8) {
     0 => :expansion_first(sense, pick(edit rng, Style.all), pick(edit rng, Spelling.all))
     1 => :short_form_first(sense, pick(edit rng, Style.all), pick(edit rng, Spelling.all))
     2 => :use(form, pick(edit rng, Spelling.all))
     3 => :hyphenated_use(form)
     4 => :word(pick(edit rng, Topic.all))
     5 => :plural_word(pick(edit rng, Topic.all))
+    6 => :joined_expansion(
+      pick(edit rng, Topic.all),
+      pick(edit rng, Joiner.all),
+      sense,
+      pick(edit rng, Style.all),
+    )
     else => :gap(1 + rng.below(24))
   }
 }
