@@ -61,12 +61,23 @@ pub fn fit(short_form: Str, phrase: Str) -> Fit? {
 
   wanted = letters(short_form)
   if wanted.is_empty() or not has_in_order(wanted, letters(phrase)) { return none }
-  points = try best_points(wanted, word_parts(phrase))
-  if points <= 0 {
-    none
-  } else {
-    (perfect_fit * points).ceil_div(initial_points * wanted.size)
+  fits_from_each_part(wanted, word_parts(phrase))[0]
+}
+
+// Returns the fit of what's left of a phrase from each of these byte offsets, in about the time
+// that one fit takes. They have to be in order, and each has to follow a hyphen or a slash.
+pub fn fits_from(short_form: Str, phrase: Str, offsets: [Size]) -> List<Fit?> {
+  require short_form.char_count() <= short_forms.max_chars
+
+  by_part = fits_from_each_part(letters(short_form), word_parts(phrase))
+  var fits = List<Fit?>(), previous = 0, parts_before = 0
+  for offset in offsets {
+    parts_before += word_parts(phrase[previous..offset]).size
+    fits.push(by_part[parts_before])
+    previous = offset
   }
+
+  fits
 }
 
 // A piece of a phrase that has an initial of its own, such as "Hyper" or "Text" in "HyperText".
@@ -120,31 +131,41 @@ fn Part.points_for(self, taken: [Char]) -> Int? {
   initial_points + inner_points * (taken.size - 1)
 }
 
-fn best_points(wanted: [Char], parts: [Part]) -> Int? {
-  first = try parts.first()
-  last_word = parts[parts.size - 1].word
+// Returns the fit of parts[at..] for every `at` from 0 to parts.size.
+fn fits_from_each_part(wanted: [Char], parts: [Part]) -> List<Fit?> {
+  var fits = List<Fit?>.filled(parts.size + 1, none)
+  last = parts.last() else return fits
 
-  // best[n] is the most points for taking the first n wanted letters from the parts so far.
-  var best = List.filled_by(wanted.size + 1, n => first.points_for(wanted[..n]))
-  for at in 1..parts.size {
-    if parts[at - 1].word < last_word { best[wanted.size] = none }
-    best = List.filled_by(wanted.size + 1, n => parts[at].best_after(best, wanted[..n]))
+  // best[n] is the most points for taking the last n wanted letters from the parts so far.
+  var best = List<Int?>.filled(wanted.size + 1, none)
+  best[0] = 0
+  for at, part in reverse parts {
+    // The last word has to give a letter.
+    if part.word < last.word { best[0] = none }
+    best = List.filled_by(wanted.size + 1, n => {
+      // So does the part that a phrase begins with.
+      part.best_before(best, wanted.last_items(n), may_skip: n < wanted.size)
+    })
+
+    if best[wanted.size] is some(points) and points > 0 {
+      fits[at] = (perfect_fit * points).ceil_div(initial_points * wanted.size)
+    }
   }
 
-  best[wanted.size]
+  fits
 }
 
-// Returns the most points for having taken `wanted` by the end of this part.
-fn Part.best_after(self, before: [Int?], wanted: [Char]) -> Int? {
-  require wanted.size < before.size
+// Returns the most points for taking `wanted` from this part and those after it.
+fn Part.best_before(self, after: [Int?], wanted: [Char], may_skip: Bool) -> Int? {
+  require wanted.size < after.size
 
   cost = if @is_free_to_skip { 0 } else { skipped_word_cost }
-  var best = before[wanted.size].map(points => points - cost)
-  for split in 0..wanted.size {
-    earlier = before[split] else continue
-    own = @points_for(wanted[split..]) else continue
-    if best is some(points) and points >= earlier + own { continue }
-    best = earlier + own
+  var best = if may_skip { after[wanted.size].map(points => points - cost) } else { none }
+  for taken in 1..=wanted.size {
+    later = after[wanted.size - taken] else continue
+    own = @points_for(wanted[..taken]) else continue
+    if best is some(points) and points >= own + later { continue }
+    best = own + later
   }
 
   best

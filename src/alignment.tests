@@ -78,6 +78,22 @@ test "the fit is that of the best alignment, for every small phrase" {
   }
 }
 
+test "one pass gives the fit from each hyphen, for every small phrase" {
+  vocabulary = ["-", "of-", "fog's-", "goOff-", "go ", "Óf2-"]
+  for short_form in ["fo", "gg", "ofg", "gof", "o2"] {
+    for n in 0..6.pow(4) {
+      phrase = [1, 6, 36, 216].map(place => vocabulary[n / place % 6]).join("")
+      var offsets = List<Size>()
+      for at, byte in phrase.bytes {
+        if byte == '-' { offsets.push(at + 1) }
+      }
+
+      expect fits_from(short_form, phrase, offsets)
+        == offsets.map(at => fit(short_form, phrase[at..]))
+    }
+  }
+}
+
 test "any text can be aligned without a panic" (short_form: Text, phrase: Text) {
   _ = fit(
     short_form.char_list().first_items(short_forms.max_chars).map(c => "{c}").join(""),
