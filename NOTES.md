@@ -9,16 +9,16 @@
 - If a document defines "TNF" and then uses "anti-TNF", which only another document defines, should that other meaning be offered too? Here rule 3 makes it a use of "TNF", and a ranking covers one short form, so it isn't.
 - Should "LC-MS", "MRI/CT" and "HIV-1" be uses of their parts? Here each is a form of its own, and is listed as undefined even if its parts are defined.
 - Should a noun before the bracket be left out whenever the words before it fit perfectly? Here it stays if it can give a letter, which is right for "Network Information Control Center (NIC)", and wrong for "Advanced Encryption Standard scheme (AES)".
-- May an expansion begin inside a token? Here it can't, so "treated with anti-tumor necrosis factor (TNF)" takes its T from "treated".
 - Should more texts be refused as unsplit? Here one with the tokens "[HR]" or "(magnetic" is accepted, and those definitions are silently missed. Refusing it would also refuse real tokens, such as "[CLS]".
 
 ## Rules that must always hold
-1. Every expansion that I'm shown is in a text that I supplied, at the place that its source names.
+1. Apart from spaces, every expansion that I'm shown is exactly my text at the place that its source names, also when it begins inside a token.
 2. Every expansion contains its short form's letters, in order.
 3. A definition earlier in the same document beats any amount of evidence from other documents. The first expansion for a use is word for word that of its nearest earlier definition, whatever other documents are added or removed.
 4. Removing a document withdraws all the evidence that it contributed, and no other.
 5. No meaning is hidden from me: a ranking has every meaning that the documents give the short form.
 6. The same documents give the same answers, in whatever order they were added.
+7. A very long token doesn't make adding a document slow.
 
 ## Other rules
 - A short form is one token of 2 to 12 characters, with at least one letter. It may have digits, "&" and "/", but no subscripts, so "NO₂" is neither a short form nor a use of "NO".
@@ -27,9 +27,12 @@
 - Expansions are one meaning if they differ only in case, accents, spacing, punctuation, regular plurals, possessives, or "&" for "and". A plus sign isn't punctuation, so "C++" isn't "C".
 - Round and square brackets both make definitions, as do the Penn Treebank's names for them.
 - An expansion doesn't cross a bracket, or punctuation that ends a clause. It may have commas.
+- An expansion that stands before its bracketed short form may begin just after a hyphen, an en dash or a slash inside a token, as in "anti-tumor necrosis factor (TNF)". It may not if the token begins with the short form's first letter or digit, ignoring case, accents and an opening quote, so "non-negative matrix factorization (NMF)" keeps its "non-".
+- An expansion is judged on the text that I'd be shown. The best fit wins, and then the shorter.
 - A word that gives letters to a short form has to give its initial, or the x of "ex". The first and last words have to give some.
 - A definition needs a fit of 55. If the short form could be an ordinary word, as "dpi" could, it needs 100.
 - One word may stand between an expansion and its bracket if the fit is 100, as in "Advanced Encryption Standard cipher (AES)".
-- An expansion can't begin with a lower-case article, "and", "or" or "of". Nor can it repeat its short form, so "GNU's Not Unix (GNU)" isn't learned.
+- An expansion can't begin with a lower-case article, "and", "or" or "of", so "state-of-the-art tool (TAT)" defines nothing. A token that's kept whole counts as one word here, so "and-inverter graph (AIG)" is learned.
+- An expansion can't repeat its short form, so "GNU's Not Unix (GNU)" isn't learned.
 - A form is listed as undefined only if it has two or more capitals, and no more small letters than capitals. Prose in capitals, such as "TERMS OF USE", is left out, and a list such as "AML, ALL, CML" isn't.
 - A text is refused as unsplit only if it has a token such as "(MRI)," and no opening bracket that's a token of its own.

@@ -44,7 +44,7 @@ demo/main.stet is a longer example, which `stet run demo/main.stet` builds and r
 
 - A **Candidate** has an `expansion`, its `meaning`, a `score`, and the reasons for that score: `fit`, `context_match` and the `nearest` definition in the same document. If there is one, before or after the use, the `expansion` and `fit` are that definition's. Otherwise they're those of the meaning's commonest spelling.
 - A **Meaning** has its commonest spelling as `expansion()`, all its `variants()`, the `vocabulary()` around it, and its `sources()`.
-- A source is a **Definition**, which has a `document`, the short form's `position`, and the expansion's tokens as `start..end`. Positions count tokens from 0.
+- A source is a **Definition**, which has a `document`, the short form's `position`, and the expansion's tokens as `start..end`. Positions count tokens from 0. The expansion begins `start_offset` bytes into token `start`. That's 0 unless it's joined to the word before it: in "anti-tumor necrosis factor (TNF)", `tokens[source.start][source.start_offset..]` is "tumor".
 
 ## How a use is ranked
 Meanings that the same document defines at or before the use come first, the nearest on top, and
@@ -70,7 +70,7 @@ each source. An answer stays as it was when the corpus changes, and is cheap to 
 ## What's proved
 These hold for every call that returns. A "definition" is one that the package found in a document
 that's in the corpus now.
-- **Expansions are quoted.** Every expansion or variant in a ranking, a list of meanings or the glossary is that of one of its sources. Apart from spaces, it's exactly the tokens at the place that the source names, and the source's short form is the standard spelling of the token at its `position`.
+- **Expansions are quoted.** Every expansion or variant in a ranking, a list of meanings or the glossary is that of one of its sources. Apart from spaces, it's exactly the tokens that the source names, from `start_offset` in the first, and the source's short form is the standard spelling of the token at its `position`.
 - **They have the letters.** A defined short form has at least one letter or digit, and each of its expansions contains them all in order. If either text isn't all ASCII, picking out its letters and ignoring their case and accents is only tested.
 - **Earlier definitions win.** If a document defines a short form at or before a use, the first candidate is the meaning of the nearest such definition, and has its expansion word for word. Each other meaning that it has defined by then is outranked only by ones that it defines at least as near.
 - **A document is shown its own words.** If the use's document defines a candidate's meaning anywhere, the candidate names one of those definitions as `nearest`, and has its wording and fit.
@@ -89,6 +89,6 @@ expansion's fit, panics if it has none.
 
 ## What's only tested
 - **Against a model, on generated documents that are added and removed at random** (tests/generated.tests): the scores and their reasons, which later definition is nearest, which spelling is commonest, the 20-token reach, the order of the candidates that aren't defined earlier, the order of the other lists, and that answers don't depend on the order of additions and removals. Those documents have two short forms, with up to eight meanings each.
-- **Against a slow search, on small phrases:** the letter fit.
-- **By counting allocations:** that keeping an answer doesn't make later calls copy its sources.
+- **Against a slow search, on small phrases:** the letter fit, and where an expansion begins, including inside a token.
+- **By counting allocations:** that keeping an answer doesn't make later calls copy its sources, and that the work on a token grows only in step with its length. test/large.stet also times tokens with 80,000 hyphens.
 - **By examples and generated inputs:** which definitions are found, which variants merge, tokenizing, and that no input causes a panic.

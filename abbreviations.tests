@@ -369,6 +369,7 @@ test "a term that's joined to the word before it doesn't conflict with the term 
   expect corpus.glossary().conflicts().is_empty()
   expect corpus.meanings("TNF")[0].sources().map(one => (one.document, one.fit, one.start, one.end))
     == [("a", 100, 4, 7), ("b", 100, 0, 3)]
+  expect corpus.meanings("TNF")[0].sources().map(one => one.start_offset) == ["anti-".size, 0]
 
   expect corpus.remove("b")
   expect corpus.meanings("TNF").map(found => found.variants()) == [[("tumor necrosis factor", 1)]]
@@ -386,6 +387,13 @@ test "a term is learned after a hyphen or a slash" {
   expect corpus.expansions("CT") == ["computed tomography"]
   expect corpus.expansions("SMA") == ["smooth muscle actin"]
   expect corpus.glossary().undefined.is_empty()
+}
+
+test "a source says where to cut the token in which it begins" {
+  corpus = corpus_of([("a", "We stained α-smooth muscle actin (SMA).")])
+  source = corpus.meanings("SMA")[0].sources()[0]
+  expect source.start == 2
+  expect corpus.tokens("a") is some(all) and all[2][source.start_offset..] == "smooth"
 }
 
 test "a token that begins with the short form's first letter is kept whole" {

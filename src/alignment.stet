@@ -2,6 +2,7 @@
 
 import unicode
 import ./short_forms
+import ./tokens { is_hyphen_or_slash }
 import ./words { ascii_letters, bare_words, is_all_ascii, letters, word_set }
 
 pub const perfect_fit = 100
@@ -64,15 +65,23 @@ pub fn fit(short_form: Str, phrase: Str) -> Fit? {
   fits_from_each_part(wanted, word_parts(phrase))[0]
 }
 
-// Returns the fit of what's left of a phrase from each of these byte offsets, in about the time
-// that one fit takes. They have to be in order, and each has to follow a hyphen or a slash.
+// Returns the fit of what's left of a phrase from each of these byte offsets, which have to be in
+// order. All those that follow a space, a hyphen or a slash share one pass.
 pub fn fits_from(short_form: Str, phrase: Str, offsets: [Size]) -> List<Fit?> {
   require short_form.char_count() <= short_forms.max_chars
 
   by_part = fits_from_each_part(letters(short_form), word_parts(phrase))
   var fits = List<Fit?>(), previous = 0, parts_before = 0
   for offset in offsets {
-    parts_before += word_parts(phrase[previous..offset]).size
+    passed = phrase[previous..offset]
+    (_, stub) = unicode.split_suffix_where(passed, c => c != ' ' and not is_hyphen_or_slash(c))
+    if not stub.is_empty() {
+      // Cutting a word can change its parts, as the s of "Crohn's" then becomes one.
+      fits.push(fit(short_form, phrase[offset..]))
+      continue
+    }
+
+    parts_before += word_parts(passed).size
     fits.push(by_part[parts_before])
     previous = offset
   }

@@ -78,14 +78,14 @@ test "the fit is that of the best alignment, for every small phrase" {
   }
 }
 
-test "one pass gives the fit from each hyphen, for every small phrase" {
+test "one pass gives the fit from each word, for every small phrase" {
   vocabulary = ["-", "of-", "fog's-", "goOff-", "go ", "Óf2-"]
   for short_form in ["fo", "gg", "ofg", "gof", "o2"] {
     for n in 0..6.pow(4) {
       phrase = [1, 6, 36, 216].map(place => vocabulary[n / place % 6]).join("")
       var offsets = List<Size>()
       for at, byte in phrase.bytes {
-        if byte == '-' { offsets.push(at + 1) }
+        if byte is '-' | ' ' | '\'' { offsets.push(at + 1) }
       }
 
       expect fits_from(short_form, phrase, offsets)

@@ -14,8 +14,9 @@ pub type Definition {
   pub readonly document: Text,
   pub readonly short_form: Text,  // In its standard spelling, such as "CPU" for "CPUs".
   pub readonly position: Size,    // Where the short form is.
-  pub readonly expansion: Text,   // The tokens in start..end, joined.
+  pub readonly expansion: Text,   // The tokens in start..end, joined, from `start_offset` on.
   pub readonly start: Size,
+  pub readonly start_offset: Size,  // The byte of token `start` at which the expansion begins.
   pub readonly end: Size,
   pub readonly fit: Fit,
   pub readonly context: List<Text>,  // The topic words in the definition and around it.
@@ -32,7 +33,8 @@ pub Definition is Hashed {
 // Whether a definition's expansion and short form really are at the places that it names.
 pub spec fn Definition.is_quoted_from(self, tokens: [Text]) -> Bool {
   @start < @end <= tokens.size
-    and @expansion == spell(tokens[@start..@end])
+    and @start_offset <= tokens[@start].size
+    and @expansion == spell(tokens[@start..@end], @start_offset)
     and @position < tokens.size
     and @short_form == short_forms.standard(tokens[@position])
 }
@@ -74,13 +76,14 @@ pub fn Document.new(id: Str, take tokens: List<Text>) -> Document {
 }
 
 fn define(document: Str, tokens: [Text], take pairing: Pairing) -> Definition {
-  Pairing { short_form, position, expansion, start, end, fit } = pairing
+  Pairing { short_form, position, expansion, start, start_offset, end, fit } = pairing
   Definition {
     document,
     short_form,
     position,
     expansion,
     start,
+    start_offset,
     end,
     fit,
     context: context.around(tokens, min(start, position), max(end, position + 1), short_form),

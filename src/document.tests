@@ -9,6 +9,7 @@ test "a definition says where it is, and which words surround it" {
       position: 5,
       expansion: "central processing units",
       start: 1,
+      start_offset: 0,
       end: 4,
       fit: 100,
       context: ["cache", "central", "processing", "share", "two", "unit"],
@@ -24,7 +25,9 @@ test "every definition in a text is kept, in order" {
     == [(3, "multiple sclerosis"), (6, "mass spectrometry"), (15, "heart rate")]
 }
 
-const pieces: List<Text> = ["(", ")", ",", ".", "-", "", "the", "AB", "ABs", "alpha", "beta", "é"]
+const pieces: List<Text> = [
+  "(", ")", ",", ".", "-", "", "the", "AB", "ABs", "alpha", "beta", "é", "é–alpha", "/alpha-",
+]
 
 test "any jumble of tokens is read, and what's learned is quoted from it" (
   picks: List<u8>,
@@ -33,7 +36,8 @@ test "any jumble of tokens is read, and what's learned is quoted from it" (
   choices = pieces + [odd]
   all = picks.map(pick => choices[Int(pick) % choices.size])
   for found in Document("jumble", all).definitions {
-    expect found.expansion.replace(" ", "") == all[found.start..found.end].join("").replace(" ", "")
+    quoted = all[found.start..found.end].join("")
+    expect found.expansion.replace(" ", "") == quoted[found.start_offset..].replace(" ", "")
     expect not (found.start <= found.position < found.end)
   }
 }

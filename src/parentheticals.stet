@@ -1,9 +1,10 @@
 // Finds definitions of the forms "expansion (SHORT)" and "SHORT (expansion)" in a list of tokens.
 
+import unicode
 import ./alignment { Fit, has_letters_of, perfect_fit }
 import ./short_forms
-import ./tokens { kind, spell }
-import ./words { is_plural_of, plain_words, word_set }
+import ./tokens { is_hyphen_or_slash, kind, spell }
+import ./words { bare_words, is_plural_of, letters, plain_words, word_set }
 
 // Below this, letters line up by chance about as often as by design.
 const min_fit = 55
@@ -17,12 +18,14 @@ const lead_ins: Set<Text> = word_set("""
 // No expansion begins with one of these, or "a neural network (ANN)" would include its article.
 const false_starts: Set<Text> = word_set("a an and of or the")
 
-// The short form is the token at `position`, and its expansion is the tokens in start..end.
+// The short form is the token at `position`, and its expansion is the tokens in start..end, from
+// byte `start_offset` of the first.
 pub type Pairing {
   pub readonly short_form: Text,
   pub readonly position: Size,
   pub readonly expansion: Text,
   pub readonly start: Size,
+  pub readonly start_offset: Size,
   pub readonly end: Size,
   pub readonly fit: Fit,
 }
@@ -30,7 +33,8 @@ pub type Pairing {
 
 pub spec fn Pairing.is_quoted_from(self, tokens: [Text]) -> Bool {
   @start < @end <= tokens.size
-    and @expansion == spell(tokens[@start..@end])
+    and @start_offset <= tokens[@start].size
+    and @expansion == spell(tokens[@start..@end], @start_offset)
     and @position < tokens.size
     and @short_form == short_forms.standard(tokens[@position])
 }
@@ -77,9 +81,67 @@ fn lone_word(tokens: [Text], start: Size, end: Size) -> Size? {
 fn best_ending_with(tokens: [Text], position: Size, nearby: [Size]) -> Pairing? {
   claim if result is some(found) { found.is_quoted_from(tokens) }
 
-  last = try nearby.last()
-  starts = nearby.last_items(max_words(tokens[position]))
-  best(starts.filter_map(start => pair(tokens, position, start, last + 1)))
+  in_reach = nearby.last_items(max_words(tokens[position]))
+  end = 1 + try in_reach.last()
+  form = short_forms.standard(tokens[position])
+  phrase = spell(tokens[in_reach[0]..end])
+
+  var starts = List<Start>()
+  for token in in_reach {
+    token_place = phrase.size - spell(tokens[token..end]).size
+    for offset in start_offsets(tokens[token], form) {
+      starts.push(Start { token, offset, place: token_place + offset })
+    }
+  }
+
+  likely = shortlist(form, phrase, starts)
+  best(likely.filter_map(start => pair(tokens, position, start.token, end, start.offset)))
+}
+
+// Where an expansion may begin: `offset` bytes into a token, and `place` bytes into the phrase.
+type Start { token: Size, offset: Size, place: Size }
+
+// Returns the bytes of a token at which an expansion of `form` may begin.
+fn start_offsets(token: Str, form: Str) -> List<Size> {
+  if false_starts.has(token) { return [] }
+
+  // The N of "non-negative matrix factorization (NMF)" stands for the whole token.
+  head = first_piece(token)
+  if head == token or letters(head).first() == letters(form).first() { return [0] }
+
+  var offsets: List<Size> = [0]
+  for (at, c) in unicode.char_indices(token) {
+    if not is_hyphen_or_slash(c) { continue }
+    offset = at + c.utf8_size()
+    following = bare_words(first_piece(token[offset..]))
+    word = following.first_where(bare => not letters(bare).is_empty()) else continue
+    if not false_starts.has(word) { offsets.push(offset) }
+  }
+
+  offsets
+}
+
+fn first_piece(text: Str) -> Str {
+  unicode.split_prefix_where(text, c => not is_hyphen_or_slash(c)).0
+}
+
+// Returns the starts that fit better than all the later ones, since a tie goes to the shorter
+// expansion. `pair` reads the whole phrase, so trying every start would take quadratic time.
+fn shortlist(form: Str, phrase: Str, starts: [Start]) -> List<Start> {
+  fits = alignment.fits_from(form, phrase, starts.map(start => start.place))
+  var kept = List<Start>(), fit_to_beat = min_fit - 1
+  for at, start in reverse starts {
+    fit = fits[at] else continue
+
+    // A start that spells the form out is refused, and mustn't shut out a longer expansion. Any
+    // other refusal by `pair` has to hold for the longer ones that fit no better, too.
+    if fit > fit_to_beat and not spells_out(phrase[start.place..], form) {
+      kept.push(start)
+      fit_to_beat = fit
+    }
+  }
+
+  kept
 }
 
 // Reads "SHORT (expansion)". The expansion may end at any comma, since it can have its own.
@@ -131,24 +193,39 @@ fn best(pairings: [Pairing]) -> Pairing? {
 }
 
 // Returns none unless the tokens in start..end are a believable expansion of the one at `position`.
-fn pair(tokens: [Text], position: Size, start: Size, end: Size) -> Pairing? {
+fn pair(
+  tokens: [Text],
+  position: Size,
+  start: Size,
+  end: Size,
+  start_offset: Size = 0,
+) -> Pairing? {
   require start < end <= tokens.size
   claim if result is some(found) { found.is_quoted_from(tokens) }
 
   form = short_forms.standard(tokens[position])
   shape = try short_forms.shape(form)
-  expansion = spell(tokens[start..end])
+  expansion = spell(tokens[start..end], start_offset)
   fit = try alignment.fit(form, expansion)
   if fit < needed_fit(shape) or false_starts.has(tokens[start]) { return none }
   if repeats_short_form(expansion, form) { return none }
-  Pairing { short_form: form, position, expansion, start, end, fit }
+  Pairing { short_form: form, position, expansion, start, start_offset, end, fit }
 }
 
 // Such an expansion explains nothing, as in "an MRI image (MRI)" or "clusters export (CLUSTER)".
 fn repeats_short_form(expansion: Str, form: Str) -> Bool {
-  own = plain_words(form).join("")
   parts = plain_words(expansion)
-  (parts + [parts.join("")]).any(part => part == own or is_plural_of(part, own))
+  has_short_form(parts + [parts.join("")], form)
+}
+
+// Whether the expansion as a whole repeats it, as in "m-r-i (MRI)".
+fn spells_out(expansion: Str, form: Str) -> Bool {
+  has_short_form([plain_words(expansion).join("")], form)
+}
+
+fn has_short_form(parts: [Text], form: Str) -> Bool {
+  own = plain_words(form).join("")
+  parts.any(part => part == own or is_plural_of(part, own))
 }
 
 table needed_fit(shape: short_forms.Shape) -> Fit {

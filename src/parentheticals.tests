@@ -5,7 +5,8 @@ fn found_in(all: [Text]) -> List<Text> {
   var lines = List<Text>()
   for at in 0..all.size {
     pairing = pairing_at(all, at) else continue
-    lines.push("{all[pairing.position]} = {spell(all[pairing.start..pairing.end])}")
+    quoted = spell(all[pairing.start..pairing.end], pairing.start_offset)
+    lines.push("{all[pairing.position]} = {quoted}")
   }
 
   lines
@@ -127,6 +128,23 @@ test "a plural repeats its short form, and a singular that ends in s doesn't" {
     each(("bus", 1), ("bias", 1), ("lens", 1), ("iris", 1), ("ids", 0), ("cpus", 0), ("maps", 0))
   form = word.trim_suffix("s").upper_ascii()
   expect pairs("{word} {form.last_bytes(1)}xx ({form})").size == count
+}
+
+expect pairs("anti-tumor necrosis factor agents (TNF)") == ["TNF = tumor necrosis factor"]
+expect pairs("TNF (anti-tumor necrosis factor)").is_empty()
+expect pairs("an and-inverter graph (AIG)") == ["AIG = and-inverter graph"]
+
+test "a start that's refused doesn't hide another in the same token" {
+  expect pairs("x-to-the-art (TA)") == ["TA = to-the-art"]
+  expect pairs("x-alpha-A-B (AB)") == ["AB = alpha-A-B"]
+  expect pairs("x-MS-super-microsoft (MS)") == ["MS = microsoft"]
+}
+
+test "other tokenizers' stray hyphens and quotes don't begin an expansion" {
+  expect found_in([each("anti--heart", "/heart"), "rate", "(", "HR", ")"]) == ["HR = heart rate"]
+  expect found_in(["anti-", "heart", "rate", "(", "HR", ")"]) == ["HR = heart rate"]
+  expect found_in([each("x--the-art", "x-“the-art"), "(", "TA", ")"]).is_empty()
+  expect found_in(["“non-negative”", "matrix", "(", "NM", ")"]) == ["NM = “non-negative” matrix"]
 }
 
 // Returns the fit that a phrase gets as a text of its own, if all of it is accepted.

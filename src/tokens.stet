@@ -21,6 +21,8 @@ pub fn kind(token: Str) -> Kind {
 
 pub fn is_hyphen(c: Char) -> Bool { c is '-' | '\u{2010}' | '\u{2011}' | '–' }
 
+pub fn is_hyphen_or_slash(c: Char) -> Bool { is_hyphen(c) or c == '/' }
+
 fn is_quote(c: Char) -> Bool { c is '"' | '\'' | '`' | '‘' | '’' | '“' | '”' | '«' | '»' }
 
 fn is_link_char(c: Char) -> Bool {
@@ -61,13 +63,16 @@ fn continues_word(word: Str, c: Char, next: Char?) -> Bool {
     and unicode.is_letter(initial)
 }
 
-// Joins tokens with spaces, except where writing has none, as around a hyphen.
-pub fn spell(tokens: [Text]) -> Text {
-  claim unspaced(result.bytes) == tokens.flat_map(token => unspaced(token.bytes))
+// Joins tokens with spaces, except where writing has none, as around a hyphen. It leaves out the
+// first token's bytes before `offset`.
+pub fn spell(tokens: [Text], offset: Size = 0) -> Text {
+  require not tokens.is_empty() and offset <= tokens[0].size
+  claim unspaced(result.bytes)
+    == unspaced(tokens[0].bytes[offset..]) + tokens[1..].flat_map(token => unspaced(token.bytes))
 
-  var text = ""
-  for at, token in tokens {
-    if at > 0 and has_space_between(tokens[at - 1], token) { text.push(' ') }
+  var text: Text = tokens[0][offset..]
+  for at, token in tokens[1..] {
+    if has_space_between(tokens[at], token) { text.push(' ') }
     text.add(token)
   }
 
@@ -83,6 +88,4 @@ fn has_space_between(left: Str, right: Str) -> Bool {
     or right is "," | "+" | "'" | "’" | "'s" | "’s" | "'S" | "’S")
 }
 
-fn is_joiner(token: Str) -> Bool {
-  not token.is_empty() and token.chars.all(c => is_hyphen(c) or c == '/')
-}
+fn is_joiner(token: Str) -> Bool { not token.is_empty() and token.chars.all(is_hyphen_or_slash) }

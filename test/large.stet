@@ -69,6 +69,25 @@ fn hostile_texts() {
   if not corpus.glossary().defined.any(entry => entry.short_form == "AB") { panic("AB was missed") }
 }
 
+// An expansion could begin after any of these hyphens, however far back.
+fn long_tokens() {
+  n = 80_000
+  far = "tumor-{"of-".repeat(n)}necrosis factor"
+  cases: List<(Text, Text)> = [
+    ("x-{"t-".repeat(n)}tumor necrosis factor", "tumor necrosis factor"),
+    ("x-{"to-".repeat(n)}necrosis factor", "to-necrosis factor"),
+    ("x-{far}", far),
+  ]
+
+  for (phrase, expansion) in cases {
+    var corpus = Corpus()
+    start = Clock.monotonic()
+    corpus.add("long", tokenize("{phrase} (TNF)"))
+    if Clock.monotonic() - start > 1s { panic("a long token was slow to add") }
+    if corpus.meanings("TNF")[0].expansion() != expansion { panic("a long token was misread") }
+  }
+}
+
 fn timed<E>(name: Str, work: fn() fails E) fails E {
   start = Clock.monotonic()
   work()
@@ -79,4 +98,5 @@ fn main() {
   timed("many documents", many_documents)
   timed("one long document", one_long_document)
   timed("hostile texts", hostile_texts)
+  timed("long tokens", long_tokens)
 }

@@ -1,4 +1,5 @@
-// Checks that the cost of a call doesn't grow with the number of a meaning's sources.
+// Checks that the cost of a call doesn't grow with the number of a meaning's sources, or faster
+// than a token's length.
 
 import abbreviations { Candidate, Corpus, tokenize }
 import sim
@@ -46,4 +47,23 @@ fn bytes_for(call: Call, source_count: Int) -> Int {
 test "with sixteen times the sources, no call takes twice the memory, though an answer is kept" {
   call = each(Call.all)
   expect bytes_for(call, 1600) < 2 * bytes_for(call, 100)
+}
+
+fn bytes_to_add(text: Str) -> Int {
+  var corpus = Corpus()
+  sim.bytes_allocated(() => corpus.add("a", tokenize(text)))
+}
+
+test "a long token isn't read again for each word before it" {
+  rest = "x-{"as-".repeat(800)}as z (AAAAAAAAAAAA)"
+  expect bytes_to_add(each("as ", "x-as ").repeat(30) + rest) < 2 * bytes_to_add(rest)
+}
+
+// Each piece is a place to begin, which fits poorly, fits well or is refused.
+test "with eight times the hyphens in a token, adding it doesn't take sixteen times the memory" {
+  piece = each("t-", "to-", "the/", "to-the–", "TNF-", "\u{301}-")
+  ending = each("tumor necrosis factor", "necrosis factor", "necrosis TNF factor", "t-n-f", "x")
+  (before, after) = each(("x-", " (TNF)"), ("TNF (", ")"))
+  expect bytes_to_add("{before}{piece.repeat(800)}{ending}{after}")
+    < 16 * bytes_to_add("{before}{piece.repeat(100)}{ending}{after}")
 }

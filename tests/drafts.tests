@@ -41,7 +41,15 @@ pub type Piece =
 
 pub data Token { text: Text, topics: List<Text> = [], form: Form? = none }
 
-pub data Written { sense: Sense, expansion: Text, fit: Int, position: Int, start: Int, end: Int }
+pub data Written {
+  sense: Sense,
+  expansion: Text,
+  fit: Int,
+  position: Int,
+  start: Int,
+  start_offset: Int = 0,
+  end: Int,
+}
 
 pub data Draft { tokens: List<Token> = [], definitions: List<Written> = [] }
 
@@ -63,7 +71,8 @@ pub fn Draft.new(pieces: [Piece]) -> Draft {
         words[0].text.insert(0, prefix)
         words[0].topics.push(topic.name)
         draft.tokens += [mark(".")] + words + [mark("("), short_form(sense.form, :bare), mark(")")]
-        draft.definitions.push(written(sense, style, start: at + 1, position: at + words.size + 2))
+        alone = written(sense, style, start: at + 1, position: at + words.size + 2)
+        draft.definitions.push(Written { ..alone, start_offset: prefix.size })
       }
       :short_form_first(sense, style, spelling) => {
         words = expansion(sense, style)

@@ -78,11 +78,14 @@ fn expect_meanings(meanings: [Frozen<Meaning>], modeled: [List<Source>]) {
     sources = counterparts[at]
     expect meaning.sources().map(one => (one.document, one.context))
       == sources.map(one => (one.document, one.context))
-    expect meaning.sources()
-        .map(one => "{one.position} {one.start} {one.end} {one.expansion} {one.fit}")
+    expect meaning.sources().map(
+      one => "{one.position} {one.start}+{one.start_offset} {one.end} {one.expansion} {one.fit}"
+    )
       == sources
         .map(one => one.written)
-        .map(one => "{one.position} {one.start} {one.end} {one.expansion} {one.fit}")
+        .map(
+          one => "{one.position} {one.start}+{one.start_offset} {one.end} {one.expansion} {one.fit}"
+        )
     expect meaning.source_count() == sources.size
     expect meaning.variants() == variants(sources)
     expect meaning.expansion() == variants(sources)[0].0
