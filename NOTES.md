@@ -1,15 +1,7 @@
 # Notes
 
 ## Open questions
-- Do digits count among a short form's "letters"? Here they do, so "interleukin 2 (IL-2)" is learned, and "two-factor authentication (2FA)" isn't.
-- If a document defines a short form twice before a use, which definition wins? Here the nearer one does, whatever the surrounding words say.
-- Does a definition later in the same document count? Here it raises that meaning's score, but other evidence can outweigh it.
-- Should variants always merge, even if that sometimes hides a meaning? The rule on variants below can fail for a plural before the last word: "sales force" and "salesforce" stay two meanings, as do "IDs list" and "ids list". Ignoring such endings everywhere would merge "reset potential" with "rest potential", so here rule 5 comes first. It cuts the other way too: "news service" looks like a plural of "new service", so they're one meaning, as are "root DNS" and "root DN".
-- If one token is defined twice, as in "Microsoft (MS (manuscript))", which definition is nearer? Here they tie, and the meaning that's defined more often in the corpus goes first.
-- If a document defines "TNF" and then uses "anti-TNF", which only another document defines, should that other meaning be offered too? Here rule 3 makes it a use of "TNF", and a ranking covers one short form, so it isn't.
-- Should "LC-MS", "MRI/CT" and "HIV-1" be uses of their parts? Here each is a form of its own, and is listed as undefined even if its parts are defined.
-- Should a noun before the bracket be left out whenever the words before it fit perfectly? Here it stays if it can give a letter, which is right for "Network Information Control Center (NIC)", and wrong for "Advanced Encryption Standard scheme (AES)".
-- Should more texts be refused as unsplit? Here one with the tokens "[HR]" or "(magnetic" is accepted, and those definitions are silently missed. Refusing it would also refuse real tokens, such as "[CLS]".
+None.
 
 ## Rules that must always hold
 1. Apart from spaces, every expansion that I'm shown is exactly my text at the place that its source names, also when it begins inside a token.
@@ -21,17 +13,23 @@
 7. A very long token doesn't make adding a document slow.
 
 ## Other rules
+- Digits count among a short form's letters, so "interleukin 2 (IL-2)" is learned, and "two-factor authentication (2FA)" isn't.
+- The nearer of two earlier definitions wins, whatever the surrounding words say. A later definition only raises its meaning's score.
+- Two definitions of one token, as in "Microsoft (MS (manuscript))", tie. Both are nearest under rule 3, and the meaning that's defined more often in the corpus goes first.
 - A short form is one token of 2 to 12 characters, with at least one letter. It may have digits, "&" and "/", but no subscripts, so "NO₂" is neither a short form nor a use of "NO".
 - Periods, hyphens, a plural s, the es of "OSes" and a possessive don't change which short form a token is. Case does, so "WHO" isn't "who".
-- "MRI-guided" and "anti-TNF" are uses of "MRI" and "TNF", unless the whole token has a definition. Another document's definition of the whole doesn't count once this one has defined the part. A token is a use of one form at most, so "DNS-over-TLS" is one of "DNS".
-- Expansions are one meaning if they differ only in case, accents, spacing, punctuation, regular plurals, possessives, or "&" for "and". A plus sign isn't punctuation, so "C++" isn't "C".
+- "MRI-guided" and "anti-TNF" are uses of "MRI" and "TNF", unless the whole token has a definition. Another document's definition of the whole doesn't count once this one has defined the part.
+- A token is ranked as one short form. So "anti-TNF" is never offered the meanings of both the whole and the part, and "DNS-over-TLS" is a use of "DNS".
+- "LC-MS", "MRI/CT" and "HIV-1" are forms of their own, and can be listed as undefined even if their parts are defined.
+- Expansions are one meaning if they match once case, accents, spacing, punctuation, possessives, "&" for "and", and the endings that are guessed to be plurals are set aside. A plus sign isn't punctuation, so "C++" isn't "C".
+- The guess at a plural goes by spelling, and before the last word it can depend on spacing and case. So some variants stay two meanings, such as "sales force" and "salesforce", or "IDs list" and "ids list". Some different terms are one, such as "news service" and "new service", or "root DNS" and "root DN".
 - Round and square brackets both make definitions, as do the Penn Treebank's names for them.
 - An expansion doesn't cross a bracket, or punctuation that ends a clause. It may have commas.
 - An expansion that stands before its bracketed short form may begin just after a hyphen, an en dash or a slash inside a token, as in "anti-tumor necrosis factor (TNF)". It may not if the token begins with the short form's first letter or digit, ignoring case, accents and an opening quote, so "non-negative matrix factorization (NMF)" keeps its "non-".
 - An expansion is judged on the text that I'd be shown. The best fit wins, and then the shorter.
 - A word that gives letters to a short form has to give its initial, or the x of "ex". The first and last words have to give some.
 - A definition needs a fit of 55. If the short form could be an ordinary word, as "dpi" could, it needs 100.
-- One word may stand between an expansion and its bracket if the fit is 100, as in "Advanced Encryption Standard cipher (AES)".
+- One word may stand between an expansion and its bracket if the fit is 100, as in "Advanced Encryption Standard cipher (AES)". But a last noun that can give a letter stays in the expansion, as in "Domain Name System server (DNS)".
 - An expansion can't begin with a lower-case article, "and", "or" or "of", so "state-of-the-art tool (TAT)" defines nothing. A token that's kept whole counts as one word here, so "and-inverter graph (AIG)" is learned.
 - An expansion can't repeat its short form, so "GNU's Not Unix (GNU)" isn't learned.
 - A form is listed as undefined only if it has two or more capitals, and no more small letters than capitals. Prose in capitals, such as "TERMS OF USE", is left out, and a list such as "AML, ALL, CML" isn't.

@@ -60,19 +60,23 @@ A tie goes to the meaning that's defined more often.
 
 ## Limits
 - Finding definitions is a heuristic. Letters can line up by chance, and a definition without brackets isn't seen.
-- Any alphabet with capitals works, but plurals and function words are only known for English. Plurals are guessed from spelling, so irregular ones, such as "analyses", aren't merged.
+- Any alphabet with capitals works, but plurals and function words are only known for English.
+- Plurals are guessed from spelling. Irregular ones, such as "analyses", aren't merged, and "sales force" and "salesforce" stay two meanings. "news service" and "new service" become one, though a document that defines either is shown its own words.
+- An extra noun before the bracket stays in the expansion if it can give a letter, as in "Domain Name System server (DNS)".
+- A text that's split only at spaces may be accepted, and lose definitions. A token such as "(MRI)," gives it away, but "[HR]" and "(magnetic" don't.
 - A lone word in capitals, such as the heading "NOTES", can't be told from a short form, and is listed as undefined.
 
-In one run, 84 MB of manual pages took 3.4 seconds to tokenize and add, and 1 GB. For each meaning,
-ranking takes time for its spellings and for each definition in the use's own document, but not for
-each source. An answer stays as it was when the corpus changes, and is cheap to keep.
+In one run, 84 MB of manual pages took 3.4 seconds to tokenize and add, and 1 GB. A long token
+takes time in step with its length: 30 ms for one with 80,000 hyphens before "(TNF)". For each
+meaning, ranking takes time for its spellings and for each definition in the use's own document, but
+not for each source. An answer stays as it was when the corpus changes, and is cheap to keep.
 
 ## What's proved
 These hold for every call that returns. A "definition" is one that the package found in a document
 that's in the corpus now.
 - **Expansions are quoted.** Every expansion or variant in a ranking, a list of meanings or the glossary is that of one of its sources. Apart from spaces, it's exactly the tokens that the source names, from `start_offset` in the first, and the source's short form is the standard spelling of the token at its `position`.
 - **They have the letters.** A defined short form has at least one letter or digit, and each of its expansions contains them all in order. If either text isn't all ASCII, picking out its letters and ignoring their case and accents is only tested.
-- **Earlier definitions win.** If a document defines a short form at or before a use, the first candidate is the meaning of the nearest such definition, and has its expansion word for word. Each other meaning that it has defined by then is outranked only by ones that it defines at least as near.
+- **Earlier definitions win.** If a document defines a short form at or before a use, the first candidate is the meaning of the nearest such definition, and has its expansion word for word. If one token has two definitions, it may be either. Each other meaning that it has defined by then is outranked only by ones that it defines at least as near.
 - **A document is shown its own words.** If the use's document defines a candidate's meaning anywhere, the candidate names one of those definitions as `nearest`, and has its wording and fit.
 - **Uses follow the documents.** A token is a use of its standard spelling if that has a definition. Otherwise it's a use of the evident short form inside it, if it has one. But once a document has defined that inner form, only its own definition of the whole token can displace it. A token of just A to Z and digits is its own standard spelling. Other tokens' standard spellings, and finding "MRI" inside "MRI-guided", are only tested.
 - **Nothing is hidden.** A ranking, a list of meanings and a glossary entry each cite all the definitions of their short form, and no others.

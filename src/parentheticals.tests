@@ -37,6 +37,7 @@ expect pairs("we extract, transform, and load (ETL)") == ["ETL = extract, transf
 expect pairs("two central processing units (CPUs)") == ["CPUs = central processing units"]
 expect pairs("the United States (U.S.)") == ["U.S. = United States"]
 expect pairs("revolutions per minute (rpm)") == ["rpm = revolutions per minute"]
+expect pairs("Domain Name System server (DNS)") == ["DNS = Domain Name System server"]
 expect pairs("dots per inch (dpi)") == ["dpi = dots per inch"]
 expect pairs("hemoglobin (Hb) and heart rate (HR)") == ["Hb = hemoglobin", "HR = heart rate"]
 
