@@ -64,6 +64,7 @@ A tie goes to the meaning that's defined more often.
 - Plurals are guessed from spelling. Irregular ones, such as "analyses", aren't merged, and "sales force" and "salesforce" stay two meanings. "news service" and "new service" become one, though a document that defines either is shown its own words.
 - An extra noun before the bracket stays in the expansion if it can give a letter, as in "Domain Name System server (DNS)".
 - A text that's split only at spaces may be accepted, and lose definitions. A token such as "(MRI)," gives it away, but "[HR]" and "(magnetic" don't.
+- A token inside the brackets of "SHORT (expansion)" is read again for each lead-in word before it and each comma after it. That's about 200 times at worst, which took 4.5 seconds for a token of 240 KB.
 - A lone word in capitals, such as the heading "NOTES", can't be told from a short form, and is listed as undefined.
 
 In one run, 84 MB of manual pages took 3.4 seconds to tokenize and add, and 1 GB. A long token
