@@ -4,13 +4,16 @@
 None.
 
 ## Rules that must always hold
+These are about the definitions that count: those that were found and not replaced, and those that I pointed out, unless I've rejected them.
 1. Apart from spaces, every expansion that I'm shown is exactly my text at the place that its source names, also when it begins inside a token.
 2. Every expansion contains its short form's letters, in order.
 3. A definition earlier in the same document beats any amount of evidence from other documents. The first expansion for a use is word for word that of its nearest earlier definition, whatever other documents are added or removed.
 4. Removing a document withdraws all the evidence that it contributed, and no other.
 5. No meaning is hidden from me: a ranking has every meaning that the documents give the short form.
-6. The same documents give the same answers, in whatever order they were added.
+6. Rankings, meanings and the glossary depend only on the documents and corrections now in force, whatever order they came in. A correction that's withdrawn or refused leaves no trace.
 7. A very long token doesn't make adding a document slow.
+8. A rejected definition shows in no ranking, meaning or glossary entry, and adds to no score or count.
+9. The cost of making or withdrawing a correction doesn't grow with the documents that don't define its short form.
 
 ## Other rules
 - Digits count among a short form's letters, so "interleukin 2 (IL-2)" is learned, and "two-factor authentication (2FA)" isn't.
@@ -28,9 +31,16 @@ None.
 - An expansion that stands before its bracketed short form may begin just after a hyphen, an en dash or a slash inside a token, as in "anti-tumor necrosis factor (TNF)". It may not if the token begins with the short form's first letter or digit, ignoring case, accents and an opening quote, so "non-negative matrix factorization (NMF)" keeps its "non-".
 - An expansion is judged on the text that I'd be shown. The best fit wins, and then the shorter.
 - A word that gives letters to a short form has to give its initial, or the x of "ex". The first and last words have to give some.
-- A definition needs a fit of 55. If the short form could be an ordinary word, as "dpi" could, it needs 100.
+- To be found, a definition needs a fit of 55. If the short form could be an ordinary word, as "dpi" could, it needs 100.
 - One word may stand between an expansion and its bracket if the fit is 100, as in "Advanced Encryption Standard cipher (AES)". But a last noun that can give a letter stays in the expansion, as in "Domain Name System server (DNS)".
 - An expansion can't begin with a lower-case article, "and", "or" or "of", so "state-of-the-art tool (TAT)" defines nothing. A token that's kept whole counts as one word here, so "and-inverter graph (AIG)" is learned.
 - An expansion can't repeat its short form, so "GNU's Not Unix (GNU)" isn't learned.
 - A form is listed as undefined only if it has two or more capitals, and no more small letters than capitals. Prose in capitals, such as "TERMS OF USE", is left out, and a list such as "AML, ALL, CML" isn't.
 - A text is refused as unsplit only if it has a token such as "(MRI)," and no opening bracket that's a token of its own.
+- The rules above on where an expansion may begin and end, and what it may hold, are for finding one. One that I point out only needs the letters.
+- A correction takes its short form whole, as a definition does. So marking "anti-TNF" as known doesn't cover "TNF", and "tumor necrosis factor" can't be pointed out for the token "anti-TNF".
+- A lower-case function word, such as "if", and a measurement, such as "10m", can't be short forms, even in a correction.
+- A correction that has no effect, such as a merge of two trivial variants, is still in force and listed.
+- A listed correction has its short form's standard spelling, and its expansions as I first gave them.
+- Any trivial variant withdraws a correction, even one that lacks the letters to make it.
+- Rejecting a definition that I pointed out doesn't bring back what it replaced.
