@@ -1,38 +1,39 @@
-// Files definitions by short form and by meaning, so that a lookup needn't visit the documents.
+// Files definitions by short form and by term, so that a lookup needn't visit the documents.
 
 import ./document { Definition }
 import ./meaning { Meaning }
 import ./short_forms
+import ./term { Term }
 
-// One short form's meanings, by variant key. Answers share them, so that the cost of an answer
+// One short form's terms, by variant key. Answers share them, so that the cost of an answer
 // doesn't grow with the number of its sources.
-type Meanings { by_key: Map<Text, Frozen<Meaning>> = Map() }
-  claim every _, filed in @by_key { filed.source_count() > 0 }
+type Terms { by_key: Map<Text, Frozen<Term>> = Map() }
+  claim every _, filed in @by_key { filed.definition_count > 0 }
   claim every key, filed in @by_key { filed.variant_key == key }
 
-Meanings is Equal
+Terms is Equal
 
-spec fn Meanings.has(self, source: Definition) -> Bool {
+spec fn Terms.has(self, source: Definition) -> Bool {
   @by_key.get(source.variant_key) is some(filed) and filed.has_source(source)
 }
 
-fn Meanings.add(edit self, source: Definition) {
+fn Terms.add(edit self, source: Definition) {
   claim every other: Definition { @has(other) == (other == source or (old self).has(other)) }
 
   @by_key
-    .get_or_insert_by(source.variant_key, () => Frozen.of(Meaning(source.variant_key)))
+    .get_or_insert_by(source.variant_key, () => Frozen.of(Term(source.variant_key)))
     .edit_value(filed => filed.add(source))
 }
 
-fn Meanings.remove(edit self, source: Definition) {
+fn Terms.remove(edit self, source: Definition) {
   claim every other: Definition { @has(other) == (other != source and (old self).has(other)) }
 
   edit filed = @by_key.get(source.variant_key) else return
   filed.edit_value(it => it.remove(source))
-  if filed.source_count() == 0 { @by_key.swap_remove(source.variant_key) }
+  if filed.definition_count == 0 { @by_key.swap_remove(source.variant_key) }
 }
 
-pub type Evidence { by_form: Map<Text, Meanings> }
+pub type Evidence { by_form: Map<Text, Terms> }
   claim every form, filed in @by_form {
     every source: Definition {
       if filed.has(source) { source.short_form == form }
@@ -70,7 +71,7 @@ pub fn Evidence.new() -> Evidence {
 pub fn Evidence.add(edit self, source: Definition) {
   claim every other: Definition { @has(other) == (other == source or (old self).has(other)) }
 
-  @by_form.get_or_insert(source.short_form, Meanings {}).add(source)
+  @by_form.get_or_insert(source.short_form, Terms {}).add(source)
 }
 
 pub fn Evidence.remove(edit self, source: Definition) {
@@ -83,10 +84,17 @@ pub fn Evidence.remove(edit self, source: Definition) {
 
 // Whether a list has each of a short form's meanings once, with just the definitions that are here.
 pub spec fn Evidence.are_meanings_of(self, meanings: [Frozen<Meaning>], form: Str) -> Bool {
-  (every found in meanings { found.source_count() > 0 })
-    and (every later in 0..meanings.size {
-      every earlier in 0..later { meanings[earlier].variant_key != meanings[later].variant_key }
-    })
+  (every here in 0..meanings.size {
+    every there in 0..meanings.size {
+      every one: Definition {
+        every other: Definition {
+          if meanings[here].has_source(one) and meanings[there].has_source(other) {
+            (here == there) == (one.variant_key == other.variant_key)
+          }
+        }
+      }
+    }
+  })
     and every source: Definition {
       (any found in meanings { found.has_source(source) })
         == (source.short_form == form and @has(source))
@@ -99,11 +107,11 @@ pub fn Evidence.meanings(self, form: Str) -> List<Frozen<Meaning>> {
   claim @are_meanings_of(result, form)
 
   filed = @by_form.get(form) else return []
-  keys = filed.by_key.keys().sorted_by(key => (-filed.by_key[key].source_count(), key[..]))
+  keys = filed.by_key.keys().sorted_by(key => (-filed.by_key[key].definition_count, key[..]))
 
   // Sorting loses no meaning.
   prove every key: Text { keys.has(key) == filed.by_key.has(key) }
-  keys.map(key => filed.by_key[key])
+  keys.map(key => Frozen.of(Meaning([filed.by_key[key]])))
 }
 
 pub proof fn rivals_disagree(evidence: Evidence, meanings: [Frozen<Meaning>], form: Str) {
@@ -111,8 +119,8 @@ pub proof fn rivals_disagree(evidence: Evidence, meanings: [Frozen<Meaning>], fo
   claim (meanings.size > 1) == evidence.disagrees_on(form)
 
   if meanings.size > 1 {
-    one = meanings[0].definitions.members()[0]
-    other = meanings[1].definitions.members()[0]
+    one = meanings[0].terms[0].definitions.members()[0]
+    other = meanings[1].terms[0].definitions.members()[0]
     prove meanings[0].has_source(one) and meanings[1].has_source(other)
   }
 }

@@ -2,122 +2,91 @@
 
 import ./document { Definition }
 import ./tally { Tally }
+import ./term { Term }
 
-// Answers share a meaning with the corpus, which copies it if it changes while one is kept. So each
-// field has to be cheap to copy.
-pub type Meaning {
-  internal readonly variant_key: Text,
-  internal readonly definitions: Tally<Definition>,
-  definition_count: Size,
-  spellings: Tally<Text>,
-  context_words: Tally<Text>,
-}
-  claim every source: Definition {
-    if @definitions.has(source) {
-      @definitions.count(source) == 1 and source.variant_key == @variant_key
-    }
-  }
-  claim @definition_count == @definitions.members().size
-
-  // The tallies count the definitions that are here now, and nothing else.
-  claim every spelling: Text {
-    @spellings.count(spelling)
-      == @definitions.members().count(source => source.expansion == spelling)
-  }
-  claim every word: Text {
-    @context_words.count(word)
-      == @definitions.members().sum(source => source.context.count_of(word))
-  }
+// A meaning is put together for each answer, from terms that it shares with the corpus. So grouping
+// them another way moves no definitions.
+pub type Meaning { internal readonly terms: List<Frozen<Term>> }
+  claim are_distinct_and_defined(@terms)
 
 pub Meaning is Equal
 
+spec fn are_distinct_and_defined(terms: [Frozen<Term>]) -> Bool {
+  not terms.is_empty() and every later in 0..terms.size {
+    terms[later].definition_count > 0
+      and every earlier in 0..later { terms[earlier].variant_key != terms[later].variant_key }
+  }
+}
+
+internal fn Meaning.new(take terms: List<Frozen<Term>>) -> Meaning {
+  proved require are_distinct_and_defined(terms)
+
+  Meaning { terms }
+}
+
 pub fn Meaning.has_source(self, source: Definition) -> Bool {
-  // Comparing the keys first usually saves a lookup.
-  source.variant_key == @variant_key and @definitions.has(source)
-}
-
-internal fn Meaning.new(variant_key: Str) -> Meaning {
-  claim every source: Definition { not result.definitions.has(source) }
-
-  Meaning {
-    variant_key,
-    definitions: Tally(),
-    definition_count: 0,
-    spellings: Tally(),
-    context_words: Tally(),
-  }
-}
-
-internal fn Meaning.add(edit self, source: Definition) {
-  proved require source.variant_key == @variant_key
-  claim every other: Definition {
-    @definitions.has(other) == (other == source or (old @definitions).has(other))
-  }
-
-  if @definitions.has(source) { return }
-  @definitions.add([source])
-  prove is_permutation(@definitions.members(), (old @definitions).members() + [source])
-  @definition_count += 1
-  @spellings.add([source.expansion])
-  @context_words.add(source.context)
-}
-
-internal fn Meaning.remove(edit self, source: Definition) {
-  claim every other: Definition {
-    @definitions.has(other) == (other != source and (old @definitions).has(other))
-  }
-
-  if not @definitions.has(source) { return }
-  @definitions.remove([source])
-  prove is_permutation(@definitions.members() + [source], (old @definitions).members())
-  @definition_count -= 1
-  @spellings.remove([source.expansion])
-  @context_words.remove(source.context)
+  @terms.any(term => term.has_source(source))
 }
 
 // Returns the spelling that the most definitions use. A tie goes to the one that sorts first.
 pub fn Meaning.expansion(self) -> Text {
   claim any source: Definition { @has_source(source) and source.expansion == result }
 
-  spelling =
-    @spellings.commonest() else panic("a meaning is dropped along with its last definition")
-
-  // The first definition that has this spelling will do.
-  prove @definitions.members().first_where(source => source.expansion == spelling) is some(first)
-    and @has_source(first)
-  spelling
+  @spellings().commonest() else panic("a term is dropped along with its last definition")
 }
 
 // Returns the spellings that were merged, each with its number of definitions, commonest first.
 pub fn Meaning.variants(self) -> List<(Text, Int)> {
   claim every variant in result {
-    any source in @definitions.members() { source.expansion == variant.0 }
+    any source: Definition { @has_source(source) and source.expansion == variant.0 }
   }
 
-  claim @spellings.is_listed_in(result)
+  claim @spellings().is_listed_in(result)
 
-  @spellings.ranked()
+  @spellings().ranked()
+}
+
+fn Meaning.spellings(self) -> Tally<Text> {
+  claim every spelling: Text {
+    result.count(spelling) == @terms.sum(term => term.spellings.count(spelling))
+  }
+
+  var all = @terms[0].spellings
+  for term in @terms[1..] { all.add_all(term.spellings) }
+  all
 }
 
 // Returns the words that surround the definitions, each with the number of definitions that it's
 // near, commonest first.
 pub fn Meaning.vocabulary(self) -> List<(Text, Int)> {
-  claim @context_words.is_listed_in(result)
+  claim @context_words().is_listed_in(result)
 
-  @context_words.ranked()
+  @context_words().ranked()
+}
+
+fn Meaning.context_words(self) -> Tally<Text> {
+  claim every word: Text {
+    result.count(word) == @terms.sum(term => term.context_words.count(word))
+  }
+
+  var all = @terms[0].context_words
+  for term in @terms[1..] { all.add_all(term.context_words) }
+  all
 }
 
 // Returns the definitions, in order of document id and then of position.
 pub fn Meaning.sources(self) -> List<Definition> {
-  claim every source: Definition { result.has(source) == @definitions.has(source) }
+  claim every source: Definition { result.has(source) == @has_source(source) }
 
-  @definitions.items().sorted_by(source => (source.document[..], source.position, source.start))
+  @terms
+    .flat_map(term => term.definitions.items())
+    .sorted_by(source => (source.document[..], source.position, source.start))
 }
 
 // Returns the size of `sources()`, without copying them.
-pub fn Meaning.source_count(self) -> Size { @definition_count }
+pub fn Meaning.source_count(self) -> Size { @terms.sum(term => term.definition_count) }
 
 // Returns the fraction of the definitions that a word is near.
 internal fn Meaning.rate_of(self, word: Str) -> F64 {
-  F64(@context_words.count(word)) / F64(@definition_count)
+  F64(@terms.sum(term => term.context_words.count(word))) / F64(@source_count())
 }

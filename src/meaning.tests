@@ -1,15 +1,23 @@
 import ./document { Document }
 import ./tokens { tokenize }
 
-fn definition(id: Str, text: Str) -> Definition { Document(id, tokenize(text)).definitions[0] }
+// Each text has one definition, and they're all variants of each other.
+fn term_of(texts: [(Str, Str)]) -> Frozen<Term> {
+  sources = texts.map(((id, text)) => Document(id, tokenize(text)).definitions[0])
+  var gathered = Term(sources[0].variant_key)
+  for source in sources { gathered.add(source) }
+  Frozen.of(gathered)
+}
 
 test "a meaning gathers its definitions' spellings and surrounding words" {
-  var meaning = Meaning("heartrate")
-  meaning.add(definition("c", "Heart Rates (HR) at rest"))
-  meaning.add(definition("b", "heart rate (HR) at rest"))
-  expect meaning.expansion() == "Heart Rates"
+  texts = [
+    ("c", "Heart Rates (HR) at rest"),
+    ("b", "heart rate (HR) at rest"),
+    ("a", "heart rate (HR) in sleep"),
+  ]
+  expect Meaning([term_of(texts[..2])]).expansion() == "Heart Rates"
 
-  meaning.add(definition("a", "heart rate (HR) in sleep"))
+  meaning = Meaning([term_of(texts)])
   expect meaning.expansion() == "heart rate"
   expect meaning.variants() == [("heart rate", 2), ("Heart Rates", 1)]
   expect meaning.vocabulary() == [("heart", 3), ("rate", 3), ("rest", 2), ("sleep", 1)]
@@ -17,12 +25,15 @@ test "a meaning gathers its definitions' spellings and surrounding words" {
   expect meaning.source_count() == 3
 }
 
-test "removing a definition leaves no trace of it" {
-  var meaning = Meaning("heartrate")
-  meaning.add(definition("a", "heart rate (HR) at rest"))
-  before = copy meaning
-  passing = definition("b", "Heart Rate (HR) at rest and in sleep")
-  meaning.add(passing)
-  meaning.remove(passing)
-  expect meaning == before
+test "a meaning of two terms has the sources, spellings and words of both" {
+  meaning = Meaning([
+    term_of([("b", "heart rate (HR) at rest"), ("d", "Heart Rate (HR)")]),
+    term_of([("a", "heartbeat rate (HR) at rest"), ("c", "heartbeat rate (HR)")]),
+  ])
+
+  expect meaning.expansion() == "heartbeat rate"
+  expect meaning.variants() == [("heartbeat rate", 2), ("Heart Rate", 1), ("heart rate", 1)]
+  expect meaning.vocabulary() == [("rate", 4), ("heart", 2), ("heartbeat", 2), ("rest", 2)]
+  expect meaning.sources().map(source => source.document) == ["a", "b", "c", "d"]
+  expect meaning.source_count() == 4 and meaning.rate_of("rest") == 0.5
 }

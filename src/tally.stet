@@ -45,6 +45,20 @@ pub fn Tally.add(edit self, items: [Item]) {
   for added in items { @tree.set(added, @count(added) + 1, 0) }
 }
 
+pub fn Tally.add_all(edit self, other: Tally<Item>) {
+  claim every item: Item { @count(item) == (old self).count(item) + other.count(item) }
+
+  items = other.items()
+  for at, added in items {
+    invariant every item: Item {
+      @count(item)
+        == (old self).count(item) + if items[..at].has(item) { other.count(item) } else { 0 }
+    }
+
+    @tree.set(added, @count(added) + other.count(added), 0)
+  }
+}
+
 pub fn Tally.remove(edit self, items: [Item]) {
   proved require every item: Item { @count(item) >= items.count_of(item) }
   claim every item: Item {
