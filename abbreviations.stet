@@ -5,6 +5,7 @@ pub module
 
 import ./src/alignment
 import ./src/context
+import ./src/corrections { wording_refusal }
 import ./src/document { Document }
 import ./src/evidence { Evidence }
 import ./src/glossary
@@ -23,6 +24,8 @@ pub type Glossary = glossary.Glossary
 pub type Entry = glossary.Entry
 pub type Undefined = glossary.Undefined
 pub type Use = glossary.Use
+pub type Correction = corrections.Correction
+pub type CorrectionError = corrections.CorrectionError
 
 pub type AddError = duplicate_id(Text) | unsplit_brackets(Text)
 
@@ -102,6 +105,30 @@ pub fn Corpus.remove(edit self, id: Str) -> Bool {
   for source in text.definitions { @evidence.remove(source) }
   true
 }
+
+// Puts a correction in force, unless it already is.
+pub fn Corpus.correct(edit self, correction: Correction) fails CorrectionError {
+  claim if fails { identical(self, old self) }
+
+  match correction {
+    :mark_known(short_form) => {
+      if wording_refusal(short_form) is some(reason) { fail reason }
+      @evidence.rulings.mark_known(short_forms.standard(short_form))
+    }
+  }
+}
+
+// Withdraws a correction, which may be named by trivial variants. Returns false if it wasn't in
+// force.
+pub fn Corpus.withdraw(edit self, correction: Correction) -> Bool {
+  match correction {
+    :mark_known(short_form) => @evidence.rulings.withdraw_known(short_forms.standard(short_form))
+  }
+}
+
+// Returns the corrections that are in force. Making them in any order, on a corpus with the
+// same documents, gives the same answers.
+pub fn Corpus.corrections(self) -> List<Correction> { @evidence.rulings.corrections() }
 
 // Returns a document's tokens, as for quoting a source, or none if there's no such document.
 pub fn Corpus.tokens(self, id: Str) -> [Text]? {

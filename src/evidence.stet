@@ -1,5 +1,6 @@
 // Files definitions by short form and by term, so that a lookup needn't visit the documents.
 
+import ./corrections { Rulings }
 import ./document { Definition }
 import ./meaning { Meaning }
 import ./short_forms
@@ -33,7 +34,8 @@ fn Terms.remove(edit self, source: Definition) {
   if filed.definition_count == 0 { @by_key.swap_remove(source.variant_key) }
 }
 
-pub type Evidence { by_form: Map<Text, Terms> }
+// The rulings are applied as each answer is made, so changing them changes nothing that's filed.
+pub type Evidence { by_form: Map<Text, Terms>, pub rulings: Rulings }
   claim every form, filed in @by_form {
     every source: Definition {
       if filed.has(source) { source.short_form == form }
@@ -65,7 +67,7 @@ pub spec fn Evidence.disagrees_on(self, form: Str) -> Bool {
 pub fn Evidence.new() -> Evidence {
   claim every source: Definition { not result.has(source) }
 
-  Evidence { by_form: Map() }
+  Evidence { by_form: Map(), rulings: Rulings() }
 }
 
 pub fn Evidence.add(edit self, source: Definition) {

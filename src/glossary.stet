@@ -11,7 +11,8 @@ pub data Entry { short_form: Text, meanings: List<Frozen<Meaning>> }
 
 pub data Use { document: Text, position: Size }
 
-// A short form that no document defines. Its uses are in order of document id and then of position.
+// A short form that no document defines, and that isn't marked as known. Its uses are in order of
+// document id and then of position.
 pub data Undefined { short_form: Text, uses: List<Use> }
 
 // Both lists are sorted by short form, ignoring case and accents.
@@ -42,6 +43,7 @@ pub spec fn is_unexplained(
     and evident == form
     and not evidence.defines(form)
     and not evidence.defines(short_forms.standard(token))
+    and not evidence.rulings.is_known(form)
     and not short_forms.is_shouted(text.tokens, use.position)
 }
 
@@ -106,6 +108,7 @@ fn undefined_uses(documents: Map<Text, Document>, evidence: Evidence) -> Map<Tex
       }
 
       form = short_forms.evident_in(token) else continue
+      if evidence.rulings.is_known(form) { continue }
       if evidence.defines(evidence.form_of(token)) or short_forms.is_shouted(tokens, position) {
         continue
       }
