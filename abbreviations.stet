@@ -65,6 +65,13 @@ spec fn is_supplied(documents: Map<Text, Document>, source: Definition) -> Bool 
   documents.get(source.document) is some(text) and text.definitions.has(source)
 }
 
+// Whether a definition is in a document that's here now, and isn't rejected.
+spec fn Corpus.counts(self, source: Definition) -> Bool {
+  is_supplied(@documents, source) and not @rejects(source)
+}
+
+fn Corpus.rejects(self, source: Definition) -> Bool { @evidence.rulings.rejects(source) }
+
 pub fn Corpus.new() -> Corpus { Corpus { documents: Map(), evidence: Evidence() } }
 
 // Adds a document and learns its definitions. Each bracket has to be a token of its own.
@@ -111,8 +118,12 @@ pub fn Corpus.correct(edit self, correction: Correction) fails CorrectionError {
   claim if fails { identical(self, old self) }
 
   match correction {
+    :reject(short_form, expansion) => {
+      if wording_refusal(short_form, [expansion]) is some(reason) { fail reason }
+      @evidence.rulings.reject(short_forms.standard(short_form), expansion)
+    }
     :mark_known(short_form) => {
-      if wording_refusal(short_form) is some(reason) { fail reason }
+      if wording_refusal(short_form, []) is some(reason) { fail reason }
       @evidence.rulings.mark_known(short_forms.standard(short_form))
     }
   }
@@ -122,6 +133,8 @@ pub fn Corpus.correct(edit self, correction: Correction) fails CorrectionError {
 // force.
 pub fn Corpus.withdraw(edit self, correction: Correction) -> Bool {
   match correction {
+    :reject(short_form, expansion) =>
+      @evidence.rulings.withdraw_rejection(short_forms.standard(short_form), expansion)
     :mark_known(short_form) => @evidence.rulings.withdraw_known(short_forms.standard(short_form))
   }
 }
@@ -146,7 +159,7 @@ pub fn Corpus.meanings(self, short_form: Str) -> List<Frozen<Meaning>> {
   claim @evidence.are_meanings_of(result, short_forms.standard(short_form))
   claim every source: Definition {
     (any found in result { found.has_source(source) })
-      == (source.short_form == short_forms.standard(short_form) and is_supplied(@documents, source))
+      == (source.short_form == short_forms.standard(short_form) and @counts(source))
   }
 
   @evidence.meanings(short_forms.standard(short_form))
@@ -164,7 +177,8 @@ pub fn Corpus.expand(self, id: Str, position: Int) -> List<Candidate> fails UseE
   // An earlier definition in the same document only loses to a nearer one.
   claim if succeeds and @documents.get(id) is some(text) {
     every source in text.definitions {
-      if source.position <= position
+      if not @rejects(source)
+          and source.position <= position
           and source.short_form == @evidence.form_of(text.tokens[position]) {
         ranking.leads_with_earlier(result, text.definitions, source.position, position)
       }
@@ -174,7 +188,9 @@ pub fn Corpus.expand(self, id: Str, position: Int) -> List<Candidate> fails UseE
   // A token that's spelled like one that the document has defined is never read another way.
   claim if succeeds and @documents.get(id) is some(text) {
     every source in text.definitions {
-      if source.position <= position and text.tokens[source.position] == text.tokens[position] {
+      if not @rejects(source)
+          and source.position <= position
+          and text.tokens[source.position] == text.tokens[position] {
         ranking.leads_with_earlier(result, text.definitions, source.position, position)
       }
     }
@@ -183,10 +199,11 @@ pub fn Corpus.expand(self, id: Str, position: Int) -> List<Candidate> fails UseE
   // No other document can change that for a form inside a token, such as the "TNF" in "anti-TNF".
   claim if succeeds and @documents.get(id) is some(text) {
     every source in text.definitions {
-      if source.position <= position
+      if not @rejects(source)
+          and source.position <= position
           and short_forms.evident_in(text.tokens[position]) == source.short_form
           and text.definitions.all(
-            own => own.short_form != short_forms.standard(text.tokens[position])
+            own => not @counts_for(own, short_forms.standard(text.tokens[position]))
           ) {
         ranking.leads_with_earlier(result, text.definitions, source.position, position)
       }
@@ -216,15 +233,19 @@ fn Corpus.form_at(self, text: Document, position: Size) -> Text {
   require position < text.tokens.size
   claim result == @evidence.form_of(text.tokens[position])
     or (short_forms.evident_in(text.tokens[position]) == result
-      and text.definitions.any(own => own.short_form == result and own.position <= position))
+      and text.definitions.any(own => @counts_for(own, result) and own.position <= position))
 
   token = text.tokens[position]
   form = @evidence.form_of(token)
   part = short_forms.evident_in(token) else return form
-  if part == form or text.definitions.any(own => own.short_form == form) { return form }
+  if part == form or text.definitions.any(own => @counts_for(own, form)) { return form }
   is_defined_earlier =
-    text.definitions.any(own => own.short_form == part and own.position <= position)
+    text.definitions.any(own => @counts_for(own, part) and own.position <= position)
   if is_defined_earlier { part } else { form }
+}
+
+fn Corpus.counts_for(self, own: Definition, form: Str) -> Bool {
+  own.short_form == form and not @rejects(own)
 }
 
 // Ranks the meanings of a short form that's used outside the corpus, as in a search query.
@@ -272,11 +293,9 @@ pub fn Corpus.glossary(self) -> Glossary {
   glossary.compile(@documents, @evidence)
 }
 
-// Whether a document that's here now defines a short form.
+// Whether a short form has a definition that counts.
 spec fn Corpus.is_defined(self, form: Str) -> Bool {
-  any source: Definition {
-    source.short_form == form and is_supplied(@documents, source)
-  }
+  any source: Definition { source.short_form == form and @counts(source) }
 }
 
 // Which short form a token is a use of depends on the documents that are here now, and on no
@@ -292,7 +311,7 @@ pub proof fn uses_follow_the_documents(corpus: Corpus, token: Str) {
 // expansions from one of them.
 spec fn Corpus.is_full_answer(self, ranked: [Candidate], form: Str) -> Bool {
   (every candidate in ranked { candidate.is_attested() }) and every source: Definition {
-    ranking.cites(ranked, source) == (source.short_form == form and is_supplied(@documents, source))
+    ranking.cites(ranked, source) == (source.short_form == form and @counts(source))
   }
 }
 

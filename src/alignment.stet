@@ -31,6 +31,13 @@ pub spec fn has_letters_of(phrase: Str, short_form: Str) -> Bool {
       or is_subsequence(ascii_letters(wanted), ascii_letters(all)))
 }
 
+pub fn contains_letters(phrase: Str, short_form: Str) -> Bool {
+  claim result == has_letters_of(phrase, short_form)
+
+  wanted = letters(short_form)
+  not wanted.is_empty() and has_in_order(wanted, letters(phrase))
+}
+
 // Whether leaving out some of the letters in `all` gives `wanted`.
 spec fn is_subsequence(wanted: [Char], all: [Char]) -> Bool {
   last_wanted = wanted.last() else return true
@@ -41,11 +48,12 @@ spec fn is_subsequence(wanted: [Char], all: [Char]) -> Bool {
 }
 
 fn has_in_order(wanted: [Char], all: [Char]) -> Bool {
-  claim if result { is_subsequence(wanted, all) }
+  claim result == is_subsequence(wanted, all)
 
   var found = 0
   for at, letter in all {
-    invariant 0 <= found <= wanted.size and is_subsequence(wanted[..found], all[..at])
+    invariant 0 <= found <= wanted.size
+    invariant every n in 0..=wanted.size { is_subsequence(wanted[..n], all[..at]) == (n <= found) }
 
     if found < wanted.size and wanted[found] == letter { found += 1 }
   }

@@ -51,15 +51,19 @@ pub spec fn Evidence.has(self, source: Definition) -> Bool {
   @by_form.get(source.short_form) is some(filed) and filed.has(source)
 }
 
+pub spec fn Evidence.counts(self, source: Definition) -> Bool {
+  @has(source) and not @rulings.rejects(source)
+}
+
 pub spec fn Evidence.has_definition_of(self, form: Str) -> Bool {
-  any source: Definition { @has(source) and source.short_form == form }
+  any source: Definition { @counts(source) and source.short_form == form }
 }
 
 // Whether two of a short form's definitions aren't variants of each other.
 pub spec fn Evidence.disagrees_on(self, form: Str) -> Bool {
   any one: Definition {
-    @has(one) and one.short_form == form and any other: Definition {
-      @has(other) and other.short_form == form and other.variant_key != one.variant_key
+    @counts(one) and one.short_form == form and any other: Definition {
+      @counts(other) and other.short_form == form and other.variant_key != one.variant_key
     }
   }
 }
@@ -99,7 +103,7 @@ pub spec fn Evidence.are_meanings_of(self, meanings: [Frozen<Meaning>], form: St
   })
     and every source: Definition {
       (any found in meanings { found.has_source(source) })
-        == (source.short_form == form and @has(source))
+        == (source.short_form == form and @counts(source))
     }
 }
 
@@ -109,10 +113,15 @@ pub fn Evidence.meanings(self, form: Str) -> List<Frozen<Meaning>> {
   claim @are_meanings_of(result, form)
 
   filed = @by_form.get(form) else return []
-  keys = filed.by_key.keys().sorted_by(key => (-filed.by_key[key].definition_count, key[..]))
+  keys = filed.by_key.keys()
+    .filter(key => not @rulings.rejects_term(form, key))
+    .sorted_by(key => (-filed.by_key[key].definition_count, key[..]))
 
   // Sorting loses no meaning.
-  prove every key: Text { keys.has(key) == filed.by_key.has(key) }
+  prove every key: Text {
+    keys.has(key) == (filed.by_key.has(key) and not @rulings.rejects_term(form, key))
+  }
+
   keys.map(key => Frozen.of(Meaning([filed.by_key[key]])))
 }
 
@@ -132,25 +141,24 @@ pub fn Evidence.forms(self) -> List<Text> {
     result.count_of(form) == if @defines(form) { 1 } else { 0 }
   }
 
-  @by_form.keys()
+  @by_form.keys().filter(form => @defines(form))
 }
 
 pub fn Evidence.defines(self, form: Str) -> Bool {
   claim result == @has_definition_of(form)
 
-  // Any definition that's filed under the form will do.
-  prove if @by_form.get(form) is some(filed) {
-    filed.has(filed.by_key.values()[0].definitions.members()[0])
-  }
+  filed = @by_form.get(form) else return false
 
-  @by_form.has(form)
+  // Any of a term's definitions will do.
+  prove every _, found in filed.by_key { filed.has(found.definitions.members()[0]) }
+  filed.by_key.any((key, _) => not @rulings.rejects_term(form, key))
 }
 
 // Returns the short form that a token is a use of. "MRI-guided" is a use of "MRI", unless the whole
 // of it has a definition.
 pub fn Evidence.form_of(self, token: Str) -> Text {
   claim every source: Definition {
-    if @has(source) and source.short_form == short_forms.standard(token) {
+    if @counts(source) and source.short_form == short_forms.standard(token) {
       result == source.short_form
     }
   }

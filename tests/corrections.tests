@@ -53,3 +53,56 @@ test "only a short form can be marked as known" {
   token = each("(", "", "A", "42", "-LRB-", "if", "A B", "ABCDEFGHIJKLM")
   expect refusal(Corpus(), :mark_known(token)) == "\"{token}\" can't be a short form"
 }
+
+const ed_manual = "Patterns are roughly those of ed (RE). Each RE matches."
+
+test "a rejected expansion doesn't count, even for its own document's uses" {
+  var corpus = corpus_of([("a", ed_manual), ("b", "a regular expression (RE)")])
+  corpus.correct(:reject("RE", "Roughly those of ed"))
+  expect corpus.expand("a", 11) is [only]
+    and only.expansion == "regular expression"
+    and only.nearest == :elsewhere
+    and only.score == 0.2
+  expect corpus.glossary().conflicts().is_empty()
+
+  expect corpus.remove("b")
+  expect corpus.glossary().defined.is_empty() and undefined_forms(corpus) == ["RE"]
+  expect corpus.glossary().undefined[0].uses.map(use => use.position) == [7, 11]
+
+  expect corpus.withdraw(:reject("RE", "Roughly those of ed"))
+  expect expansions_at(corpus, "a", 11) == ["roughly those of ed"]
+  expect corpus.expand("a", 11)[0].nearest is :earlier(source) and source.position == 7
+}
+
+test "a rejection covers trivial variants and later documents, but no other short form" {
+  var corpus = Corpus()
+  corpus.correct(:reject("HRs", "Heart-Rates"))
+  corpus.correct(:reject("HR", "heart rate"))
+  expect corpus.corrections() == [:reject("HR", "Heart-Rates")]
+
+  corpus.add("a", tokenize("heart rate (H.R.), heart rate (HRT)"))
+  expect corpus.glossary().defined.map(entry => entry.short_form) == ["HRT"]
+  expect corpus.withdraw(:reject("H.R.", "heartrate")) and corpus.corrections().is_empty()
+}
+
+test "a rejected definition doesn't decide which form a hyphenated token is a use of" {
+  (part, whole) = ("tumor necrosis factor", "another new trial in tumor necrosis factor")
+  var corpus = corpus_of([("a", "{part} (TNF) anti-TNF"), ("b", "{whole} (anti-TNF)")])
+  corpus.correct(:reject("TNF", part))
+  expect expansions_at(corpus, "a", 6) == [whole]
+
+  own = "any new trial in tumor necrosis factor"
+  corpus =
+    corpus_of([("a", "{part} (TNF) anti-TNF. {own} (anti-TNF)"), ("b", "{whole} (anti-TNF)")])
+  expect expansions_at(corpus, "a", 6) == [own, whole]
+  corpus.correct(:reject("anti-TNF", own))
+  expect expansions_at(corpus, "a", 6) == [part]
+}
+
+test "only an expansion that has the letters in order can be rejected" {
+  expansion = each("", "pulse", "rate of health")
+  expect refusal(Corpus(), :reject("HRs", expansion))
+    == "\"{expansion}\" lacks the letters of HR, in order"
+  expect refusal(Corpus(), :reject("H", "heart")) == "\"H\" can't be a short form"
+  expect refusal(Corpus(), :reject("HR", "three")) is none
+}
