@@ -122,6 +122,10 @@ pub fn Corpus.correct(edit self, correction: Correction) fails CorrectionError {
       if wording_refusal(short_form, [expansion]) is some(reason) { fail reason }
       @evidence.rulings.reject(short_forms.standard(short_form), expansion)
     }
+    :merge(short_form, one, other) => {
+      if wording_refusal(short_form, [one, other]) is some(reason) { fail reason }
+      @evidence.rulings.merge(short_forms.standard(short_form), one, other)
+    }
     :mark_known(short_form) => {
       if wording_refusal(short_form, []) is some(reason) { fail reason }
       @evidence.rulings.mark_known(short_forms.standard(short_form))
@@ -135,6 +139,8 @@ pub fn Corpus.withdraw(edit self, correction: Correction) -> Bool {
   match correction {
     :reject(short_form, expansion) =>
       @evidence.rulings.withdraw_rejection(short_forms.standard(short_form), expansion)
+    :merge(short_form, one, other) =>
+      @evidence.rulings.withdraw_merge(short_forms.standard(short_form), one, other)
     :mark_known(short_form) => @evidence.rulings.withdraw_known(short_forms.standard(short_form))
   }
 }

@@ -2,10 +2,14 @@
 
 import ./alignment
 import ./document { Definition }
+import ./merges { Merges }
 import ./short_forms
 import ./words { variant_key }
 
-pub type Correction = reject(short_form: Text, expansion: Text) | mark_known(short_form: Text)
+pub type Correction =
+  | reject(short_form: Text, expansion: Text)
+  | merge(short_form: Text, one: Text, other: Text)
+  | mark_known(short_form: Text)
 
 pub type CorrectionError =
   | not_a_short_form(Text)
@@ -31,12 +35,13 @@ pub fn wording_refusal(short_form: Str, expansions: [Str]) -> CorrectionError? {
 // The corrections that apply to every document. Short forms are in their standard spellings.
 pub type Rulings {
   rejected: Map<(Text, Text), Text>,  // Each expansion as it was given, by form and variant key.
+  merged: Map<Text, Merges>,
   known: Set<Text>,
 }
 
 pub Rulings is Equal
 
-pub fn Rulings.new() -> Rulings { Rulings { rejected: Map(), known: Set() } }
+pub fn Rulings.new() -> Rulings { Rulings { rejected: Map(), merged: Map(), known: Set() } }
 
 pub fn Rulings.rejects_term(self, form: Str, key: Str) -> Bool { @rejected.has((form, key)) }
 
@@ -52,6 +57,27 @@ pub fn Rulings.withdraw_rejection(edit self, form: Str, expansion: Str) -> Bool 
   @rejected.swap_remove((form, variant_key(expansion))) is not none
 }
 
+// Whether two of a short form's variant keys belong to one meaning.
+pub spec fn Rulings.joins(self, form: Str, one: Text, other: Text) -> Bool {
+  if @merged.get(form) is some(own) { own.joins(one, other) } else { one == other }
+}
+
+// Returns the same key for all the variant keys that belong to one meaning.
+pub fn Rulings.meaning_key(self, form: Str, key: Str) -> Text {
+  if @merged.get(form) is some(own) { own.leader(key) } else { key }
+}
+
+pub fn Rulings.merge(edit self, form: Str, one: Str, other: Str) {
+  @merged.get_or_insert(form, Merges()).add(one, other)
+}
+
+pub fn Rulings.withdraw_merge(edit self, form: Str, one: Str, other: Str) -> Bool {
+  edit own = @merged.get(form) else return false
+  if not own.remove(one, other) { return false }
+  if own.by_keys.is_empty() { @merged.swap_remove(form) }
+  true
+}
+
 pub fn Rulings.is_known(self, form: Str) -> Bool { @known.has(form) }
 
 pub fn Rulings.mark_known(edit self, form: Str) { @known.add(form) }
@@ -62,6 +88,12 @@ pub fn Rulings.withdraw_known(edit self, form: Str) -> Bool { @known.swap_remove
 pub fn Rulings.corrections(self) -> List<Correction> {
   var all = List<Correction>()
   for (form, key) in @rejected.keys().sorted() { all.push(:reject(form, @rejected[(form, key)])) }
+  for form in @merged.keys().sorted() {
+    for (one, other) in @merged[form].by_keys.values().sorted() {
+      all.push(:merge(form, one, other))
+    }
+  }
+
   for form in @known.keys().sorted() { all.push(:mark_known(form)) }
   all
 }

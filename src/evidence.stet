@@ -59,11 +59,13 @@ pub spec fn Evidence.has_definition_of(self, form: Str) -> Bool {
   any source: Definition { @counts(source) and source.short_form == form }
 }
 
-// Whether two of a short form's definitions aren't variants of each other.
+// Whether two of a short form's definitions are neither variants of each other nor merged.
 pub spec fn Evidence.disagrees_on(self, form: Str) -> Bool {
   any one: Definition {
     @counts(one) and one.short_form == form and any other: Definition {
-      @counts(other) and other.short_form == form and other.variant_key != one.variant_key
+      @counts(other)
+        and other.short_form == form
+        and not @rulings.joins(form, one.variant_key, other.variant_key)
     }
   }
 }
@@ -95,7 +97,7 @@ pub spec fn Evidence.are_meanings_of(self, meanings: [Frozen<Meaning>], form: St
       every one: Definition {
         every other: Definition {
           if meanings[here].has_source(one) and meanings[there].has_source(other) {
-            (here == there) == (one.variant_key == other.variant_key)
+            (here == there) == @rulings.joins(form, one.variant_key, other.variant_key)
           }
         }
       }
@@ -107,22 +109,17 @@ pub spec fn Evidence.are_meanings_of(self, meanings: [Frozen<Meaning>], form: St
     }
 }
 
-// Returns a short form's meanings, the most often defined first. Ties go by key, so that the order
-// doesn't depend on when they were learned.
+// Returns a short form's meanings, the most often defined first. Ties go by least key, so that the
+// order doesn't depend on when they were learned.
 pub fn Evidence.meanings(self, form: Str) -> List<Frozen<Meaning>> {
   claim @are_meanings_of(result, form)
 
   filed = @by_form.get(form) else return []
-  keys = filed.by_key.keys()
-    .filter(key => not @rulings.rejects_term(form, key))
-    .sorted_by(key => (-filed.by_key[key].definition_count, key[..]))
-
-  // Sorting loses no meaning.
-  prove every key: Text {
-    keys.has(key) == (filed.by_key.has(key) and not @rulings.rejects_term(form, key))
-  }
-
-  keys.map(key => Frozen.of(Meaning([filed.by_key[key]])))
+  keys = filed.by_key.keys().filter(key => not @rulings.rejects_term(form, key)).sorted()
+  keys
+    .group_by(key => @rulings.meaning_key(form, key))
+    .map((_, group) => Frozen.of(Meaning(group.map(key => filed.by_key[key]))))
+    .sorted_by(found => -found.source_count())
 }
 
 pub proof fn rivals_disagree(evidence: Evidence, meanings: [Frozen<Meaning>], form: Str) {

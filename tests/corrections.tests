@@ -12,6 +12,10 @@ fn expansions_at(corpus: Corpus, id: Str, position: Int) -> List<Text> {
   corpus.expand(id, position).map(candidate => candidate.expansion)
 }
 
+fn source_counts(corpus: Corpus, form: Str) -> List<Int> {
+  corpus.meanings(form).map(meaning => meaning.source_count())
+}
+
 fn undefined_forms(corpus: Corpus) -> List<Text> {
   corpus.glossary().undefined.map(entry => entry.short_form)
 }
@@ -105,4 +109,77 @@ test "only an expansion that has the letters in order can be rejected" {
     == "\"{expansion}\" lacks the letters of HR, in order"
   expect refusal(Corpus(), :reject("H", "heart")) == "\"H\" can't be a short form"
   expect refusal(Corpus(), :reject("HR", "three")) is none
+}
+
+const tnf_texts: List<(Str, Str)> = [
+  ("a", "tumour necrosis factor (TNF) TNF"),
+  ("b", "tumor necrosis factor (TNF)"),
+  ("c", "tumor necrosis factor (TNF)"),
+  ("d", "TNF"),
+]
+
+test "merged expansions are one meaning, and a document still sees its own words" {
+  (british, american) = ("tumour necrosis factor", "tumor necrosis factor")
+  var corpus = corpus_of(tnf_texts)
+  corpus.correct(:merge("TNF", british, american))
+  expect source_counts(corpus, "TNF") == [3]
+
+  meaning = corpus.meanings("TNF")[0]
+  expect meaning.expansion() == american and meaning.variants() == [(american, 2), (british, 1)]
+  expect meaning.vocabulary() == [("factor", 3), ("necrosis", 3), ("tumor", 2), ("tumour", 1)]
+  expect expansions_at(corpus, "a", 6) == [british] and expansions_at(corpus, "d", 0) == [american]
+
+  expect corpus.remove("b") and corpus.remove("c")
+  expect expansions_at(corpus, "d", 0) == [british]
+}
+
+test "merges chain, even through an expansion that's rejected or in no document" {
+  middle = "randomized controlled trial"
+  var corpus = Corpus()
+  corpus.correct(:merge("RCT", "randomised controlled trial", middle))
+  corpus.correct(:merge("RCT", middle, "randomized clinical trial"))
+  corpus.add("a", tokenize("randomised controlled trials (RCTs)"))
+  corpus.add("b", tokenize("randomized clinical trial (RCT)"))
+  expect source_counts(corpus, "RCT") == [2]
+
+  corpus.add("c", tokenize("{middle} (RCT)"))
+  expect source_counts(corpus, "RCT") == [3]
+  corpus.correct(:reject("RCT", middle))
+  expect source_counts(corpus, "RCT") == [2] and corpus.glossary().conflicts().is_empty()
+
+  expect corpus.withdraw(:merge("RCT", "randomized clinical trial", middle))
+  expect corpus.glossary().conflicts() is [entry] and entry.meanings.size == 2
+  expect not corpus.withdraw(:merge("RCT", "randomized clinical trial", middle))
+}
+
+test "withdrawing a merge separates only what no other merges join" {
+  var corpus = corpus_of([("a", "main store (MS), mass storage (MS), memory system (MS)")])
+  before = copy corpus
+  corpus.correct(:merge("MS", "main store", "mass storage"))
+  corpus.correct(:merge("MS", "mass storage", "memory system"))
+  expect not corpus.withdraw(:merge("MS", "main store", "memory system"))
+
+  corpus.correct(:merge("MS", "main store", "memory system"))
+  corpus.correct(:merge("M.S.", "Memory Systems", "main-store"))
+  expect corpus.corrections().size == 3
+  expect corpus.withdraw(:merge("MS", "main store", "mass storage"))
+  expect source_counts(corpus, "MS") == [3]
+  expect corpus.withdraw(:merge("MS", "main store", "memory system"))
+  expect source_counts(corpus, "MS") == [2, 1]
+  expect corpus.withdraw(:merge("MS", "mass storage", "memory system")) and corpus == before
+}
+
+test "a merge that joins no two terms is listed, but changes no answer, even on a tie" {
+  var corpus = corpus_of([("a", "heart rate (HR), human resources (HR)")])
+  before = corpus.glossary()
+  merge = Correction.merge("HR", "human resources", each("half range", "Human Resource"))
+  corpus.correct(merge)
+  expect corpus.glossary() == before and corpus.corrections() == [merge]
+}
+
+test "both of a merge's expansions need the letters" {
+  (one, other) = each(("heart rate", "pulse"), ("pulse", "heart rate"))
+  expect refusal(Corpus(), :merge("HR", one, other))
+    == "\"pulse\" lacks the letters of HR, in order"
+  expect refusal(Corpus(), :merge("H", "heart", "head")) == "\"H\" can't be a short form"
 }
