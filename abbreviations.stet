@@ -5,7 +5,7 @@ pub module
 
 import ./src/alignment
 import ./src/context
-import ./src/corrections { wording_refusal }
+import ./src/corrections { run_refusal, wording_refusal }
 import ./src/document { Document }
 import ./src/evidence { Evidence }
 import ./src/glossary
@@ -97,7 +97,8 @@ pub fn Corpus.add(edit self, id: Str, take tokens: List<Text>) fails AddError {
   @documents[id] = text
 }
 
-// Removes a document and all that was learned from it. Returns false if there was no such document.
+// Removes a document, all that was learned from it and all that was pointed out in it. Returns
+// false if there was no such document.
 pub fn Corpus.remove(edit self, id: Str) -> Bool {
   claim result == (old @documents).has(id) and not @documents.has(id)
   claim every other: Text {
@@ -130,7 +131,17 @@ pub fn Corpus.correct(edit self, correction: Correction) fails CorrectionError {
       if wording_refusal(short_form, []) is some(reason) { fail reason }
       @evidence.rulings.mark_known(short_forms.standard(short_form))
     }
+    :point_out(id, position, start, end) => @point_out(id, position, start, end)
   }
+}
+
+fn Corpus.point_out(edit self, id: Str, position: Int, start: Int, end: Int) fails CorrectionError {
+  edit text = @documents.get(id) else fail :no_such_document(id)
+  if run_refusal(text, position, start, end) is some(reason) { fail reason }
+  if text.points_out(position, start, end) { return }
+  found = text.definitions_at(position)
+  text.point_out(position, start, end)
+  @evidence.replace(found, text.definitions_at(position))
 }
 
 // Withdraws a correction, which may be named by trivial variants. Returns false if it wasn't in
@@ -142,12 +153,31 @@ pub fn Corpus.withdraw(edit self, correction: Correction) -> Bool {
     :merge(short_form, one, other) =>
       @evidence.rulings.withdraw_merge(short_forms.standard(short_form), one, other)
     :mark_known(short_form) => @evidence.rulings.withdraw_known(short_forms.standard(short_form))
+    :point_out(id, position, start, end) => @withdraw_run(id, position, start, end)
   }
+}
+
+fn Corpus.withdraw_run(edit self, id: Str, position: Int, start: Int, end: Int) -> Bool {
+  edit text = @documents.get(id) else return false
+  if not text.points_out(position, start, end) { return false }
+  given = text.definitions_at(position)
+  text.restore(position)
+  @evidence.replace(given, text.definitions_at(position))
+  true
 }
 
 // Returns the corrections that are in force. Making them in any order, on a corpus with the
 // same documents, gives the same answers.
-pub fn Corpus.corrections(self) -> List<Correction> { @evidence.rulings.corrections() }
+pub fn Corpus.corrections(self) -> List<Correction> {
+  var runs = List<(Text, Int, Int, Int)>()
+  for id, text in @documents {
+    for position, run in text.pointed_out { runs.push((id, position, run.start, run.end)) }
+  }
+
+  var all = @evidence.rulings.corrections()
+  for (id, position, start, end) in runs.sorted() { all.push(:point_out(id, position, start, end)) }
+  all
+}
 
 // Returns a document's tokens, as for quoting a source, or none if there's no such document.
 pub fn Corpus.tokens(self, id: Str) -> [Text]? {

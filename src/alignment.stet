@@ -7,6 +7,9 @@ import ./words { ascii_letters, bare_words, is_all_ascii, letters, word_set }
 
 pub const perfect_fit = 100
 
+// Below this, letters line up by chance about as often as by design.
+pub const min_fit = 55
+
 // What a letter earns if it begins a word, and if it comes later in a word whose initial was used.
 const initial_points = 10
 const inner_points = 5
@@ -71,6 +74,11 @@ pub fn fit(short_form: Str, phrase: Str) -> Fit? {
   wanted = letters(short_form)
   if wanted.is_empty() or not has_in_order(wanted, letters(phrase)) { return none }
   fits_from_each_part(wanted, word_parts(phrase))[0]
+}
+
+// Returns the fit of a phrase that's known to be an expansion, however poorly it lines up.
+pub fn credited_fit(short_form: Str, expansion: Str) -> Fit {
+  max(fit(short_form, expansion) else min_fit, min_fit)
 }
 
 // Returns the fit of what's left of a phrase from each of these byte offsets, which have to be in

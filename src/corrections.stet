@@ -1,25 +1,44 @@
 // The ways to correct what was learned, and the corrections that outlast any document.
 
 import ./alignment
-import ./document { Definition }
+import ./document { Definition, Document }
 import ./merges { Merges }
 import ./short_forms
+import ./tokens { spell }
 import ./words { variant_key }
+
+// The most tokens that may lie between a short form and the run that's pointed out for it.
+const max_gap = 20
 
 pub type Correction =
   | reject(short_form: Text, expansion: Text)
   | merge(short_form: Text, one: Text, other: Text)
   | mark_known(short_form: Text)
+  // The short form is the token at `position`, and its expansion is the tokens in start..end.
+  | point_out(document: Text, position: Int, start: Int, end: Int)
 
 pub type CorrectionError =
   | not_a_short_form(Text)
   | missing_letters(short_form: Text, expansion: Text)
+  | no_such_document(Text)
+  | no_such_token(Int)
+  | empty_run
+  | run_includes_short_form
+  | run_too_far
+  | already_pointed_out(start: Int, end: Int)
 
 pub CorrectionError is Shown {
   fn text(self) -> Text {
     match self {
       :not_a_short_form(token) => "\"{token}\" can't be a short form"
       :missing_letters(form, expansion) => "\"{expansion}\" lacks the letters of {form}, in order"
+      :no_such_document(id) => "there's no document called {id}"
+      :no_such_token(position) => "the document has no token at position {position}"
+      :empty_run => "the expansion has no tokens"
+      :run_includes_short_form => "the expansion includes the short form's own token"
+      :run_too_far => "more than {max_gap} tokens lie between the expansion and the short form"
+      :already_pointed_out(start, end) =>
+        "tokens {start}..{end} are already pointed out for that short form"
     }
   }
 }
@@ -30,6 +49,22 @@ pub fn wording_refusal(short_form: Str, expansions: [Str]) -> CorrectionError? {
   if short_forms.shape(form) is none { return :not_a_short_form(short_form) }
   lacking = try expansions.first_where(expansion => not alignment.contains_letters(expansion, form))
   :missing_letters(form, lacking)
+}
+
+// Returns why the tokens in start..end can't be pointed out for the one at `position`, if they
+// can't.
+pub fn run_refusal(text: Document, position: Int, start: Int, end: Int) -> CorrectionError? {
+  if not (0 <= position < text.tokens.size) { return :no_such_token(position) }
+  if end <= start { return :empty_run }
+  if start < 0 { return :no_such_token(start) }
+  if end > text.tokens.size { return :no_such_token(end - 1) }
+  if start <= position < end { return :run_includes_short_form }
+  if max(start - position - 1, position - end) > max_gap { return :run_too_far }
+  if text.pointed_out.get(position) is some(run) and not text.points_out(position, start, end) {
+    return :already_pointed_out(run.start, run.end)
+  }
+
+  wording_refusal(text.tokens[position], [spell(text.tokens[start..end])])
 }
 
 // The corrections that apply to every document. Short forms are in their standard spellings.

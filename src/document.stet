@@ -39,10 +39,15 @@ pub spec fn Definition.is_quoted_from(self, tokens: [Text]) -> Bool {
     and @short_form == short_forms.standard(tokens[@position])
 }
 
+// A run of tokens that was pointed out as an expansion, and the definitions that had been found for
+// its short form's token.
+pub data PointedOut { start: Size, end: Size, replaced: List<Definition> }
+
 pub type Document {
   pub readonly id: Text,
   pub readonly tokens: List<Text>,
-  pub readonly definitions: List<Definition>,
+  pub readonly definitions: List<Definition>,  // With those pointed out, and not those replaced.
+  pub readonly pointed_out: Map<Int, PointedOut>,  // By the short form's position.
 }
   claim is_in_order(@definitions)
   claim every definition in @definitions {
@@ -72,7 +77,39 @@ pub fn Document.new(id: Str, take tokens: List<Text>) -> Document {
   }
 
   definitions.sort_by(definition => definition.position)
-  Document { id, tokens, definitions }
+  Document { id, tokens, definitions, pointed_out: Map() }
+}
+
+pub fn Document.definitions_at(self, position: Int) -> List<Definition> {
+  @definitions.filter(definition => definition.position == position)
+}
+
+pub fn Document.points_out(self, position: Int, start: Int, end: Int) -> Bool {
+  @pointed_out.get(position) is some(run) and run.start == start and run.end == end
+}
+
+// Makes the tokens in start..end the only definition of the one at `position`.
+pub fn Document.point_out(edit self, position: Size, start: Size, end: Size) {
+  proved require position < @tokens.size and start < end <= @tokens.size
+  proved require has_letters_of(spell(@tokens[start..end]), short_forms.standard(@tokens[position]))
+  proved require not @pointed_out.has(position)
+
+  given = define(@id, @tokens, Pairing.given(@tokens, position, start, end))
+  replaced = @definitions_at(position)
+  redefine(edit @definitions, position, [given])
+  @pointed_out[position] = PointedOut { start, end, replaced }
+}
+
+// Puts back the definitions that were found for the token at `position`.
+pub fn Document.restore(edit self, position: Int) {
+  run = @pointed_out.swap_remove(position) else return
+  redefine(edit @definitions, position, run.replaced)
+}
+
+fn redefine(edit definitions: List<Definition>, position: Int, replacements: [Definition]) {
+  definitions.retain(definition => definition.position != position)
+  definitions.extend(replacements)
+  definitions.sort_by(definition => definition.position)
 }
 
 fn define(document: Str, tokens: [Text], take pairing: Pairing) -> Definition {

@@ -90,6 +90,15 @@ pub fn Evidence.remove(edit self, source: Definition) {
   if filed.by_key.is_empty() { @by_form.swap_remove(source.short_form) }
 }
 
+pub fn Evidence.replace(edit self, removed: [Definition], added: [Definition]) {
+  claim every source: Definition {
+    @has(source) == (added.has(source) or ((old self).has(source) and not removed.has(source)))
+  }
+
+  for source in removed { @remove(source) }
+  for source in added { @add(source) }
+}
+
 // Whether a list has each of a short form's meanings once, with just the definitions that are here.
 pub spec fn Evidence.are_meanings_of(self, meanings: [Frozen<Meaning>], form: Str) -> Bool {
   (every here in 0..meanings.size {

@@ -1,13 +1,10 @@
 // Finds definitions of the forms "expansion (SHORT)" and "SHORT (expansion)" in a list of tokens.
 
 import unicode
-import ./alignment { Fit, has_letters_of, perfect_fit }
+import ./alignment { Fit, has_letters_of, min_fit, perfect_fit }
 import ./short_forms
 import ./tokens { is_hyphen_or_slash, kind, spell }
 import ./words { bare_words, is_plural_of, letters, plain_words, word_set }
-
-// Below this, letters line up by chance about as often as by design.
-const min_fit = 55
 
 // Words that introduce a definition, as in (hereafter the "FDA") and (short for …).
 const lead_ins: Set<Text> = word_set("""
@@ -37,6 +34,17 @@ pub spec fn Pairing.is_quoted_from(self, tokens: [Text]) -> Bool {
     and @expansion == spell(tokens[@start..@end], @start_offset)
     and @position < tokens.size
     and @short_form == short_forms.standard(tokens[@position])
+}
+
+// Pairs a short form with a run of tokens that's known to be its expansion, so nothing is guessed.
+pub fn Pairing.given(tokens: [Text], position: Size, start: Size, end: Size) -> Pairing {
+  require position < tokens.size and start < end <= tokens.size
+  proved require has_letters_of(spell(tokens[start..end]), short_forms.standard(tokens[position]))
+
+  short_form = short_forms.standard(tokens[position])
+  expansion = spell(tokens[start..end])
+  fit = alignment.credited_fit(short_form, expansion)
+  Pairing { short_form, position, expansion, start, start_offset: 0, end, fit }
 }
 
 // Returns the pairing that the bracket at `opening` makes, if it makes one.

@@ -178,8 +178,7 @@ fn wording(form: Str, meaning: Meaning, nearest: Nearest) -> (Text, Fit) {
     :earlier(own) | :later(own) => (own.expansion, own.fit)
     :elsewhere => {
       expansion = meaning.expansion()
-      fit = alignment.fit(form, expansion) else panic("an expansion is only learned if it fits")
-      (expansion, fit)
+      (expansion, alignment.credited_fit(form, expansion))
     }
   }
 }

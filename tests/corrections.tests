@@ -1,6 +1,7 @@
 // Examples of making, withdrawing and listing corrections.
 
 import abbreviations { Correction, Corpus, tokenize }
+import json { Json }
 
 fn corpus_of(texts: [(Str, Str)]) -> Corpus {
   var corpus = Corpus()
@@ -182,4 +183,136 @@ test "both of a merge's expansions need the letters" {
   expect refusal(Corpus(), :merge("HR", one, other))
     == "\"pulse\" lacks the letters of HR, in order"
   expect refusal(Corpus(), :merge("H", "heart", "head")) == "\"H\" can't be a short form"
+}
+
+test "a definition that's pointed out needs no brackets, and goes for good with its document" {
+  paper = "Abbreviations: HR, hazard ratio. The HR fell."
+  var corpus = corpus_of([("a", paper), ("b", "heart rate (HR)")])
+  corpus.correct(:point_out("a", 2, 4, 6))
+  expect expansions_at(corpus, "a", 8) == ["hazard ratio", "heart rate"]
+  best = corpus.expand("a", 8)[0]
+  expect best.fit == 100 and best.nearest is :earlier(source) and source.position == 2
+
+  expect corpus.remove("a")
+  corpus.add("a", tokenize(paper))
+  expect expansions_at(corpus, "a", 8) == ["heart rate"] and corpus.corrections().is_empty()
+}
+
+const dns = "Domain Name System server (DNS)"
+const cdc = "Centers for Disease Control and Prevention (CDC)"
+
+test "a definition that's pointed out replaces what was found, and fits at least 55" {
+  var corpus = corpus_of([("a", dns), ("b", cdc)])
+  corpus.correct(:point_out("a", 5, 0, 3))
+  corpus.correct(:point_out("b", 7, 0, 6))
+  expect source_counts(corpus, "DNS") == [1]
+  expect corpus.meanings("DNS")[0].expansion() == "Domain Name System"
+  expect corpus.expand_among("CDC", []) is [only]
+    and only.expansion == "Centers for Disease Control and Prevention"
+    and only.fit == 55
+  expect refusal(corpus, :point_out("a", 5, 0, 4))
+    == "tokens 0..3 are already pointed out for that short form"
+
+  expect corpus.withdraw(:point_out("a", 5, 0, 3))
+  expect expansions_at(corpus, "a", 5) == ["Domain Name System server"]
+}
+
+test "both of a token's definitions are replaced, and one withdrawal brings them back" {
+  var corpus = corpus_of([("a", "main store at Microsoft (MS (manuscript)), heart rate (HR)")])
+  before = copy corpus
+  expect expansions_at(corpus, "a", 5).size == 2
+
+  (start, end, expansion) = each((0, 2, "main store"), (3, 4, "Microsoft"), (7, 8, "manuscript"))
+  for _ in 0..2 { corpus.correct(:point_out("a", 5, start, end)) }
+  expect expansions_at(corpus, "a", 5) == [expansion]
+  expect corpus.corrections() == [:point_out("a", 5, start, end)]
+  expect corpus.withdraw(:point_out("a", 5, start, end)) and corpus == before
+}
+
+test "a definition that's pointed out can be merged, or rejected without reviving what it replaced" {
+  var corpus = corpus_of([("a", dns), ("b", "domain name service (DNS)")])
+  corpus.correct(:point_out("a", 5, 0, 3))
+  corpus.correct(:merge("DNS", "domain name system", "domain name service"))
+  expect source_counts(corpus, "DNS") == [2]
+  corpus.correct(:reject("DNS", "domain name system"))
+  expect expansions_at(corpus, "a", 5) == ["domain name service"]
+}
+
+test "none of the rules for guessing apply to a run that's pointed out" {
+  (phrase, form, fit) = each(
+    ("GNU's Not Unix", "GNU", 100),
+    ("a neural network", "ANN", 100),
+    ("heart ( . ) rate", "HR", 100),
+    ("heart quick rate", "HR", 70),
+    ("heart very quick rate", "HR", 55),
+    ("three", "HR", 55),
+    ("approximately", "approx", 59),
+  )
+
+  var corpus = corpus_of([("a", "{form} : {phrase}")])
+  corpus.correct(:point_out("a", 0, 2, 2 + tokenize(phrase).size))
+  for ranked in [corpus.expand("a", 0), corpus.expand_among(form, [])] {
+    expect ranked is [only] and only.expansion == phrase and only.fit == fit
+  }
+}
+
+test "20 tokens may lie between a run and its short form, on either side, and no more" {
+  gap = each(0, 20, 21)
+  filler = " x ".repeat(gap)
+  corpus = corpus_of([("a", "HR {filler} heart rate"), ("b", "heart rate {filler} HR")])
+  correction =
+    each(Correction.point_out("a", 0, gap + 1, gap + 3), Correction.point_out("b", gap + 2, 0, 2))
+  if gap <= 20 {
+    expect refusal(corpus, correction) is none
+  } else {
+    expect refusal(corpus, correction)
+      == "more than 20 tokens lie between the expansion and the short form"
+  }
+}
+
+test "a refusal says why, and changes nothing" {
+  corpus = corpus_of([("a", "two-factor authentication (2FA)")])
+  cases: List<(Correction, Text)> = [
+    (:point_out("a", 3, 0, 2), "\"two-factor authentication\" lacks the letters of 2FA, in order"),
+    (:point_out("a", 3, 0, 4), "the expansion includes the short form's own token"),
+    (:point_out("a", 3, 3, 5), "the expansion includes the short form's own token"),
+    (:point_out("a", 9, 0, 2), "the document has no token at position 9"),
+    (:point_out("a", 3, -1, 2), "the document has no token at position -1"),
+    (:point_out("a", 3, 4, 6), "the document has no token at position 5"),
+    (:point_out("a", 3, 1, 1), "the expansion has no tokens"),
+    (:point_out("a", 3, 2, 0), "the expansion has no tokens"),
+    (:point_out("a", 2, 0, 2), "\"(\" can't be a short form"),
+    (:point_out("z", 3, 0, 2), "there's no document called z"),
+    (:mark_known("("), "\"(\" can't be a short form"),
+    (:merge("HR", "heart rate", "pulse"), "\"pulse\" lacks the letters of HR, in order"),
+  ]
+
+  for (correction, reason) in cases { expect refusal(corpus, correction) == reason }
+  expect corpus.corrections().is_empty() and undefined_forms(corpus) == ["2FA"]
+}
+
+test "positions that are far out of range are refused without a panic" {
+  far = [Int.min_value(), 0, Int.max_value()]
+  correction = Correction.point_out("a", each(far), each(far), each(far))
+  expect refusal(corpus_of([("a", "HR: heart rate")]), correction) is not none
+}
+
+data Saved is Json { corrections: List<Correction> }
+
+test "the listed corrections can be saved, and made last first on another corpus" {
+  texts =
+    tnf_texts + [("ed", ed_manual), ("re", "a regular expression (RE)"), ("dns", dns), ("cdc", cdc)]
+  var corpus = corpus_of(texts), other = corpus_of(texts)
+  corpus.correct(:reject("RE", "Roughly those of ed"))
+  corpus.correct(:merge("TNF", "tumour necrosis factor", "tumor necrosis factor"))
+  corpus.correct(:point_out("dns", 5, 0, 3))
+  corpus.correct(:point_out("cdc", 7, 0, 6))
+  expect corpus.corrections().size == 4
+
+  file = json.encode(Saved { corrections: corpus.corrections() })
+  for correction in reverse json.decode<Saved>(file).corrections { other.correct(correction) }
+  expect other == corpus and other.glossary() == corpus.glossary()
+  for (id, text) in texts {
+    for at in 0..tokenize(text).size { expect other.expand(id, at) == corpus.expand(id, at) }
+  }
 }
