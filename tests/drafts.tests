@@ -95,15 +95,26 @@ pub fn Draft.new(pieces: [Piece]) -> Draft {
 
 pub fn Draft.texts(self) -> List<Text> { @tokens.map(token => token.text) }
 
-pub fn random_piece(edit rng: random.Rng) -> Piece {
-  form = pick(edit rng, Form.all)
-  sense = Sense {
+pub fn random_sense(edit rng: random.Rng, form: Form) -> Sense {
+  Sense {
     form,
     has_other_first: rng.below(2) == 0,
     has_other_last: rng.below(2) == 0,
     skips_a_word: rng.below(2) == 0,
   }
+}
 
+pub fn random_wording(edit rng: random.Rng, sense: Sense) -> Text {
+  expansion(sense, pick(edit rng, Style.all)).map(token => token.text).join(" ")
+}
+
+pub fn random_spelling(edit rng: random.Rng, form: Form) -> Text {
+  short_form(form, pick(edit rng, Spelling.all)).text
+}
+
+pub fn random_piece(edit rng: random.Rng) -> Piece {
+  form = pick(edit rng, Form.all)
+  sense = random_sense(edit rng, form)
   match rng.below(8) {
     0 => :expansion_first(sense, pick(edit rng, Style.all), pick(edit rng, Spelling.all))
     1 => :short_form_first(sense, pick(edit rng, Style.all), pick(edit rng, Spelling.all))
@@ -121,7 +132,7 @@ pub fn random_piece(edit rng: random.Rng) -> Piece {
   }
 }
 
-fn pick<T: Copy>(edit rng: random.Rng, choices: [T]) -> T { choices[rng.below(choices.size)] }
+pub fn pick<T: Copy>(edit rng: random.Rng, choices: [T]) -> T { choices[rng.below(choices.size)] }
 
 fn mark(text: Str) -> Token { Token { text } }
 

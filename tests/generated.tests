@@ -1,9 +1,9 @@
 // Compares a corpus with a model that reads all its documents again for each answer, through random
-// additions and removals of generated documents.
+// additions and removals of generated documents and corrections.
 
-import abbreviations { Candidate, Corpus, Meaning, tokenize }
+import abbreviations { Candidate, Corpus, Correction, Meaning, tokenize }
 import random
-import ./drafts { Draft, Form, Piece, Written, random_piece }
+import ./drafts { Draft, Form, Piece, Sense, Written, pick, random_piece }
 
 const ids: List<Text> = ["", "a", "A", "a b", "b", "10", "9", "é"]
 
@@ -12,7 +12,11 @@ type Pieces = List<Piece> where it.size <= 12
 type Step = put(Id, Pieces) | duplicate(Id, Id) | remove(Id)
 type Steps = List<Step> where it.size <= 16
 
-type Model { documents: Map<Text, Draft> = Map() }
+// A correction, apart from how it's spelled.
+type Fix = rejected(Sense) | merged(Sense, Sense) | known(Form) | pointed(Text, Written)
+
+// Each fix is kept with the correction that should be listed for it.
+type Model { documents: Map<Text, Draft> = Map(), fixes: Map<Fix, Correction> = Map() }
 type Source { document: Text, written: Written, context: List<Text> }
 
 // Returns the topics of the tokens that are at most 20 from one in first..=last.
@@ -25,19 +29,48 @@ fn topics_near(draft: Draft, first: Int, last: Int, form: Form) -> List<Text> {
   found.keys().filter(topic => topic != form.name).sorted()
 }
 
+fn Model.pointed_out(self, id: Str) -> List<Written> {
+  @fixes.filter_map((fix, _) => if fix is :pointed(document, run) and document == id {
+    run
+  } else {
+    none
+  })
+}
+
+// Returns the definitions that count in a document, in order.
+fn Model.definitions(self, id: Str) -> List<Written> {
+  given = @pointed_out(id)
+  found = @documents[id].definitions.filter(one => given.all(run => run.position != one.position))
+  (found + given).filter(one => not @fixes.has(:rejected(one.sense))).sorted_by(one => one.position)
+}
+
+// Returns all the senses that merges lead to from this one, in a fixed order.
+fn Model.chained_to(self, sense: Sense) -> List<Sense> {
+  var reached: List<Sense> = [sense]
+  for _ in 0..@fixes.size {
+    for fix, _ in @fixes {
+      :merged(one, other) = fix else continue
+      if reached.has(one) { reached.push_unique(other) }
+      if reached.has(other) { reached.push_unique(one) }
+    }
+  }
+
+  reached.sorted_by(one => "{one}")
+}
+
 // Returns the sources of each of a form's meanings.
 fn Model.meanings(self, form: Form) -> List<List<Source>> {
   var sources = List<Source>()
   for document in @documents.keys().sorted() {
     draft = @documents[document]
-    for written in draft.definitions.filter(one => one.sense.form == form) {
+    for written in @definitions(document).filter(one => one.sense.form == form) {
       first = min(written.start, written.position)
       last = max(written.end - 1, written.position)
       sources.push(Source { document, written, context: topics_near(draft, first, last, form) })
     }
   }
 
-  sources.group_by(source => source.written.sense).values()
+  sources.group_by(source => @chained_to(source.written.sense)).values()
 }
 
 fn Model.uses(self, form: Form) -> List<(Text, Int)> {
@@ -101,6 +134,10 @@ fn expect_listings(corpus: Corpus, model: Model) {
     expect meanings.map(meaning => -meaning.source_count()).is_sorted()
   }
 
+  corrections = corpus.corrections()
+  expect corrections.size == model.fixes.size
+    and Set.of(corrections) == Set.of(model.fixes.values())
+
   glossary = corpus.glossary()
   expect glossary.defined.map(entry => (entry.short_form, entry.meanings))
     == forms
@@ -109,9 +146,10 @@ fn expect_listings(corpus: Corpus, model: Model) {
   expect glossary.conflicts().map(entry => entry.short_form)
     == forms.filter(form => model.meanings(form).size > 1).map(form => Text(form.letters))
   for form in forms {
+    is_unexplained = model.meanings(form).is_empty() and not model.fixes.has(:known(form))
     listed = glossary.undefined.filter(entry => entry.short_form == form.letters)
     expect listed.flat_map(entry => entry.uses).map(use => (use.document, Int(use.position)))
-      == (if model.meanings(form).is_empty() { model.uses(form) } else { [] })
+      == (if is_unexplained { model.uses(form) } else { [] })
   }
 }
 
@@ -172,11 +210,19 @@ fn expect_ranking(
 }
 
 // Each answer is also compared, to the last bit, with that of a corpus which has had no removals
-// and got the same documents in another order.
+// and got the same documents and corrections in another order.
 fn expect_rankings(corpus: Corpus, model: Model, edit rng: random.Rng) {
   var order = model.documents.keys(), fresh = Corpus()
   rng.shuffle(edit order)
+  var corrections = corpus.corrections()
+  rng.shuffle(edit corrections)
+  for correction in corrections.filter(one => one is not :point_out(_, _, _, _)) {
+    fresh.correct(correction)
+  }
+
   for id in order { fresh.add(id, model.documents[id].texts()) }
+  for correction in corrections { fresh.correct(correction) }
+  expect fresh.corrections() == corpus.corrections()
   expect corpus == fresh and corpus.glossary() == fresh.glossary()
 
   for form in Form.all {
@@ -199,6 +245,7 @@ fn expect_rankings(corpus: Corpus, model: Model, edit rng: random.Rng) {
 
 fn remove(edit corpus: Corpus, edit model: Model, id: Str) {
   expect corpus.remove(id) == (model.documents.swap_remove(id) is not none)
+  model.fixes.retain((fix, _) => not (fix is :pointed(document, _) and document == id))
 }
 
 // Adds a document, in place of any that has the same id.
@@ -252,6 +299,105 @@ test "the model holds for forty documents that come and go" {
 
   expect Form.all.all(form => model.meanings(form).size == 8)
   expect_listings(corpus, model)
+  expect_rankings(corpus, model, edit rng)
+}
+
+// Returns each pairing of an expansion with a whole token of its short form in the same document.
+fn Model.possible_runs(self) -> List<Fix> {
+  var runs = List<Fix>()
+  for id, draft in @documents {
+    for written in draft.definitions.filter(one => one.start_offset == 0) {
+      for position, token in draft.tokens {
+        if token.form == written.sense.form and not token.text.has('-') {
+          runs.push(:pointed(id, Written { ..written, position }))
+        }
+      }
+    }
+  }
+
+  runs
+}
+
+fn Model.refuses(self, fix: Fix) -> Bool {
+  :pointed(id, run) = fix else return false
+  positions = List.filled_by(@documents[id].tokens.size, at => at)
+  between = positions.count(at => run.position < at < run.start or run.end <= at < run.position)
+  between > 20 or @pointed_out(id).any(other => other.position == run.position and other != run)
+}
+
+fn random_fix(edit rng: random.Rng, model: Model) -> Fix {
+  form = pick(edit rng, Form.all)
+  senses = List.filled_by(2, _ => drafts.random_sense(edit rng, form)).sorted_by(one => "{one}")
+  runs = model.possible_runs()
+  match rng.below(8) {
+    0..=2 if not runs.is_empty() => pick(edit rng, runs)
+    3..=5 => :merged(senses[0], senses[1])
+    6 => :known(form)
+    else => :rejected(pick(edit rng, senses))
+  }
+}
+
+// Words a fix in any of the ways that should mean the same. Returns that, and how it would be
+// listed.
+fn worded(edit rng: random.Rng, fix: Fix) -> (Correction, Correction) {
+  match fix {
+    :rejected(sense) => {
+      form = drafts.random_spelling(edit rng, sense.form)
+      expansion = drafts.random_wording(edit rng, sense)
+      (:reject(form, expansion), :reject(sense.form.letters, expansion))
+    }
+    :merged(one, other) => {
+      form = drafts.random_spelling(edit rng, one.form)
+      var both = [one, other].map(sense => drafts.random_wording(edit rng, sense))
+      rng.shuffle(edit both)
+      (:merge(form, both[0], both[1]), :merge(one.form.letters, both[0], both[1]))
+    }
+    :known(form) => (:mark_known(drafts.random_spelling(edit rng, form)), :mark_known(form.letters))
+    :pointed(id, run) => {
+      correction = Correction.point_out(id, run.position, run.start, run.end)
+      (correction, correction)
+    }
+  }
+}
+
+fn correct(edit corpus: Corpus, edit model: Model, edit rng: random.Rng, fix: Fix) {
+  (given, listed) = worded(edit rng, fix)
+  if model.refuses(fix) {
+    expect corpus.correct(given) fails :run_too_far | :already_pointed_out(_, _)
+  } else {
+    corpus.correct(given)
+    _ = model.fixes.get_or_insert(fix, listed)
+  }
+}
+
+fn withdraw(edit corpus: Corpus, edit model: Model, edit rng: random.Rng, fix: Fix) {
+  (given, _) = worded(edit rng, fix)
+  expect corpus.withdraw(given) == (model.fixes.swap_remove(fix) is not none)
+}
+
+test "the model holds as corrections and documents come and go" {
+  var corpus = Corpus(), model = Model {}, rng = random.new(u64(each(0..8)))
+  document_count = each(1, 4)
+  for step in 1..=80 {
+    id = ids[rng.below(document_count)]
+    fix = random_fix(edit rng, model)
+    match rng.below(12) {
+      0 => remove(edit corpus, edit model, id)
+      1..=2 =>
+        put(edit corpus, edit model, id, Draft(List.filled_by(12, _ => random_piece(edit rng))))
+      3 => withdraw(edit corpus, edit model, edit rng, fix)
+      4..=5 if not model.fixes.is_empty() => {
+        in_force = pick(edit rng, model.fixes.keys())
+        withdraw(edit corpus, edit model, edit rng, in_force)
+      }
+      else => correct(edit corpus, edit model, edit rng, fix)
+    }
+
+    expect_listings(corpus, model)
+    if step % 20 == 0 { expect_rankings(corpus, model, edit rng) }
+  }
+
+  for fix in model.fixes.keys() { withdraw(edit corpus, edit model, edit rng, fix) }
   expect_rankings(corpus, model, edit rng)
 }
 
