@@ -1,6 +1,6 @@
 // Runs a large collection, a long document and some hostile texts through the built package.
 
-import abbreviations { Corpus, tokenize }
+import abbreviations { Corpus, Correction, tokenize }
 
 const document_count = 50_000
 
@@ -39,6 +39,38 @@ fn many_documents() {
   }
 
   if corpus != Corpus() { panic("evidence outlived its documents") }
+}
+
+// None of these should read the documents that only use "TNF", or that define another form.
+fn repeated_corrections() {
+  var corpus = Corpus()
+  corpus.add("ed", tokenize("Patterns are roughly those of ed (RE). Each RE matches."))
+  corpus.add("re", tokenize("a regular expression (RE)"))
+  corpus.add("british", tokenize("tumour necrosis factor (TNF) TNF"))
+  for id in ["american", "canadian"] { corpus.add(id, tokenize("tumor necrosis factor (TNF)")) }
+  corpus.add("use", ["TNF"])
+  corpus.add("dns", tokenize("Domain Name System server (DNS)"))
+  corpus.add("cdc", tokenize("Centers for Disease Control and Prevention (CDC)"))
+  corrections: List<Correction> = [
+    :reject("RE", "Roughly those of ed"),
+    :merge("TNF", "tumour necrosis factor", "tumor necrosis factor"),
+    :point_out("dns", 5, 0, 3),
+    :point_out("cdc", 7, 0, 6),
+  ]
+
+  for correction in corrections { corpus.correct(correction) }
+  for n in 0..20_000 { corpus.add("{n}", tokenize("heart rate (HR) and TNF")) }
+
+  start = Clock.monotonic()
+  for _ in 0..250 {
+    for correction in corrections {
+      if not corpus.withdraw(correction) { panic("a correction was lost") }
+    }
+
+    for correction in corrections { corpus.correct(correction) }
+  }
+
+  if Clock.monotonic() - start > 500ms { panic("corrections were slow to make and withdraw") }
 }
 
 fn one_long_document() {
@@ -96,6 +128,7 @@ fn timed<E>(name: Str, work: fn() fails E) fails E {
 
 fn main() {
   timed("many documents", many_documents)
+  timed("repeated corrections", repeated_corrections)
   timed("one long document", one_long_document)
   timed("hostile texts", hostile_texts)
   timed("long tokens", long_tokens)

@@ -1,7 +1,7 @@
 // Checks that the cost of a call doesn't grow with the number of a meaning's sources, or faster
 // than a token's length.
 
-import abbreviations { Candidate, Corpus, tokenize }
+import abbreviations { Candidate, Corpus, Correction, tokenize }
 import sim
 
 // Each one adds a source to the same meaning, and a word to its vocabulary.
@@ -47,6 +47,34 @@ fn bytes_for(call: Call, source_count: Int) -> Int {
 test "with sixteen times the sources, no call takes twice the memory, though an answer is kept" {
   call = each(Call.all)
   expect bytes_for(call, 1600) < 2 * bytes_for(call, 100)
+}
+
+// The paper's "MS" is token 0, and its expansion is tokens 5..7.
+const corrections: List<Correction> = [
+  :reject("MS", "multiple sclerosis"),
+  :merge("MS", "multiple sclerosis", "main store"),
+  :mark_known("MS"),
+  :point_out("0", 0, 5, 7),
+]
+
+fn bytes_to_correct(correction: Correction, source_count: Int, user_count: Int) -> Int {
+  var corpus = Corpus()
+  for n in 0..source_count { corpus.add("{n}", paper(n) + tokenize("main store (MS)")) }
+  for n in 0..user_count { corpus.add("user {n}", tokenize("heart rate (HR) and MS")) }
+  sim.bytes_allocated(() => {
+    corpus.correct(correction)
+    _ = corpus.expand_among("MS", paper(0))
+    expect corpus.withdraw(correction)
+  })
+}
+
+test "a correction's memory grows little with its form's sources, and not with other documents" {
+  correction = each(corrections)
+  base = bytes_to_correct(correction, source_count: 50, user_count: 0)
+  expect bytes_to_correct(correction, source_count: 50, user_count: 800) <= base
+
+  // A definition that's pointed out goes into trees, which are deeper with more sources.
+  expect bytes_to_correct(correction, source_count: 800, user_count: 0) < 2 * base
 }
 
 fn bytes_to_add(text: Str) -> Int {
