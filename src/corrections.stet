@@ -98,8 +98,30 @@ pub spec fn Rulings.joins(self, form: Str, one: Text, other: Text) -> Bool {
 }
 
 // Returns the same key for all the variant keys that belong to one meaning.
-pub fn Rulings.meaning_key(self, form: Str, key: Str) -> Text {
+fn Rulings.meaning_key(self, form: Str, key: Str) -> Text {
   if @merged.get(form) is some(own) { own.leader(key) } else { key }
+}
+
+// Sorts a short form's variant keys into one group for each meaning, keeping their order.
+pub fn Rulings.grouped(self, form: Str, keys: [Text]) -> List<List<Text>> {
+  claim every key in keys {
+    any group in result { group.has(key) }
+  }
+
+  claim every group in result {
+    not group.is_empty()
+      and every key in group { keys.has(key) and group.count_of(key) == keys.count_of(key) }
+  }
+
+  claim every here in 0..result.size {
+    every there in 0..result.size {
+      every one in result[here] {
+        every other in result[there] { (here == there) == @joins(form, one, other) }
+      }
+    }
+  }
+
+  keys.group_by(key => @meaning_key(form, key)).values()
 }
 
 pub fn Rulings.merge(edit self, form: Str, one: Str, other: Str) {

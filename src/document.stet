@@ -24,6 +24,9 @@ pub type Definition {
 }
   claim has_letters_of(@expansion, @short_form)
 
+  // Which term a definition gives depends on its expansion, and on nothing else.
+  claim @variant_key == words.variant_key(@expansion)
+
 pub Definition is Equal
 
 pub Definition is Hashed {
@@ -53,6 +56,11 @@ pub type Document {
   claim every definition in @definitions {
     definition.document == @id and definition.is_quoted_from(@tokens)
   }
+  claim every position, run in @pointed_out {
+    every found in run.replaced {
+      found.position == position and found.document == @id and found.is_quoted_from(@tokens)
+    }
+  }
 
 pub Document is Equal
 
@@ -63,12 +71,7 @@ pub spec fn is_in_order(definitions: [Definition]) -> Bool {
 }
 
 pub fn Document.new(id: Str, take tokens: List<Text>) -> Document {
-  claim result.id == id and result.tokens == old tokens
-
-  // Which meaning a definition has depends on its expansion, and on nothing else.
-  claim every found in result.definitions {
-    found.variant_key == words.variant_key(found.expansion)
-  }
+  claim result.id == id and result.tokens == old tokens and result.pointed_out.is_empty()
 
   var definitions = List<Definition>()
   for opening in 0..tokens.size {
@@ -81,6 +84,10 @@ pub fn Document.new(id: Str, take tokens: List<Text>) -> Document {
 }
 
 pub fn Document.definitions_at(self, position: Int) -> List<Definition> {
+  claim every source: Definition {
+    result.has(source) == (source.position == position and @definitions.has(source))
+  }
+
   @definitions.filter(definition => definition.position == position)
 }
 
@@ -88,11 +95,19 @@ pub fn Document.points_out(self, position: Int, start: Int, end: Int) -> Bool {
   @pointed_out.get(position) is some(run) and run.start == start and run.end == end
 }
 
+// Whether two documents are the same, apart from how the token at `position` is defined.
+pub spec fn Document.differs_only_at(self, other: Document, position: Int) -> Bool {
+  @id == other.id and @tokens == other.tokens and every source: Definition {
+    source.position == position or @definitions.has(source) == other.definitions.has(source)
+  }
+}
+
 // Makes the tokens in start..end the only definition of the one at `position`.
 pub fn Document.point_out(edit self, position: Size, start: Size, end: Size) {
   proved require position < @tokens.size and start < end <= @tokens.size
   proved require has_letters_of(spell(@tokens[start..end]), short_forms.standard(@tokens[position]))
   proved require not @pointed_out.has(position)
+  claim @differs_only_at(old self, position)
 
   given = define(@id, @tokens, Pairing.given(@tokens, position, start, end))
   replaced = @definitions_at(position)
@@ -102,11 +117,20 @@ pub fn Document.point_out(edit self, position: Size, start: Size, end: Size) {
 
 // Puts back the definitions that were found for the token at `position`.
 pub fn Document.restore(edit self, position: Int) {
+  claim @differs_only_at(old self, position)
+
   run = @pointed_out.swap_remove(position) else return
   redefine(edit @definitions, position, run.replaced)
 }
 
 fn redefine(edit definitions: List<Definition>, position: Int, replacements: [Definition]) {
+  claim is_in_order(definitions)
+  claim every source: Definition {
+    definitions.has(source)
+      == (replacements.has(source)
+        or (source.position != position and (old definitions).has(source)))
+  }
+
   definitions.retain(definition => definition.position != position)
   definitions.extend(replacements)
   definitions.sort_by(definition => definition.position)

@@ -34,6 +34,30 @@ fn Terms.remove(edit self, source: Definition) {
   if filed.definition_count == 0 { @by_key.swap_remove(source.variant_key) }
 }
 
+fn Terms.unrejected_keys(self, rulings: Rulings, form: Str) -> List<Text> {
+  claim every key: Text {
+    result.count_of(key)
+      == if @by_key.has(key) and not rulings.rejects_term(form, key) { 1 } else { 0 }
+  }
+
+  keys = @by_key.keys().sorted()
+  prove every key: Text {
+    keys.count_of(key) == if @by_key.has(key) { 1 } else { 0 }
+  }
+
+  keys.filter(key => not rulings.rejects_term(form, key))
+}
+
+fn Terms.meaning_of(self, keys: [Text]) -> Frozen<Meaning> {
+  proved require not keys.is_empty()
+    and every key in keys { @by_key.has(key) and keys.count_of(key) == 1 }
+  claim every source: Definition {
+    result.has_source(source) == (keys.has(source.variant_key) and @has(source))
+  }
+
+  Frozen.of(Meaning(keys.map(key => @by_key[key])))
+}
+
 // The rulings are applied as each answer is made, so changing them changes nothing that's filed.
 pub type Evidence { by_form: Map<Text, Terms>, pub rulings: Rulings }
   claim every form, filed in @by_form {
@@ -123,12 +147,50 @@ pub spec fn Evidence.are_meanings_of(self, meanings: [Frozen<Meaning>], form: St
 pub fn Evidence.meanings(self, form: Str) -> List<Frozen<Meaning>> {
   claim @are_meanings_of(result, form)
 
+  var meanings = @meanings_by_key(form)
+  spec unsorted = meanings
+  meanings.sort_by(found => -found.source_count())
+  proof order_is_free(self, unsorted, meanings, form)
+  meanings
+}
+
+fn Evidence.meanings_by_key(self, form: Str) -> List<Frozen<Meaning>> {
+  claim @are_meanings_of(result, form)
+
   filed = @by_form.get(form) else return []
-  keys = filed.by_key.keys().filter(key => not @rulings.rejects_term(form, key)).sorted()
-  keys
-    .group_by(key => @rulings.meaning_key(form, key))
-    .map((_, group) => Frozen.of(Meaning(group.map(key => filed.by_key[key]))))
-    .sorted_by(found => -found.source_count())
+  keys = filed.unrejected_keys(@rulings, form)
+  groups = @rulings.grouped(form, keys)
+  meanings = groups.map(group => filed.meaning_of(group))
+  prove every at in 0..groups.size {
+    every source: Definition {
+      meanings[at].has_source(source) == (groups[at].has(source.variant_key) and filed.has(source))
+    }
+  }
+
+  prove every source: Definition {
+    (source.short_form == form and @counts(source))
+      == (keys.has(source.variant_key) and filed.has(source))
+  }
+
+  prove every source: Definition {
+    (any found in meanings { found.has_source(source) })
+      == (keys.has(source.variant_key) and filed.has(source))
+  }
+
+  meanings
+}
+
+proof fn order_is_free(
+  evidence: Evidence,
+  meanings: [Frozen<Meaning>],
+  reordered: [Frozen<Meaning>],
+  form: Str,
+) {
+  require evidence.are_meanings_of(meanings, form) and is_permutation(meanings, reordered)
+  claim evidence.are_meanings_of(reordered, form)
+
+  prove every found in meanings { found.has_source(found.terms[0].definitions.members()[0]) }
+  prove every found in meanings { meanings.count_of(found) == 1 }
 }
 
 pub proof fn rivals_disagree(evidence: Evidence, meanings: [Frozen<Meaning>], form: Str) {

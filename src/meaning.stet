@@ -2,7 +2,7 @@
 
 import ./document { Definition }
 import ./tally { Tally }
-import ./term { Term }
+import ./term { Term, spellings_have_sources }
 
 // A meaning is put together for each answer, from terms that it shares with the corpus. So grouping
 // them another way moves no definitions.
@@ -49,6 +49,17 @@ pub fn Meaning.variants(self) -> List<(Text, Int)> {
 fn Meaning.spellings(self) -> Tally<Text> {
   claim every spelling: Text {
     result.count(spelling) == @terms.sum(term => term.spellings.count(spelling))
+  }
+
+  claim every spelling: Text {
+    if result.has(spelling) {
+      any source: Definition { @has_source(source) and source.expansion == spelling }
+    }
+  } by {
+    prove @terms.any(term => term.spellings.has(spelling))
+    if @terms.first_where(term => term.spellings.has(spelling)) is some(first) {
+      spellings_have_sources(first.value)
+    }
   }
 
   var all = @terms[0].spellings

@@ -53,6 +53,7 @@ pub fn Merges.remove(edit self, one: Str, other: Str) -> Bool {
 // A group is led by its least key, so that the order of the merges leaves no trace. A key that has
 // no entry leads itself.
 type Groups { leaders: Map<Text, Text> = Map() }
+  claim every _, leader in @leaders { not @leaders.has(leader) }
 
 Groups is Equal
 
@@ -70,11 +71,24 @@ fn groups_of(pairs: [Pair]) -> Groups {
   claim result.follow(pairs)
 
   var groups = Groups {}
-  for (one, other) in pairs { groups.join(one, other) }
+  for at, pair in pairs {
+    invariant groups.follow(pairs[..at])
+
+    groups.join(pair.0, pair.1)
+  }
+
   groups
 }
 
 fn Groups.join(edit self, one: Str, other: Str) {
+  spec first = (old self).leader(one)
+  spec second = (old self).leader(other)
+
+  claim every key: Text {
+    before = (old self).leader(key)
+    @leader(key) == if before == first or before == second { min(first, second) } else { before }
+  }
+
   kept: Text = min(@leader(one), @leader(other))
   absorbed: Text = max(@leader(one), @leader(other))
   if kept == absorbed { return }

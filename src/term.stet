@@ -36,6 +36,19 @@ pub fn Term.has_source(self, source: Definition) -> Bool {
   source.variant_key == @variant_key and @definitions.has(source)
 }
 
+pub proof fn spellings_have_sources(term: Term) {
+  claim every spelling: Text {
+    if term.spellings.has(spelling) {
+      any source: Definition { term.has_source(source) and source.expansion == spelling }
+    }
+  } by {
+    // The first definition that has this spelling will do.
+    prove term.definitions.members().first_where(source => source.expansion == spelling)
+        is some(first)
+      and term.has_source(first)
+  }
+}
+
 pub fn Term.new(variant_key: Str) -> Term {
   claim every source: Definition { not result.definitions.has(source) }
 
