@@ -5,7 +5,9 @@ pub module
 
 import ./src/alignment
 import ./src/context
-import ./src/corrections { run_refusal, wording_refusal }
+import ./src/corrections {
+  can_be_short_form, can_expand, can_point_out, run_refusal, wording_refusal,
+}
 import ./src/document { Document }
 import ./src/evidence { Evidence }
 import ./src/glossary
@@ -14,6 +16,7 @@ import ./src/parentheticals
 import ./src/ranking
 import ./src/short_forms
 import ./src/tokens
+import ./src/words
 
 pub type Fit = alignment.Fit
 pub type Definition = document.Definition
@@ -72,6 +75,24 @@ spec fn Corpus.counts(self, source: Definition) -> Bool {
 
 fn Corpus.rejects(self, source: Definition) -> Bool { @evidence.rulings.rejects(source) }
 
+spec fn Corpus.is_in_force(self, correction: Correction) -> Bool {
+  :point_out(id, position, start, end) = correction else return @evidence.rulings.has(correction)
+  @documents.get(id) is some(text) and text.points_out(position, start, end)
+}
+
+// Whether two corpora have the same documents, with the same definitions found in them.
+spec fn Corpus.has_texts_of(self, other: Corpus) -> Bool {
+  every id: Text {
+    if @documents.get(id) is some(text) {
+      other.documents.get(id) is some(same)
+        and text.tokens == same.tokens
+        and every source: Definition { text.was_found(source) == same.was_found(source) }
+    } else {
+      not other.documents.has(id)
+    }
+  }
+}
+
 pub fn Corpus.new() -> Corpus { Corpus { documents: Map(), evidence: Evidence() } }
 
 // Adds a document and learns its definitions. Each bracket has to be a token of its own.
@@ -81,6 +102,8 @@ pub fn Corpus.add(edit self, id: Str, take tokens: List<Text>) fails AddError {
   claim every other: Text {
     other == id or @documents.get(other) == (old @documents).get(other)
   }
+
+  claim every made: Correction { @is_in_force(made) == (old self).is_in_force(made) }
 
   if @documents.has(id) { fail :duplicate_id(id) }
   if parentheticals.unsplit_token(tokens) is some(token) { fail :unsplit_brackets(token) }
@@ -109,6 +132,11 @@ pub fn Corpus.remove(edit self, id: Str) -> Bool {
     @evidence.has(source) == (source.document != id and (old @evidence).has(source))
   }
 
+  claim every made: Correction {
+    @is_in_force(made)
+      == ((old self).is_in_force(made) and not (made is :point_out(owner, _, _, _) and owner == id))
+  }
+
   text = @documents.swap_remove(id) else return false
   for source in text.definitions { @evidence.remove(source) }
   true
@@ -116,7 +144,20 @@ pub fn Corpus.remove(edit self, id: Str) -> Bool {
 
 // Puts a correction in force, unless it already is.
 pub fn Corpus.correct(edit self, correction: Correction) fails CorrectionError {
-  claim if fails { identical(self, old self) }
+  claim succeeds == match correction {
+    :reject(form, expansion) => can_expand(form, expansion)
+    :merge(form, one, other) => can_expand(form, one) and can_expand(form, other)
+    :mark_known(form) => can_be_short_form(form)
+    :point_out(id, position, start, end) =>
+      @documents.get(id) is some(text) and can_point_out(text, position, start, end)
+  }
+
+  claim if fails { identical(self, old self) } else { @has_texts_of(old self) }
+  claim if succeeds {
+    every made: Correction {
+      @is_in_force(made) == ((old self).is_in_force(made) or made.is_same_as(correction))
+    }
+  }
 
   match correction {
     :reject(short_form, expansion) => {
@@ -147,6 +188,11 @@ fn Corpus.point_out(edit self, id: Str, position: Int, start: Int, end: Int) fai
 // Withdraws a correction, which may be named by trivial variants. Returns false if it wasn't in
 // force.
 pub fn Corpus.withdraw(edit self, correction: Correction) -> Bool {
+  claim result == (old self).is_in_force(correction) and @has_texts_of(old self)
+  claim every made: Correction {
+    @is_in_force(made) == ((old self).is_in_force(made) and not made.is_same_as(correction))
+  }
+
   match correction {
     :reject(short_form, expansion) =>
       @evidence.rulings.withdraw_rejection(short_forms.standard(short_form), expansion)
@@ -341,6 +387,15 @@ pub proof fn uses_follow_the_documents(corpus: Corpus, token: Str) {
 
   claim corpus.evidence.form_of(token)
     == if corpus.is_defined(whole) { whole } else { short_forms.evident_in(token) else whole }
+}
+
+// Answers cite just the definitions that count. A rejection stops those that it names, in any of
+// their variants, and nothing else stops one.
+pub proof fn only_rejections_hide(corpus: Corpus, source: Definition, form: Text, expansion: Text) {
+  require is_supplied(corpus.documents, source)
+  require short_forms.standard(form) == source.short_form
+  require words.variant_key(expansion) == words.variant_key(source.expansion)
+  claim corpus.counts(source) != corpus.is_in_force(:reject(form, expansion))
 }
 
 // Whether a ranking cites just the definitions of `form` in the documents, and takes each of its

@@ -2,8 +2,8 @@
 
 import ./alignment
 import ./document { Definition, Document }
-import ./merges { Merges }
-import ./short_forms
+import ./merges { Merges, keys_of }
+import ./short_forms { standard }
 import ./tokens { spell }
 import ./words { variant_key }
 
@@ -16,6 +16,22 @@ pub type Correction =
   | mark_known(short_form: Text)
   // The short form is the token at `position`, and its expansion is the tokens in start..end.
   | point_out(document: Text, position: Int, start: Int, end: Int)
+
+// Whether two corrections differ only by trivial variants, or by the order of a merge's expansions.
+pub spec fn Correction.is_same_as(self, second: Correction) -> Bool {
+  match self {
+    :reject(form, a) =>
+      second is :reject(its_form, x) and standard(form) == standard(its_form) and are_variants(a, x)
+    :merge(form, a, b) => second is :merge(its_form, x, y)
+      and standard(form) == standard(its_form)
+      and ((are_variants(a, x) and are_variants(b, y))
+        or (are_variants(a, y) and are_variants(b, x)))
+    :mark_known(form) => second is :mark_known(its_form) and standard(form) == standard(its_form)
+    :point_out(_, _, _, _) => self == second
+  }
+}
+
+spec fn are_variants(one: Str, other: Str) -> Bool { variant_key(one) == variant_key(other) }
 
 pub type CorrectionError =
   | not_a_short_form(Text)
@@ -43,9 +59,27 @@ pub CorrectionError is Shown {
   }
 }
 
+pub spec fn can_be_short_form(token: Str) -> Bool { short_forms.shape(standard(token)) is not none }
+
+pub spec fn can_expand(short_form: Str, expansion: Str) -> Bool {
+  can_be_short_form(short_form) and alignment.has_letters_of(expansion, standard(short_form))
+}
+
+pub spec fn can_point_out(text: Document, position: Int, start: Int, end: Int) -> Bool {
+  0 <= position < text.tokens.size
+    and 0 <= start < end <= text.tokens.size
+    and (position < start <= position + 1 + max_gap or end <= position <= end + max_gap)
+    and (not text.pointed_out.has(position) or text.points_out(position, start, end))
+    and can_expand(text.tokens[position], spell(text.tokens[start..end]))
+}
+
 // Returns why a correction can't name this short form and these expansions of it, if it can't.
 pub fn wording_refusal(short_form: Str, expansions: [Str]) -> CorrectionError? {
-  form = short_forms.standard(short_form)
+  claim (result is none)
+    == (can_be_short_form(short_form)
+      and every expansion in expansions { can_expand(short_form, expansion) })
+
+  form = standard(short_form)
   if short_forms.shape(form) is none { return :not_a_short_form(short_form) }
   lacking = try expansions.first_where(expansion => not alignment.contains_letters(expansion, form))
   :missing_letters(form, lacking)
@@ -54,6 +88,8 @@ pub fn wording_refusal(short_form: Str, expansions: [Str]) -> CorrectionError? {
 // Returns why the tokens in start..end can't be pointed out for the one at `position`, if they
 // can't.
 pub fn run_refusal(text: Document, position: Int, start: Int, end: Int) -> CorrectionError? {
+  claim (result is none) == can_point_out(text, position, start, end)
+
   if not (0 <= position < text.tokens.size) { return :no_such_token(position) }
   if end <= start { return :empty_run }
   if start < 0 { return :no_such_token(start) }
@@ -77,6 +113,15 @@ pub type Rulings {
 pub Rulings is Equal
 
 pub fn Rulings.new() -> Rulings { Rulings { rejected: Map(), merged: Map(), known: Set() } }
+
+pub spec fn Rulings.has(self, correction: Correction) -> Bool {
+  match correction {
+    :reject(form, expansion) => @rejects_term(standard(form), variant_key(expansion))
+    :merge(form, one, other) => @has_merge(standard(form), keys_of(one, other))
+    :mark_known(form) => @is_known(standard(form))
+    :point_out(_, _, _, _) => false
+  }
+}
 
 pub fn Rulings.rejects_term(self, form: Str, key: Str) -> Bool { @rejected.has((form, key)) }
 
@@ -124,11 +169,31 @@ pub fn Rulings.grouped(self, form: Str, keys: [Text]) -> List<List<Text>> {
   keys.group_by(key => @meaning_key(form, key)).values()
 }
 
+spec fn Rulings.has_merge(self, form: Str, keys: (Text, Text)) -> Bool {
+  @merged.get(form) is some(own) and own.by_keys.has(keys)
+}
+
 pub fn Rulings.merge(edit self, form: Str, one: Str, other: Str) {
+  claim every named: Text {
+    every keys: (Text, Text) {
+      @has_merge(named, keys)
+        == ((old self).has_merge(named, keys) or (named == form and keys == keys_of(one, other)))
+    }
+  }
+
   @merged.get_or_insert(form, Merges()).add(one, other)
 }
 
 pub fn Rulings.withdraw_merge(edit self, form: Str, one: Str, other: Str) -> Bool {
+  claim result == (old self).has_merge(form, keys_of(one, other))
+  claim every named: Text {
+    every keys: (Text, Text) {
+      @has_merge(named, keys)
+        == ((old self).has_merge(named, keys)
+          and not (named == form and keys == keys_of(one, other)))
+    }
+  }
+
   edit own = @merged.get(form) else return false
   if not own.remove(one, other) { return false }
   if own.by_keys.is_empty() { @merged.swap_remove(form) }

@@ -62,7 +62,31 @@ pub type Document {
     }
   }
 
+  // A token that's pointed out has that run as a definition, and no other.
+  claim every position, run in @pointed_out {
+    defines_token(@definitions, position) and every given in @definitions {
+      if given.position == position { given.is_all_of(run.start, run.end) }
+    }
+  }
+
 pub Document is Equal
+
+spec fn defines_token(definitions: [Definition], position: Int) -> Bool {
+  any source: Definition { definitions.has(source) and source.position == position }
+}
+
+spec fn Definition.is_all_of(self, start: Int, end: Int) -> Bool {
+  @start == start and @start_offset == 0 and @end == end
+}
+
+// Whether a definition was found in the text, even if it has since been replaced.
+pub spec fn Document.was_found(self, source: Definition) -> Bool {
+  if @pointed_out.get(source.position) is some(run) {
+    run.replaced.has(source)
+  } else {
+    @definitions.has(source)
+  }
+}
 
 pub spec fn is_in_order(definitions: [Definition]) -> Bool {
   every later in 0..definitions.size {
@@ -97,9 +121,16 @@ pub fn Document.points_out(self, position: Int, start: Int, end: Int) -> Bool {
 
 // Whether two documents are the same, apart from how the token at `position` is defined.
 pub spec fn Document.differs_only_at(self, other: Document, position: Int) -> Bool {
-  @id == other.id and @tokens == other.tokens and every source: Definition {
-    source.position == position or @definitions.has(source) == other.definitions.has(source)
-  }
+  @id == other.id
+    and @tokens == other.tokens
+    and (every at: Int {
+      at == position or @pointed_out.get(at) == other.pointed_out.get(at)
+    })
+    and every source: Definition {
+      @was_found(source) == other.was_found(source)
+        and (source.position == position
+          or @definitions.has(source) == other.definitions.has(source))
+    }
 }
 
 // Makes the tokens in start..end the only definition of the one at `position`.
@@ -107,7 +138,7 @@ pub fn Document.point_out(edit self, position: Size, start: Size, end: Size) {
   proved require position < @tokens.size and start < end <= @tokens.size
   proved require has_letters_of(spell(@tokens[start..end]), short_forms.standard(@tokens[position]))
   proved require not @pointed_out.has(position)
-  claim @differs_only_at(old self, position)
+  claim @differs_only_at(old self, position) and @points_out(position, start, end)
 
   given = define(@id, @tokens, Pairing.given(@tokens, position, start, end))
   replaced = @definitions_at(position)
@@ -117,7 +148,7 @@ pub fn Document.point_out(edit self, position: Size, start: Size, end: Size) {
 
 // Puts back the definitions that were found for the token at `position`.
 pub fn Document.restore(edit self, position: Int) {
-  claim @differs_only_at(old self, position)
+  claim @differs_only_at(old self, position) and not @pointed_out.has(position)
 
   run = @pointed_out.swap_remove(position) else return
   redefine(edit @definitions, position, run.replaced)

@@ -316,3 +316,15 @@ test "the listed corrections can be saved, and made last first on another corpus
     for at in 0..tokenize(text).size { expect other.expand(id, at) == corpus.expand(id, at) }
   }
 }
+
+test "any odd tokens can be part of a run that's pointed out" (odd: List<Text>) {
+  run = odd + ["h", "(", "", "r"] + odd
+  var corpus = Corpus()
+  corpus.add("a", ["HR"] + run)
+  before = copy corpus
+  correction = Correction.point_out("a", 0, 1, 1 + run.size)
+  corpus.correct(correction)
+  expect expansions_at(corpus, "a", 0)[0].replace(" ", "") == run.join("").replace(" ", "")
+  expect corpus.expand_among("HR", odd)[0].fit >= 55
+  expect corpus.withdraw(correction) and corpus == before
+}
