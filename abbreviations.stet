@@ -138,7 +138,7 @@ pub fn Corpus.remove(edit self, id: Str) -> Bool {
   }
 
   text = @documents.swap_remove(id) else return false
-  for source in text.definitions { @evidence.remove(source) }
+  @evidence.replace(text.definitions, [])
   true
 }
 
