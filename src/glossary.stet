@@ -87,6 +87,10 @@ fn undefined_uses(documents: Map<Text, Document>, evidence: Evidence) -> Map<Tex
     }
   }
 
+  // Asking the evidence about each use would go through its form's rejected terms every time.
+  defined = Set.of(evidence.forms())
+  prove every form: Text { defined.has(form) == evidence.defines(form) }
+
   var uses = Map<Text, List<Use>>()
   ids = documents.keys().sorted()
   for at, id in ids {
@@ -108,8 +112,8 @@ fn undefined_uses(documents: Map<Text, Document>, evidence: Evidence) -> Map<Tex
       }
 
       form = short_forms.evident_in(token) else continue
-      if evidence.rulings.is_known(form) { continue }
-      if evidence.defines(evidence.form_of(token)) or short_forms.is_shouted(tokens, position) {
+      if defined.has(form) or evidence.rulings.is_known(form) { continue }
+      if defined.has(short_forms.standard(token)) or short_forms.is_shouted(tokens, position) {
         continue
       }
 

@@ -73,6 +73,19 @@ fn repeated_corrections() {
   if Clock.monotonic() - start > 500ms { panic("corrections were slow to make and withdraw") }
 }
 
+// This is quadratic if the glossary goes through the rejections for each use.
+fn many_rejections() {
+  var corpus = Corpus()
+  for n in 0..2_000 {
+    corpus.add("{n}", tokenize("main store{n} (MS) " + "and MS ".repeat(50)))
+    corpus.correct(:reject("MS", corpus.meanings("MS")[0].expansion()))
+  }
+
+  start = Clock.monotonic()
+  if corpus.glossary().undefined[0].uses.size != 2_000 * 51 { panic("a use of MS was lost") }
+  if Clock.monotonic() - start > 1s { panic("rejections made the glossary slow") }
+}
+
 fn one_long_document() {
   var corpus = Corpus()
   tokens = tokenize("multiple sclerosis (MS) and mass spectrometry (MS). ".repeat(2_000))
@@ -129,6 +142,7 @@ fn timed<E>(name: Str, work: fn() fails E) fails E {
 fn main() {
   timed("many documents", many_documents)
   timed("repeated corrections", repeated_corrections)
+  timed("many rejections", many_rejections)
   timed("one long document", one_long_document)
   timed("hostile texts", hostile_texts)
   timed("long tokens", long_tokens)
