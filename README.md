@@ -30,17 +30,86 @@ FDA is undefined
 ```
 demo/main.stet is a longer example, which `stet run demo/main.stet` builds and runs.
 
+## Correcting a glossary
+Correct a mistake once, and rankings, meanings and the glossary all follow.
+
+```stet
+import text/abbreviations { Corpus, tokenize }
+
+fn print_glossary(corpus: Corpus) {
+  glossary = corpus.glossary()
+  for entry in glossary.defined {
+    expansions = entry.meanings.map(meaning => meaning.expansion())
+    Console.print("{entry.short_form}: {expansions.join(" or ")}")
+  }
+
+  for entry in glossary.undefined { Console.print("{entry.short_form} is undefined") }
+}
+
+fn main() {
+  var corpus = Corpus()
+  corpus.add("grep", tokenize("NAME: grep. Patterns are roughly those of ed (RE)."))
+  corpus.add("pgrep", tokenize("Finds a process ID (PID) by regular expression (RE)."))
+  corpus.add("kill", tokenize("Takes a process identifier (PID)."))
+  corpus.add("paper", tokenize("Abbreviations: HR, hazard ratio."))
+  print_glossary(corpus)
+
+  corpus.correct(:reject("RE", "roughly those of ed"))
+  corpus.correct(:merge("PID", "process ID", "process identifier"))
+  corpus.correct(:mark_known("NAME"))
+  corpus.correct(:point_out("paper", 2, 4, 6))  // Token 2 stands for tokens 4 and 5.
+  Console.print("\nCorrected:")
+  print_glossary(corpus)
+}
+```
+```text
+PID: process ID or process identifier
+RE: regular expression or roughly those of ed
+HR is undefined
+ID is undefined
+NAME is undefined
+
+Corrected:
+HR: hazard ratio
+PID: process ID
+RE: regular expression
+ID is undefined
+```
+
+| Correction | What it does |
+|-|-|
+| `:reject(short_form, expansion)` | Its definitions stop counting, even in their own documents. No other expansion is sought in their place. |
+| `:merge(short_form, one, other)` | Makes two expansions one meaning. Merges chain, even through an expansion that's rejected or in no document. Rejecting one doesn't reject the others. |
+| `:mark_known(short_form)` | Leaves it off the undefined list. |
+| `:point_out(id, position, start, end)` | Defines the token at `position` as the tokens in `start..end`, which leaves out `end`. That replaces what was found for the token, and can be merged or rejected. Its fit is at least 55. |
+
+The first three cover trivial variants, apply to documents that are added later, and stay when
+documents are removed. A definition that's pointed out goes for good with its document.
+
+A correction is refused if its short form can't be one, or an expansion lacks the form's letters in
+order. Pointing out is also refused if the document or the tokens don't exist, the run is empty or
+includes the short form, more than 20 tokens lie between them, or another run is already pointed out
+for that token.
+
+Making a correction twice is the same as making it once, even by trivial variants or with a merge
+the other way round. A `Correction` is a plain value, so you can save the list in a type of your own,
+such as `data Saved is Json { corrections: List<Correction> }`. To get the same answers from another
+corpus, add the same documents, and then make the corrections in any order.
+
 ## Calls
 | Call | What it does |
 |-|-|
 | `tokenize(text)` | Splits text into words and punctuation. Any tokenizer will do, if it makes each bracket a token and keeps each short form whole. |
 | `corpus.add(id, tokens)` | Learns a document's definitions. It fails, and changes nothing, if the id is taken or a token such as "(MRI)," shows that the text was split only at spaces. |
-| `corpus.remove(id)` | Forgets a document and its evidence. Returns false if there was none. |
+| `corpus.remove(id)` | Forgets a document, its evidence and what was pointed out in it. Returns false if there was none. |
 | `corpus.expand(id, position)` | Returns `Candidate`s for the token at that position, best first. It fails if there's no such document or token. |
 | `corpus.expand_among(short_form, tokens)` | The same, for a use outside the corpus, among these surrounding tokens. It learns nothing from them. |
 | `corpus.meanings(short_form)` | Returns its `Meaning`s, the most often defined first. |
 | `corpus.glossary()` | Returns the `defined` forms, their `conflicts()`, and the `undefined` forms with their uses. |
 | `corpus.tokens(id)` | Returns a document's tokens, for quoting a source. |
+| `corpus.correct(correction)` | Puts a correction in force. A refusal fails with a `CorrectionError` that says why, and changes nothing. |
+| `corpus.withdraw(correction)` | Withdraws it, and returns false if it wasn't in force. Withdrawing a merge separates only what no other merges join. |
+| `corpus.corrections()` | Returns the corrections in force. |
 
 - A **Candidate** has an `expansion`, its `meaning`, a `score`, and the reasons for that score: `fit`, `context_match` and the `nearest` definition in the same document. If there is one, before or after the use, the `expansion` and `fit` are that definition's. Otherwise they're those of the meaning's commonest spelling.
 - A **Meaning** has its commonest spelling as `expansion()`, all its `variants()`, the `vocabulary()` around it, and its `sources()`.
@@ -59,41 +128,47 @@ score from 1 to 2. The others follow, by a score from 0 to 1 that isn't a probab
 A tie goes to the meaning that's defined more often.
 
 ## Limits
-- Finding definitions is a heuristic. Letters can line up by chance, and a definition without brackets isn't seen.
+- Finding definitions is a heuristic. Letters can line up by chance, and a definition without brackets isn't seen unless you point it out.
 - Any alphabet with capitals works, but plurals and function words are only known for English.
 - Plurals are guessed from spelling. Irregular ones, such as "analyses", aren't merged, and "sales force" and "salesforce" stay two meanings. "news service" and "new service" become one, though a document that defines either is shown its own words.
 - An extra noun before the bracket stays in the expansion if it can give a letter, as in "Domain Name System server (DNS)".
 - A text that's split only at spaces may be accepted, and lose definitions. A token such as "(MRI)," gives it away, but "[HR]" and "(magnetic" don't.
 - A token inside the brackets of "SHORT (expansion)" is read again for each lead-in word before it and each comma after it. That's about 200 times at worst, which took 4.5 seconds for a token of 240 KB.
-- A lone word in capitals, such as the heading "NOTES", can't be told from a short form, and is listed as undefined.
+- A lone word in capitals, such as the heading "NOTES", can't be told from a short form, and is listed as undefined unless you mark it as known.
 
 In one run, 84 MB of manual pages took 3.4 seconds to tokenize and add, and 1 GB. A long token
 takes time in step with its length: 30 ms for one with 80,000 hyphens before "(TNF)". For each
 meaning, ranking takes time for its spellings and for each definition in the use's own document, but
 not for each source. An answer stays as it was when the corpus changes, and is cheap to keep.
 
+Making or withdrawing a correction reads no document, except the one that you point into.
+Withdrawing a merge works out its short form's other merges again.
+
 ## What's proved
-These hold for every call that returns. A "definition" is one that the package found in a document
-that's in the corpus now.
+These hold for every call that returns. A "definition" is one that was found or pointed out in a
+document that's in the corpus now, and is neither replaced nor rejected.
 - **Expansions are quoted.** Every expansion or variant in a ranking, a list of meanings or the glossary is that of one of its sources. Apart from spaces, it's exactly the tokens that the source names, from `start_offset` in the first, and the source's short form is the standard spelling of the token at its `position`.
 - **They have the letters.** A defined short form has at least one letter or digit, and each of its expansions contains them all in order. If either text isn't all ASCII, picking out its letters and ignoring their case and accents is only tested.
 - **Earlier definitions win.** If a document defines a short form at or before a use, the first candidate is the meaning of the nearest such definition, and has its expansion word for word. If one token has two definitions, it may be either. Each other meaning that it has defined by then is outranked only by ones that it defines at least as near.
 - **A document is shown its own words.** If the use's document defines a candidate's meaning anywhere, the candidate names one of those definitions as `nearest`, and has its wording and fit.
 - **Uses follow the documents.** A token is a use of its standard spelling if that has a definition. Otherwise it's a use of the evident short form inside it, if it has one. But once a document has defined that inner form, only its own definition of the whole token can displace it. A token of just A to Z and digits is its own standard spelling. Other tokens' standard spellings, and finding "MRI" inside "MRI-guided", are only tested.
 - **Nothing is hidden.** A ranking, a list of meanings and a glossary entry each cite all the definitions of their short form, and no others.
-- **The glossary agrees with the documents.** A form is listed as defined, and only once, just if it has a definition. It's a conflict just if two of those aren't variants of each other. No form is both defined and undefined. The undefined uses are just the tokens that hold an evident short form, where neither that nor the whole token is defined, outside prose in capitals, and none is a bracket or a punctuation mark. Recognizing evident forms and such prose is only tested.
+- **The glossary agrees with the documents.** A form is listed as defined, and only once, just if it has a definition. It's a conflict just if two of those are neither variants of each other nor joined by a chain of merges. No form is both defined and undefined. The undefined uses are just the tokens that hold an evident short form that isn't marked as known, where neither that nor the whole token is defined, outside prose in capitals, and none is a bracket or a punctuation mark. Recognizing evident forms and such prose is only tested.
 - **Removal is exact.** Removing a document withdraws all its definitions and no others. The counts in a meaning's `variants()` and `vocabulary()` are always those of its remaining definitions.
+- **A rejection hides what it names.** No answer cites a definition of that short form whose expansion is a variant of the rejected one, and no other definition is hidden.
+- **Merges chain.** In a list of meanings or a glossary entry, two definitions share a meaning just if they're variants, or a chain of the merges in force joins them.
+- **A run that's pointed out replaces what was found.** Its token has that run as a definition, and no other. Withdrawing it brings back just what was found.
+- **A correction changes only itself.** It's refused just for the reasons above, and then nothing changes. Making or withdrawing one leaves the others as they were, and withdrawing says whether it was in force. Adding a document changes none, and removing one ends just those pointed out in it. Which tokens can be short forms is only tested.
 
-The rules about meanings hold however expansions are grouped into them. That the right ones are
-merged is only tested, and if two are merged wrongly, a document that defines neither is shown the
-commoner.
+The rules about meanings hold whichever expansions count as trivial variants. That the right ones do
+is only tested, and if two are merged wrongly, a document that defines neither is shown the commoner.
 
 Two of the rules rest on tests at run time. The letters are checked on each phrase before it's
-scored, and one that lacks them is passed over. Asking a meaning for its expansion, or for that
-expansion's fit, panics if it has none.
+scored, and one that lacks them is passed over or refused. Asking a meaning for its expansion panics
+if it has none.
 
 ## What's only tested
-- **Against a model, on generated documents that are added and removed at random** (tests/generated.tests): the scores and their reasons, which later definition is nearest, which spelling is commonest, the 20-token reach, the order of the candidates that aren't defined earlier, the order of the other lists, and that answers don't depend on the order of additions and removals. Those documents have two short forms, with up to eight meanings each.
+- **Against a model, on generated documents and corrections that come and go at random** (tests/generated.tests): the scores and their reasons, which later definition is nearest, which spelling is commonest, the 20-token reach, the order of the candidates that aren't defined earlier, the order of the other lists, the list of corrections, and that answers don't depend on the order of additions, removals, corrections and withdrawals. Those documents have two short forms, with up to eight meanings each.
 - **Against a slow search, on small phrases:** the letter fit, and where an expansion begins, including inside a token.
-- **By counting allocations:** that keeping an answer doesn't make later calls copy its sources, and that the work on a token grows only in step with its length. test/large.stet also times tokens with 80,000 hyphens.
-- **By examples and generated inputs:** which definitions are found, which variants merge, tokenizing, and that no input causes a panic.
+- **By counting allocations:** that keeping an answer doesn't make later calls copy its sources, that a correction costs no more among documents that don't define its short form, and that the work on a token grows only in step with its length. test/large.stet also times tokens with 80,000 hyphens, and corrections among 20,000 documents.
+- **By examples and generated inputs:** which definitions are found, which variants merge, the least fit of 55, the reason that a refusal gives, saving corrections, tokenizing, and that no input causes a panic.
