@@ -158,7 +158,7 @@ document that's in the corpus now, and is neither replaced nor rejected.
 - **A rejection hides what it names.** No answer cites a definition of that short form whose expansion is a variant of the rejected one, and no other definition is hidden.
 - **Merges chain.** In a list of meanings or a glossary entry, two definitions share a meaning just if they're variants, or a chain of the merges in force joins them.
 - **A run that's pointed out replaces what was found.** Its token has that run as a definition, and no other. Withdrawing it brings back just what was found.
-- **A correction changes only itself.** It's refused just for the reasons above, and then nothing changes. Making or withdrawing one leaves the others as they were, and withdrawing says whether it was in force. Adding a document changes none, and removing one ends just those pointed out in it. Which tokens can be short forms is only tested.
+- **A correction changes only itself.** It's refused just for the reasons under "Correcting a glossary", and then nothing changes. Making or withdrawing one leaves the others as they were, and withdrawing says whether it was in force. Adding a document changes none, and removing one ends just those pointed out in it. Which tokens can be short forms is only tested.
 
 The rules about meanings hold whichever expansions count as trivial variants. That the right ones do
 is only tested, and if two are merged wrongly, a document that defines neither is shown the commoner.

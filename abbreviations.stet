@@ -438,8 +438,6 @@ pub proof fn meanings_are_genuine(
 
   prove every source: Definition {
     if found.has_source(source) { corpus.is_genuine(source.expansion, found, form) }
-  } by {
-    prove source.short_form == form and is_supplied(corpus.documents, source)
   }
 }
 

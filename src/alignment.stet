@@ -55,7 +55,6 @@ fn has_in_order(wanted: [Char], all: [Char]) -> Bool {
 
   var found = 0
   for at, letter in all {
-    invariant 0 <= found <= wanted.size
     invariant every n in 0..=wanted.size { is_subsequence(wanted[..n], all[..at]) == (n <= found) }
 
     if found < wanted.size and wanted[found] == letter { found += 1 }

@@ -65,10 +65,11 @@ pub spec fn can_expand(short_form: Str, expansion: Str) -> Bool {
   can_be_short_form(short_form) and alignment.has_letters_of(expansion, standard(short_form))
 }
 
+// The 20 is written out, so that a slip in `max_gap` breaks the proof.
 pub spec fn can_point_out(text: Document, position: Int, start: Int, end: Int) -> Bool {
   0 <= position < text.tokens.size
     and 0 <= start < end <= text.tokens.size
-    and (position < start <= position + 1 + max_gap or end <= position <= end + max_gap)
+    and (position < start <= position + 1 + 20 or end <= position <= end + 20)
     and (not text.pointed_out.has(position) or text.points_out(position, start, end))
     and can_expand(text.tokens[position], spell(text.tokens[start..end]))
 }

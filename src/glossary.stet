@@ -94,6 +94,7 @@ fn undefined_uses(documents: Map<Text, Document>, evidence: Evidence) -> Map<Tex
   var uses = Map<Text, List<Use>>()
   ids = documents.keys().sorted()
   for at, id in ids {
+    // The unexplained uses in the documents so far are filed, and no others.
     invariant every form: Text {
       every use: Use {
         is_filed(uses, form, use)

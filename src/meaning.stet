@@ -56,7 +56,6 @@ fn Meaning.spellings(self) -> Tally<Text> {
       any source: Definition { @has_source(source) and source.expansion == spelling }
     }
   } by {
-    prove @terms.any(term => term.spellings.has(spelling))
     if @terms.first_where(term => term.spellings.has(spelling)) is some(first) {
       spellings_have_sources(first.value)
     }
