@@ -1,7 +1,8 @@
 # Notes
 
 ## Open questions
-None.
+- Should a preferred spelling be shown when no definition is spelled that way? The ticket says "exactly that spelling", but rule 1 and SPEC.md say that every expansion is in my texts. The rule is kept, so such a preference waits, and preferring "tumour" does nothing while every paper has "tumor".
+- Should a preference replace a document's own words in its rankings? Rule 3 forbids that for the nearest earlier definition. For a later one, and for earlier ones further down the ranking, only the last tickets' "a document still sees its own words" does. That's kept too, since the candidate names that definition as its reason.
 
 ## Rules that must always hold
 These are about the definitions that count: those that were found and not replaced, and those that I pointed out, unless I've rejected them.
@@ -14,6 +15,7 @@ These are about the definitions that count: those that were found and not replac
 7. A very long token doesn't make adding a document slow.
 8. A rejected definition shows in no ranking, meaning or glossary entry, and adds to no score or count.
 9. The cost of making or withdrawing a correction doesn't grow with the documents that don't define its short form.
+10. A preference never changes which definitions make up a meaning, its vocabulary, or which forms are conflicts or undefined.
 
 ## Other rules
 - Digits count among a short form's letters, so "interleukin 2 (IL-2)" is learned, and "two-factor authentication (2FA)" isn't.
@@ -42,5 +44,7 @@ These are about the definitions that count: those that were found and not replac
 - A lower-case function word, such as "if", and a measurement, such as "10m", can't be short forms, even in a correction.
 - A correction that has no effect, such as a merge of two trivial variants, is still in force and listed.
 - A listed correction has its short form's standard spelling, and its expansions as I first gave them.
-- Any trivial variant withdraws a correction, even one that lacks the letters to make it.
+- Any trivial variant withdraws a correction, even one that lacks the letters to make it. A preference is the exception: only its exact spelling withdraws it.
 - Rejecting a definition that I pointed out doesn't bring back what it replaced.
+- A preference takes effect only while a definition that counts has exactly that spelling, spaces included. Until then it's in force and listed, and the meaning is shown as if it weren't.
+- A preference takes the place of the commonest spelling. So a document that defines the meaning itself, before or after the use, still gets its own wording and fit.
