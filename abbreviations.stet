@@ -150,6 +150,7 @@ pub fn Corpus.correct(edit self, correction: Correction) fails CorrectionError {
     :mark_known(form) => can_be_short_form(form)
     :point_out(id, position, start, end) =>
       @documents.get(id) is some(text) and can_point_out(text, position, start, end)
+    :prefer(form, spelling) => can_expand(form, spelling)
   }
 
   claim if fails { identical(self, old self) } else { @has_texts_of(old self) }
@@ -173,6 +174,10 @@ pub fn Corpus.correct(edit self, correction: Correction) fails CorrectionError {
       @evidence.rulings.mark_known(short_forms.standard(short_form))
     }
     :point_out(id, position, start, end) => @point_out(id, position, start, end)
+    :prefer(short_form, spelling) => {
+      if wording_refusal(short_form, [spelling]) is some(reason) { fail reason }
+      @evidence.rulings.prefer(short_forms.standard(short_form), spelling)
+    }
   }
 }
 
@@ -185,8 +190,8 @@ fn Corpus.point_out(edit self, id: Str, position: Int, start: Int, end: Int) fai
   @evidence.replace(found, text.definitions_at(position))
 }
 
-// Withdraws a correction, which may be named by trivial variants. Returns false if it wasn't in
-// force.
+// Withdraws a correction, which may be named by trivial variants of anything but a preferred
+// spelling. Returns false if it wasn't in force.
 pub fn Corpus.withdraw(edit self, correction: Correction) -> Bool {
   claim result == (old self).is_in_force(correction) and @has_texts_of(old self)
   claim every made: Correction {
@@ -200,6 +205,8 @@ pub fn Corpus.withdraw(edit self, correction: Correction) -> Bool {
       @evidence.rulings.withdraw_merge(short_forms.standard(short_form), one, other)
     :mark_known(short_form) => @evidence.rulings.withdraw_known(short_forms.standard(short_form))
     :point_out(id, position, start, end) => @withdraw_run(id, position, start, end)
+    :prefer(short_form, spelling) =>
+      @evidence.rulings.withdraw_preference(short_forms.standard(short_form), spelling)
   }
 }
 

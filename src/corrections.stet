@@ -16,8 +16,10 @@ pub type Correction =
   | mark_known(short_form: Text)
   // The short form is the token at `position`, and its expansion is the tokens in start..end.
   | point_out(document: Text, position: Int, start: Int, end: Int)
+  | prefer(short_form: Text, spelling: Text)
 
 // Whether two corrections differ only by trivial variants, or by the order of a merge's expansions.
+// A preferred spelling has no variants.
 pub spec fn Correction.is_same_as(self, second: Correction) -> Bool {
   match self {
     :reject(form, a) =>
@@ -28,6 +30,8 @@ pub spec fn Correction.is_same_as(self, second: Correction) -> Bool {
         or (are_variants(a, y) and are_variants(b, x)))
     :mark_known(form) => second is :mark_known(its_form) and standard(form) == standard(its_form)
     :point_out(_, _, _, _) => self == second
+    :prefer(form, a) =>
+      second is :prefer(its_form, x) and standard(form) == standard(its_form) and a == x
   }
 }
 
@@ -109,11 +113,14 @@ pub type Rulings {
   rejected: Map<(Text, Text), Text>,  // Each expansion as it was given, by form and variant key.
   merged: Map<Text, Merges>,
   known: Set<Text>,
+  preferred: Map<Text, Set<Text>>,  // Each form's spellings, exactly as they were given.
 }
 
 pub Rulings is Equal
 
-pub fn Rulings.new() -> Rulings { Rulings { rejected: Map(), merged: Map(), known: Set() } }
+pub fn Rulings.new() -> Rulings {
+  Rulings { rejected: Map(), merged: Map(), known: Set(), preferred: Map() }
+}
 
 pub spec fn Rulings.has(self, correction: Correction) -> Bool {
   match correction {
@@ -121,6 +128,7 @@ pub spec fn Rulings.has(self, correction: Correction) -> Bool {
     :merge(form, one, other) => @has_merge(standard(form), keys_of(one, other))
     :mark_known(form) => @is_known(standard(form))
     :point_out(_, _, _, _) => false
+    :prefer(form, spelling) => @prefers(standard(form), spelling)
   }
 }
 
@@ -207,6 +215,21 @@ pub fn Rulings.mark_known(edit self, form: Str) { @known.add(form) }
 
 pub fn Rulings.withdraw_known(edit self, form: Str) -> Bool { @known.swap_remove(form) }
 
+pub spec fn Rulings.prefers(self, form: Str, spelling: Str) -> Bool {
+  @preferred.get(form) is some(own) and own.has(spelling)
+}
+
+pub fn Rulings.prefer(edit self, form: Str, spelling: Str) {
+  @preferred.get_or_insert(form, Set()).add(spelling)
+}
+
+pub fn Rulings.withdraw_preference(edit self, form: Str, spelling: Str) -> Bool {
+  edit own = @preferred.get(form) else return false
+  if not own.swap_remove(spelling) { return false }
+  if own.is_empty() { @preferred.swap_remove(form) }
+  true
+}
+
 // They're sorted, so that their order doesn't depend on when they were made.
 pub fn Rulings.corrections(self) -> List<Correction> {
   var all = List<Correction>()
@@ -218,5 +241,9 @@ pub fn Rulings.corrections(self) -> List<Correction> {
   }
 
   for form in @known.keys().sorted() { all.push(:mark_known(form)) }
+  for form in @preferred.keys().sorted() {
+    for spelling in @preferred[form].keys().sorted() { all.push(:prefer(form, spelling)) }
+  }
+
   all
 }

@@ -328,3 +328,39 @@ test "any odd tokens can be part of a run that's pointed out" (odd: List<Text>) 
   expect corpus.expand_among("HR", odd)[0].fit >= 55
   expect corpus.withdraw(correction) and corpus == before
 }
+
+test "a list that was saved before there were preferences still loads" {
+  file = `{"corrections":[{"reject":["RE","roughly those of ed"]},`
+    + `{"merge":["PID","process ID","process identifier"]},`
+    + `{"mark_known":"NAME"},{"point_out":["paper",2,4,6]}]}`
+  expect json.decode<Saved>(file).corrections == [
+    :reject("RE", "roughly those of ed"),
+    :merge("PID", "process ID", "process identifier"),
+    :mark_known("NAME"),
+    :point_out("paper", 2, 4, 6),
+  ]
+}
+
+test "a preference is named by any spelling of its short form, and by its own exactly" {
+  var corpus = Corpus()
+  corpus.correct(:prefer("HRs", "heart rate"))
+  corpus.correct(:prefer("HR", "Heart Rate"))
+  corpus.correct(:prefer("H.R.", "heart rate"))
+  expect corpus.corrections() == [:prefer("HR", "Heart Rate"), :prefer("HR", "heart rate")]
+
+  expect not corpus.withdraw(:prefer("HR", "heart rates"))
+  expect not corpus.withdraw(:prefer("HRT", "heart rate"))
+  expect corpus.withdraw(:prefer("HRs", "Heart Rate"))
+  expect not corpus.withdraw(:prefer("HR", "Heart Rate"))
+  expect corpus.corrections() == [:prefer("HR", "heart rate")]
+  expect corpus.withdraw(:prefer("HR", "heart rate")) and corpus == Corpus()
+}
+
+test "a preference is refused for the same reasons as a rejection" {
+  expect refusal(Corpus(), :prefer("HR", "pulse")) == "\"pulse\" lacks the letters of HR, in order"
+  expect refusal(Corpus(), :prefer("(", "heart rate")) == "\"(\" can't be a short form"
+
+  form = each("HRs", "H", "", "if")
+  spelling = each("", "three", "rate of health", "Héart Rate")
+  expect refusal(Corpus(), :prefer(form, spelling)) == refusal(Corpus(), :reject(form, spelling))
+}
