@@ -219,6 +219,12 @@ pub spec fn Rulings.prefers(self, form: Str, spelling: Str) -> Bool {
   @preferred.get(form) is some(own) and own.has(spelling)
 }
 
+const no_spellings: Set<Text> = Set()
+
+pub fn Rulings.preferences(self, form: Str) -> read Set<Text> {
+  @preferred.get(form) else no_spellings
+}
+
 pub fn Rulings.prefer(edit self, form: Str, spelling: Str) {
   @preferred.get_or_insert(form, Set()).add(spelling)
 }

@@ -48,14 +48,14 @@ fn Terms.unrejected_keys(self, rulings: Rulings, form: Str) -> List<Text> {
   keys.filter(key => not rulings.rejects_term(form, key))
 }
 
-fn Terms.meaning_of(self, keys: [Text]) -> Frozen<Meaning> {
+fn Terms.meaning_of(self, keys: [Text], preferences: Set<Text>) -> Frozen<Meaning> {
   proved require not keys.is_empty()
     and every key in keys { @by_key.has(key) and keys.count_of(key) == 1 }
   claim every source: Definition {
     result.has_source(source) == (keys.has(source.variant_key) and @has(source))
   }
 
-  Frozen.of(Meaning(keys.map(key => @by_key[key])))
+  Frozen.of(Meaning(keys.map(key => @by_key[key]), preferences))
 }
 
 // The rulings are applied as each answer is made, so changing them changes nothing that's filed.
@@ -160,7 +160,8 @@ fn Evidence.meanings_by_key(self, form: Str) -> List<Frozen<Meaning>> {
   filed = @by_form.get(form) else return []
   keys = filed.unrejected_keys(@rulings, form)
   groups = @rulings.grouped(form, keys)
-  meanings = groups.map(group => filed.meaning_of(group))
+  preferences = @rulings.preferences(form)
+  meanings = groups.map(group => filed.meaning_of(group, preferences))
   prove every at in 0..groups.size {
     every source: Definition {
       meanings[at].has_source(source) == (groups[at].has(source.variant_key) and filed.has(source))

@@ -6,7 +6,10 @@ import ./term { Term, spellings_have_sources }
 
 // A meaning is put together for each answer, from terms that it shares with the corpus. So grouping
 // them another way moves no definitions.
-pub type Meaning { internal readonly terms: List<Frozen<Term>> }
+pub type Meaning {
+  internal readonly terms: List<Frozen<Term>>,
+  preferred: Text?,  // The commonest of its spellings that are preferred, if any is.
+}
   claim are_distinct_and_defined(@terms)
 
 pub Meaning is Equal
@@ -18,20 +21,28 @@ spec fn are_distinct_and_defined(terms: [Frozen<Term>]) -> Bool {
   }
 }
 
-internal fn Meaning.new(take terms: List<Frozen<Term>>) -> Meaning {
+// A preference that no definition uses is passed over, since every expansion has to be quoted.
+internal fn Meaning.new(take terms: List<Frozen<Term>>, preferences: Set<Text> = Set()) -> Meaning {
   proved require are_distinct_and_defined(terms)
 
-  Meaning { terms }
+  var meaning = Meaning { terms, preferred: none }
+  if not preferences.is_empty() {
+    meaning.preferred = meaning.spellings().commonest_of(preferences)
+  }
+
+  meaning
 }
 
 pub fn Meaning.has_source(self, source: Definition) -> Bool {
   @terms.any(term => term.has_source(source))
 }
 
-// Returns the spelling that the most definitions use. A tie goes to the one that sorts first.
+// Returns the spelling that the most definitions use, of those that are preferred if they use any.
+// A tie goes to the one that sorts first.
 pub fn Meaning.expansion(self) -> Text {
   claim any source: Definition { @has_source(source) and source.expansion == result }
 
+  if @preferred is some(spelling) { return spelling }
   @spellings().commonest() else panic("a term is dropped along with its last definition")
 }
 

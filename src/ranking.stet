@@ -17,7 +17,7 @@ pub type Nearest = earlier(Definition) | later(Definition) | elsewhere
 
 // One thing that a use may stand for, and why it ranks where it does.
 pub data Candidate {
-  expansion: Text,  // As `nearest` words it, or else the meaning's commonest spelling.
+  expansion: Text,  // As `nearest` words it, or else as the meaning is spelled.
   meaning: Frozen<Meaning>,
   fit: Fit,
   context_match: F64,  // From 0 to 1: how much the surrounding words favor it over its rivals.

@@ -85,6 +85,14 @@ pub fn Tally.commonest<Item: Key + Hashed + Copy + Owned + Ordered>(self) -> Ite
   @items().min_by(item => (-@count(item), item))
 }
 
+// The same, of just the items that are among `choices`.
+pub fn Tally.commonest_of<Item: Key + Hashed + Copy + Owned + Ordered>(
+  self,
+  choices: Set<Item>,
+) -> Item? {
+  @items().filter(item => choices.has(item)).min_by(item => (-@count(item), item))
+}
+
 // Whether a list has just the items that were counted, each with its count.
 pub spec fn Tally.is_listed_in(self, entries: [(Item, Int)]) -> Bool {
   (every entry in entries { entry.1 == @count(entry.0) and entry.1 > 0 })

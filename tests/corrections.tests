@@ -3,13 +3,13 @@
 import abbreviations { Correction, Corpus, tokenize }
 import json { Json }
 
-fn corpus_of(texts: [(Str, Str)]) -> Corpus {
+pub fn corpus_of(texts: [(Str, Str)]) -> Corpus {
   var corpus = Corpus()
   for (id, text) in texts { corpus.add(id, tokenize(text)) }
   corpus
 }
 
-fn expansions_at(corpus: Corpus, id: Str, position: Int) -> List<Text> {
+pub fn expansions_at(corpus: Corpus, id: Str, position: Int) -> List<Text> {
   corpus.expand(id, position).map(candidate => candidate.expansion)
 }
 
@@ -297,7 +297,7 @@ test "positions that are far out of range are refused without a panic" {
   expect refusal(corpus_of([("a", "HR: heart rate")]), correction) is not none
 }
 
-data Saved is Json { corrections: List<Correction> }
+pub data Saved is Json { corrections: List<Correction> }
 
 test "the listed corrections can be saved, and made last first on another corpus" {
   texts =
