@@ -86,6 +86,22 @@ fn many_rejections() {
   if Clock.monotonic() - start > 1s { panic("rejections made the glossary slow") }
 }
 
+// This is quadratic if each meaning goes through all its form's preferences.
+fn many_preferences() {
+  var corpus = Corpus()
+  for n in 0..20_000 {
+    corpus.add("{n}", tokenize("Main Store{n} (MS), main store{n} (MS)"))
+    corpus.correct(:prefer("MS", "main store{n}"))
+  }
+
+  start = Clock.monotonic()
+  ranked = corpus.expand_among("MS", [])
+  if Clock.monotonic() - start > 1s { panic("preferences made a ranking slow") }
+  if ranked.count(candidate => candidate.expansion.starts_with("main")) != 20_000 {
+    panic("a preference was passed over")
+  }
+}
+
 fn one_long_document() {
   var corpus = Corpus()
   tokens = tokenize("multiple sclerosis (MS) and mass spectrometry (MS). ".repeat(2_000))
@@ -143,6 +159,7 @@ fn main() {
   timed("many documents", many_documents)
   timed("repeated corrections", repeated_corrections)
   timed("many rejections", many_rejections)
+  timed("many preferences", many_preferences)
   timed("one long document", one_long_document)
   timed("hostile texts", hostile_texts)
   timed("long tokens", long_tokens)

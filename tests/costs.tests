@@ -55,6 +55,7 @@ const corrections: List<Correction> = [
   :merge("MS", "multiple sclerosis", "main store"),
   :mark_known("MS"),
   :point_out("0", 0, 5, 7),
+  :prefer("MS", "multiple sclerosis"),
 ]
 
 fn bytes_to_correct(correction: Correction, source_count: Int, user_count: Int) -> Int {

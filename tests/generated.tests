@@ -12,8 +12,13 @@ type Pieces = List<Piece> where it.size <= 12
 type Step = put(Id, Pieces) | duplicate(Id, Id) | remove(Id)
 type Steps = List<Step> where it.size <= 16
 
-// A correction, apart from how it's spelled.
-type Fix = rejected(Sense) | merged(Sense, Sense) | known(Form) | pointed(Text, Written)
+// A correction, apart from any spelling that doesn't matter.
+type Fix =
+  | rejected(Sense)
+  | merged(Sense, Sense)
+  | known(Form)
+  | pointed(Text, Written)
+  | preferred(Form, Text)
 
 // Each fix is kept with the correction that should be listed for it.
 type Model { documents: Map<Text, Draft> = Map(), fixes: Map<Fix, Correction> = Map() }
@@ -96,6 +101,13 @@ fn variants(sources: [Source]) -> List<(Text, Int)> {
   commonest_first(sources.map(source => source.written.expansion))
 }
 
+// Returns the commonest of a meaning's spellings that are preferred, or else of them all.
+fn Model.spelling(self, sources: [Source]) -> Text {
+  form = sources[0].written.sense.form
+  spellings = variants(sources).map(variant => variant.0)
+  spellings.first_where(one => @fixes.has(:preferred(form, one))) else spellings[0]
+}
+
 // Returns the model's sources for the meaning that starts at the same place.
 fn counterpart(meaning: Meaning, modeled: [List<Source>]) -> List<Source> {
   first = meaning.sources()[0]
@@ -104,7 +116,7 @@ fn counterpart(meaning: Meaning, modeled: [List<Source>]) -> List<Source> {
   }) else panic("the model has no such meaning")
 }
 
-fn expect_meanings(meanings: [Frozen<Meaning>], modeled: [List<Source>]) {
+fn expect_meanings(meanings: [Frozen<Meaning>], model: Model, modeled: [List<Source>]) {
   counterparts = meanings.map(meaning => counterpart(meaning.value, modeled))
   expect counterparts.size == modeled.size and modeled.all(sources => counterparts.has(sources))
   for at, meaning in meanings {
@@ -121,7 +133,7 @@ fn expect_meanings(meanings: [Frozen<Meaning>], modeled: [List<Source>]) {
         )
     expect meaning.source_count() == sources.size
     expect meaning.variants() == variants(sources)
-    expect meaning.expansion() == variants(sources)[0].0
+    expect meaning.expansion() == model.spelling(sources)
     expect meaning.vocabulary() == commonest_first(sources.flat_map(source => source.context))
   }
 }
@@ -130,7 +142,7 @@ fn expect_listings(corpus: Corpus, model: Model) {
   forms = Form.all.sorted_by(form => form.name)
   for form in forms {
     meanings = corpus.meanings(form.letters)
-    expect_meanings(meanings, model.meanings(form))
+    expect_meanings(meanings, model, model.meanings(form))
     expect meanings.map(meaning => -meaning.source_count()).is_sorted()
   }
 
@@ -174,6 +186,7 @@ fn is_close(a: F64, b: F64) -> Bool { (a - b).abs() < 1e-12 }
 // The use is at `position` in `document`, which is none for a use outside the corpus.
 fn expect_ranking(
   ranked: [Candidate],
+  model: Model,
   modeled: [List<Source>],
   topics: [Text],
   document: Text?,
@@ -185,7 +198,8 @@ fn expect_ranking(
     sources = counterparts[at]
     own = sources.filter(one => one.document == document).map(one => one.written)
     nearest = own.last_where(one => one.position <= position) else own.first()
-    expect candidate.expansion == (nearest?.expansion else variants(sources)[0].0)
+    expect candidate.expansion == (nearest?.expansion else model.spelling(sources))
+    expect candidate.meaning.expansion() == model.spelling(sources)
     expect sources.all(
       one => one.written.expansion != candidate.expansion or one.written.fit == candidate.fit
     )
@@ -230,14 +244,15 @@ fn expect_rankings(corpus: Corpus, model: Model, edit rng: random.Rng) {
     for (id, position) in model.uses(form) {
       ranked = corpus.expand(id, position)
       topics = topics_near(model.documents[id], position, position, form)
-      expect_ranking(ranked, modeled, topics, id, position)
+      expect_ranking(ranked, model, modeled, topics, id, position)
       expect ranked == fresh.expand(id, position)
     }
 
     // Outside the corpus, all the tokens that are given count, however many there are.
     for _, draft in model.documents {
       ranked = corpus.expand_among(form.letters, draft.texts())
-      expect_ranking(ranked, modeled, topics_near(draft, 0, draft.tokens.size, form), none, 0)
+      topics = topics_near(draft, 0, draft.tokens.size, form)
+      expect_ranking(ranked, model, modeled, topics, none, 0)
       expect ranked == fresh.expand_among("anti-{form.letters}", draft.texts())
     }
   }
@@ -300,6 +315,15 @@ test "the model holds for forty documents that come and go" {
   expect Form.all.all(form => model.meanings(form).size == 8)
   expect_listings(corpus, model)
   expect_rankings(corpus, model, edit rng)
+
+  // Here a meaning's preferred spellings have many counts, and some of them tie.
+  for _ in 0..40 {
+    sense = drafts.random_sense(edit rng, pick(edit rng, Form.all))
+    fix = Fix.preferred(sense.form, drafts.random_wording(edit rng, sense))
+    correct(edit corpus, edit model, edit rng, fix)
+  }
+
+  expect_listings(corpus, model)
 }
 
 // Returns each pairing of an expansion with a whole token of its short form in the same document.
@@ -329,10 +353,13 @@ fn random_fix(edit rng: random.Rng, model: Model) -> Fix {
   form = pick(edit rng, Form.all)
   senses = List.filled_by(2, _ => drafts.random_sense(edit rng, form)).sorted_by(one => "{one}")
   runs = model.possible_runs()
-  match rng.below(8) {
+  in_use = model.meanings(form).flat_map(sources => sources.map(one => one.written.expansion))
+  match rng.below(12) {
     0..=2 if not runs.is_empty() => pick(edit rng, runs)
     3..=5 => :merged(senses[0], senses[1])
     6 => :known(form)
+    8..=9 if not in_use.is_empty() => :preferred(form, pick(edit rng, in_use))
+    8..=11 => :preferred(form, drafts.random_wording(edit rng, senses[0]))
     else => :rejected(pick(edit rng, senses))
   }
 }
@@ -357,6 +384,8 @@ fn worded(edit rng: random.Rng, fix: Fix) -> (Correction, Correction) {
       correction = Correction.point_out(id, run.position, run.start, run.end)
       (correction, correction)
     }
+    :preferred(form, spelling) =>
+      (:prefer(drafts.random_spelling(edit rng, form), spelling), :prefer(form.letters, spelling))
   }
 }
 
@@ -378,7 +407,7 @@ fn withdraw(edit corpus: Corpus, edit model: Model, edit rng: random.Rng, fix: F
 test "the model holds as corrections and documents come and go" {
   var corpus = Corpus(), model = Model {}, rng = random.new(u64(each(0..8)))
   document_count = each(1, 4)
-  for step in 1..=80 {
+  for step in 1..=120 {
     id = ids[rng.below(document_count)]
     fix = random_fix(edit rng, model)
     match rng.below(12) {
