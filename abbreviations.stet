@@ -251,6 +251,10 @@ pub fn Corpus.meanings(self, short_form: Str) -> List<Frozen<Meaning>> {
       == (source.short_form == short_forms.standard(short_form) and @counts(source))
   }
 
+  claim every found in result {
+    @evidence.spells(found.value, short_forms.standard(short_form))
+  }
+
   @evidence.meanings(short_forms.standard(short_form))
 }
 
@@ -261,6 +265,10 @@ pub fn Corpus.expand(self, id: Str, position: Int) -> List<Candidate> fails UseE
 
   claim if succeeds and @documents.get(id) is some(text) {
     @is_full_answer(result, @form_at(text, position))
+  }
+
+  claim if succeeds and @documents.get(id) is some(text) {
+    @follows_preferences(result, @form_at(text, position))
   }
 
   // An earlier definition in the same document only loses to a nearer one.
@@ -340,6 +348,8 @@ fn Corpus.counts_for(self, own: Definition, form: Str) -> Bool {
 // Ranks the meanings of a short form that's used outside the corpus, as in a search query.
 pub fn Corpus.expand_among(self, short_form: Str, surrounding: [Text]) -> List<Candidate> {
   claim @is_full_answer(result, @evidence.form_of(short_form))
+  claim @follows_preferences(result, @evidence.form_of(short_form))
+  claim every candidate in result { candidate.nearest is :elsewhere }
 
   form = @evidence.form_of(short_form)
   ranking.rank(form, @evidence.meanings(form), context.topic_words(surrounding, form), [], 0)
@@ -355,6 +365,10 @@ pub fn Corpus.glossary(self) -> Glossary {
   claim every entry in result.defined {
     @evidence.are_meanings_of(entry.meanings, entry.short_form)
       and (entry.meanings.size > 1) == @evidence.disagrees_on(entry.short_form)
+  }
+
+  claim every entry in result.defined {
+    every found in entry.meanings { @evidence.spells(found.value, entry.short_form) }
   }
 
   claim every form: Text {
@@ -411,6 +425,26 @@ spec fn Corpus.is_full_answer(self, ranked: [Candidate], form: Str) -> Bool {
   (every candidate in ranked { candidate.is_attested() }) and every source: Definition {
     ranking.cites(ranked, source) == (source.short_form == form and @counts(source))
   }
+}
+
+spec fn Corpus.follows_preferences(self, ranked: [Candidate], form: Str) -> Bool {
+  every candidate in ranked {
+    @evidence.spells(candidate.meaning.value, form) and candidate.shows_preference(form)
+  }
+}
+
+// If one of a meaning's definitions has a spelling that I prefer, I'm never shown one that I don't.
+pub proof fn preferences_are_honored(
+  corpus: Corpus,
+  found: Meaning,
+  source: Definition,
+  form: Text,
+) {
+  require corpus.evidence.spells(found, short_forms.standard(form))
+  require found.has_source(source) and corpus.is_in_force(:prefer(form, source.expansion))
+  claim if found.expansion() returns spelling { corpus.is_in_force(:prefer(form, spelling)) }
+
+  meaning.source_is_counted(found, source)
 }
 
 // Every expansion that's offered is quoted from a document that's here now, and has the short

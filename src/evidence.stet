@@ -55,6 +55,8 @@ fn Terms.meaning_of(self, keys: [Text], preferences: Set<Text>) -> Frozen<Meanin
     result.has_source(source) == (keys.has(source.variant_key) and @has(source))
   }
 
+  claim result.follows(preferences)
+
   Frozen.of(Meaning(keys.map(key => @by_key[key]), preferences))
 }
 
@@ -142,10 +144,15 @@ pub spec fn Evidence.are_meanings_of(self, meanings: [Frozen<Meaning>], form: St
     }
 }
 
+pub spec fn Evidence.spells(self, meaning: Meaning, form: Str) -> Bool {
+  meaning.follows(@rulings.preferences(form))
+}
+
 // Returns a short form's meanings, the most often defined first. Ties go by least key, so that the
 // order doesn't depend on when they were learned.
 pub fn Evidence.meanings(self, form: Str) -> List<Frozen<Meaning>> {
   claim @are_meanings_of(result, form)
+  claim every found in result { @spells(found.value, form) }
 
   var meanings = @meanings_by_key(form)
   spec unsorted = meanings
@@ -156,6 +163,7 @@ pub fn Evidence.meanings(self, form: Str) -> List<Frozen<Meaning>> {
 
 fn Evidence.meanings_by_key(self, form: Str) -> List<Frozen<Meaning>> {
   claim @are_meanings_of(result, form)
+  claim every found in result { @spells(found.value, form) }
 
   filed = @by_form.get(form) else return []
   keys = filed.unrejected_keys(@rulings, form)

@@ -55,6 +55,10 @@ pub fn compile(documents: Map<Text, Document>, evidence: Evidence) -> Glossary {
 
   claim every entry in result.defined { evidence.are_meanings_of(entry.meanings, entry.short_form) }
   claim every entry in result.defined {
+    every found in entry.meanings { evidence.spells(found.value, entry.short_form) }
+  }
+
+  claim every entry in result.defined {
     (entry.meanings.size > 1) == evidence.disagrees_on(entry.short_form)
   } by {
     rivals_disagree(evidence, entry.meanings, entry.short_form)

@@ -8,9 +8,11 @@ import ./term { Term, spellings_have_sources }
 // them another way moves no definitions.
 pub type Meaning {
   internal readonly terms: List<Frozen<Term>>,
-  preferred: Text?,  // The commonest of its spellings that are preferred, if any is.
+  // The commonest of its spellings that are preferred, if any is.
+  internal readonly preferred: Text?,
 }
   claim are_distinct_and_defined(@terms)
+  claim if @preferred is some(spelling) { @terms.any(term => term.spellings.has(spelling)) }
 
 pub Meaning is Equal
 
@@ -21,9 +23,27 @@ spec fn are_distinct_and_defined(terms: [Frozen<Term>]) -> Bool {
   }
 }
 
+spec fn uses_of(terms: [Frozen<Term>], spelling: Text) -> Int {
+  terms.sum(term => term.spellings.count(spelling))
+}
+
+// Whether the meaning has taken the one of `preferences` that the most of its definitions use, or
+// the first on a tie. It takes none only if they use none.
+internal spec fn Meaning.follows(self, preferences: Set<Text>) -> Bool {
+  if @preferred is some(taken) {
+    preferences.has(taken) and every other in preferences {
+      uses_of(@terms, other) < uses_of(@terms, taken)
+        or (uses_of(@terms, other) == uses_of(@terms, taken) and taken <= other)
+    }
+  } else {
+    every spelling in preferences { uses_of(@terms, spelling) == 0 }
+  }
+}
+
 // A preference that no definition uses is passed over, since every expansion has to be quoted.
 internal fn Meaning.new(take terms: List<Frozen<Term>>, preferences: Set<Text> = Set()) -> Meaning {
   proved require are_distinct_and_defined(terms)
+  claim identical(result.terms, old terms) and result.follows(preferences)
 
   var meaning = Meaning { terms, preferred: none }
   if not preferences.is_empty() {
@@ -41,9 +61,33 @@ pub fn Meaning.has_source(self, source: Definition) -> Bool {
 // A tie goes to the one that sorts first.
 pub fn Meaning.expansion(self) -> Text {
   claim any source: Definition { @has_source(source) and source.expansion == result }
+  claim if @preferred is some(spelling) { result == spelling }
 
-  if @preferred is some(spelling) { return spelling }
+  if @preferred is some(spelling) {
+    proof spelling_has_source(self, spelling)
+    return spelling
+  }
+
   @spellings().commonest() else panic("a term is dropped along with its last definition")
+}
+
+proof fn spelling_has_source(meaning: Meaning, spelling: Text) {
+  require meaning.terms.any(term => term.spellings.has(spelling))
+  claim any source: Definition { meaning.has_source(source) and source.expansion == spelling }
+
+  if meaning.terms.first_where(term => term.spellings.has(spelling)) is some(first) {
+    spellings_have_sources(first.value)
+  }
+}
+
+pub proof fn source_is_counted(meaning: Meaning, source: Definition) {
+  require meaning.has_source(source)
+  claim uses_of(meaning.terms, source.expansion) > 0
+
+  if meaning.terms.first_where(term => term.has_source(source)) is some(first) {
+    prove first.definitions.members().has(source)
+    prove first.spellings.count(source.expansion) > 0
+  }
 }
 
 // Returns the spellings that were merged, each with its number of definitions, commonest first.

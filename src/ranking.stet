@@ -48,6 +48,10 @@ pub fn rank(
 
   claim puts_earlier_first(result, local, position)
   claim every candidate in result { candidate.keeps_wording_of(local) }
+  claim every candidate in result {
+    candidate.shows_preference(form)
+      and any known in meanings { identical(known, candidate.meaning) }
+  }
 
   matches = context_matches(meanings, context)
   candidates =
@@ -110,6 +114,14 @@ pub spec fn Candidate.keeps_wording_of(self, local: [Definition]) -> Bool {
   }
 }
 
+// Unless it names a nearest definition, it has any spelling that's preferred for its meaning, and
+// that spelling's fit.
+pub spec fn Candidate.shows_preference(self, form: Str) -> Bool {
+  spelling = @meaning.preferred else return true
+  @nearest is not :elsewhere
+    or (@expansion == spelling and @fit == alignment.credited_fit(form, spelling))
+}
+
 // Whether the first candidate is, word for word, what one of `local` defines somewhere in
 // from..=to.
 pub spec fn leads_with_earlier(
@@ -158,7 +170,7 @@ fn weigh(
   proved require document.is_in_order(local)
   claim identical(result.meaning, meaning) and result.is_attested()
   claim is_nearest(result.nearest, meaning.value, local, position)
-  claim result.keeps_wording_of(local)
+  claim result.keeps_wording_of(local) and result.shows_preference(form)
 
   nearest = nearest_definition(meaning.value, local, position)
   (expansion, fit) = wording(form, meaning.value, nearest)

@@ -90,6 +90,14 @@ pub fn Tally.commonest_of<Item: Key + Hashed + Copy + Owned + Ordered>(
   self,
   choices: Set<Item>,
 ) -> Item? {
+  claim if result is some(found) {
+    @has(found) and choices.has(found) and every other in choices {
+      @count(other) < @count(found) or (@count(other) == @count(found) and found <= other)
+    }
+  } else {
+    every item in choices { not @has(item) }
+  }
+
   @items().filter(item => choices.has(item)).min_by(item => (-@count(item), item))
 }
 
