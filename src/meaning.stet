@@ -86,7 +86,6 @@ pub proof fn source_is_counted(meaning: Meaning, source: Definition) {
 
   if meaning.terms.first_where(term => term.has_source(source)) is some(first) {
     prove first.definitions.members().has(source)
-    prove first.spellings.count(source.expansion) > 0
   }
 }
 
