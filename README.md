@@ -58,6 +58,7 @@ fn main() {
   corpus.correct(:merge("PID", "process ID", "process identifier"))
   corpus.correct(:mark_known("NAME"))
   corpus.correct(:point_out("paper", 2, 4, 6))  // Token 2 stands for tokens 4 and 5.
+  corpus.correct(:prefer("PID", "process identifier"))
   Console.print("\nCorrected:")
   print_glossary(corpus)
 }
@@ -71,7 +72,7 @@ NAME is undefined
 
 Corrected:
 HR: hazard ratio
-PID: process ID
+PID: process identifier
 RE: regular expression
 ID is undefined
 ```
@@ -82,9 +83,15 @@ ID is undefined
 | `:merge(short_form, one, other)` | Makes two expansions one meaning. Merges chain, even through an expansion that's rejected or in no document. Rejecting one doesn't reject the others. |
 | `:mark_known(short_form)` | Leaves it off the undefined list. |
 | `:point_out(id, position, start, end)` | Defines the token at `position` as the tokens in `start..end`, which leaves out `end`. That replaces what was found for the token, and can be merged or rejected. Its fit is at least 55. |
+| `:prefer(short_form, spelling)` | Shows its meaning in exactly that spelling, in place of the commonest. Of several that are preferred, the commonest is shown, and a tie goes to the one that sorts first. `variants()` keeps its counts and its order. |
 
-The first three cover trivial variants, apply to documents that are added later, and stay when
-documents are removed. A definition that's pointed out goes for good with its document.
+The first three cover trivial variants. They and preferences apply to documents that are added
+later, and stay when documents are removed. A definition that's pointed out goes for good with its
+document.
+
+A preference has two limits, since expansions are always quoted:
+- It takes effect only while it's one of the meaning's `variants()`. Preferring "tumour necrosis factor" does nothing until a document has just that spelling, and it takes a merge to make that one meaning with "tumor necrosis factor".
+- A document that defines the meaning itself still gets its own words as a candidate's `expansion`. The preferred spelling is then `candidate.meaning.expansion()`.
 
 A correction is refused if its short form can't be one, or an expansion lacks the form's letters in
 order. Pointing out is also refused if the document or the tokens don't exist, the run is empty or
@@ -92,9 +99,10 @@ includes the short form, more than 20 tokens lie between them, or another run is
 for that token.
 
 Making a correction twice is the same as making it once, even by trivial variants or with a merge
-the other way round. A `Correction` is a plain value, so you can save the list in a type of your own,
-such as `data Saved is Json { corrections: List<Correction> }`. To get the same answers from another
-corpus, add the same documents, and then make the corrections in any order.
+the other way round. But a preference's spelling is exact, so "heart rate" and "Heart Rate" are two.
+A `Correction` is a plain value, so you can save the list in a type of your own, such as
+`data Saved is Json { corrections: List<Correction> }`. To get the same answers from another corpus,
+add the same documents, and then make the corrections in any order.
 
 ## Calls
 | Call | What it does |
@@ -111,8 +119,8 @@ corpus, add the same documents, and then make the corrections in any order.
 | `corpus.withdraw(correction)` | Withdraws it, and returns false if it wasn't in force. Withdrawing a merge separates only what no other merges join. |
 | `corpus.corrections()` | Returns the corrections in force. |
 
-- A **Candidate** has an `expansion`, its `meaning`, a `score`, and the reasons for that score: `fit`, `context_match` and the `nearest` definition in the same document. If there is one, before or after the use, the `expansion` and `fit` are that definition's. Otherwise they're those of the meaning's commonest spelling.
-- A **Meaning** has its commonest spelling as `expansion()`, all its `variants()`, the `vocabulary()` around it, and its `sources()`.
+- A **Candidate** has an `expansion`, its `meaning`, a `score`, and the reasons for that score: `fit`, `context_match` and the `nearest` definition in the same document. If there is one, before or after the use, the `expansion` and `fit` are that definition's. Otherwise they're those of the meaning's `expansion()`.
+- A **Meaning** has its preferred or else its commonest spelling as `expansion()`, all its `variants()`, the `vocabulary()` around it, and its `sources()`.
 - A source is a **Definition**, which has a `document`, the short form's `position`, and the expansion's tokens as `start..end`. Positions count tokens from 0. The expansion begins `start_offset` bytes into token `start`. That's 0 unless it's joined to the word before it: in "anti-tumor necrosis factor (TNF)", `tokens[source.start][source.start_offset..]` is "tumor".
 
 ## How a use is ranked
@@ -158,17 +166,18 @@ document that's in the corpus now, and is neither replaced nor rejected.
 - **A rejection hides what it names.** No answer cites a definition of that short form whose expansion is a variant of the rejected one, and no other definition is hidden.
 - **Merges chain.** In a list of meanings or a glossary entry, two definitions share a meaning just if they're variants, or a chain of the merges in force joins them.
 - **A run that's pointed out replaces what was found.** Its token has that run as a definition, and no other. Withdrawing it brings back just what was found.
+- **A preferred spelling is shown.** If any of a meaning's definitions has a preferred spelling, its `expansion()` is the commonest of those, or the first on a tie. That holds in a ranking, a list of meanings and the glossary. A candidate that names no `nearest` definition then has that spelling and its fit. The other rules here hold whatever is preferred. That a meaning with no such definition has its commonest spelling, and how a fit is worked out, are only tested.
 - **A correction changes only itself.** It's refused just for the reasons under "Correcting a glossary", and then nothing changes. Making or withdrawing one leaves the others as they were, and withdrawing says whether it was in force. Adding a document changes none, and removing one ends just those pointed out in it. Which tokens can be short forms is only tested.
 
 The rules about meanings hold whichever expansions count as trivial variants. That the right ones do
-is only tested, and if two are merged wrongly, a document that defines neither is shown the commoner.
+is only tested, and if two are merged wrongly, a document that defines neither is shown just one.
 
 Two of the rules rest on tests at run time. The letters are checked on each phrase before it's
 scored, and one that lacks them is passed over or refused. Asking a meaning for its expansion panics
 if it has none.
 
 ## What's only tested
-- **Against a model, on generated documents and corrections that come and go at random** (tests/generated.tests): the scores and their reasons, which later definition is nearest, which spelling is commonest, the 20-token reach, the order of the candidates that aren't defined earlier, the order of the other lists, the list of corrections, and that answers don't depend on the order of additions, removals, corrections and withdrawals. Those documents have two short forms, with up to eight meanings each.
+- **Against a model, on generated documents and corrections that come and go at random** (tests/generated.tests): the scores and their reasons, which later definition is nearest, which spelling is commonest if none is preferred, the 20-token reach, the order of the candidates that aren't defined earlier, the order of the other lists, the list of corrections, and that answers don't depend on the order of additions, removals, corrections and withdrawals. Those documents have two short forms, with up to eight meanings each.
 - **Against a slow search, on small phrases:** the letter fit, and where an expansion begins, including inside a token.
-- **By counting allocations:** that keeping an answer doesn't make later calls copy its sources, that a correction costs no more among documents that don't define its short form, and that the work on a token grows only in step with its length. test/large.stet also times tokens with 80,000 hyphens, and corrections among 20,000 documents.
+- **By counting allocations:** that keeping an answer doesn't make later calls copy its sources, that a correction costs no more among documents that don't define its short form, and that the work on a token grows only in step with its length. test/large.stet also times tokens with 80,000 hyphens, corrections among 20,000 documents, and a ranking with 20,000 preferences.
 - **By examples and generated inputs:** which definitions are found, which variants merge, the least fit of 55, the reason that a refusal gives, saving corrections, tokenizing, and that no input causes a panic.
