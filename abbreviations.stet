@@ -433,7 +433,7 @@ spec fn Corpus.follows_preferences(self, ranked: [Candidate], form: Str) -> Bool
   }
 }
 
-// If one of a meaning's definitions has a spelling that I prefer, I'm never shown one that I don't.
+// If one of a meaning's definitions has a spelling that I prefer, its expansion is one that I do.
 pub proof fn preferences_are_honored(
   corpus: Corpus,
   found: Meaning,
