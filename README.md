@@ -153,28 +153,38 @@ Making or withdrawing a correction reads no document, except the one that you po
 Withdrawing a merge works out its short form's other merges again.
 
 ## What's proved
-These hold for every call that returns. A "definition" is one that was found or pointed out in a
-document that's in the corpus now, and is neither replaced nor rejected.
-- **Expansions are quoted.** Every expansion or variant in a ranking, a list of meanings or the glossary is that of one of its sources. Apart from spaces, it's exactly the tokens that the source names, from `start_offset` in the first, and the source's short form is the standard spelling of the token at its `position`.
-- **They have the letters.** A defined short form has at least one letter or digit, and each of its expansions contains them all in order. If either text isn't all ASCII, picking out its letters and ignoring their case and accents is only tested.
-- **Earlier definitions win.** If a document defines a short form at or before a use, the first candidate is the meaning of the nearest such definition, and has its expansion word for word. If one token has two definitions, it may be either. Each other meaning that it has defined by then is outranked only by ones that it defines at least as near.
+These hold for every call that returns, whatever corrections are in force. They use these terms:
+- A *definition* was found or pointed out in a document that's in the corpus now, and is neither replaced nor rejected.
+- A token's *standard spelling* is the short form that it's filed under, such as "MRI" for "MRIs" or "M.R.I.".
+- An *evident* short form is mostly capitals, such as "mRNA", or the "MRI" in "MRI-guided".
+
+The rules:
+- **Expansions are quoted.** Every expansion or variant that you're shown is that of one of its sources. Apart from spaces, it's exactly the text that the source names. The source's short form is the standard spelling of the token at its `position`.
+- **They have the letters.** A defined short form has at least one letter or digit, and each of its expansions contains them all in order.
+- **Earlier definitions win.** If a document defines a short form at or before a use, the first candidate is the nearest such definition, word for word. If one token has two definitions, it may be either. The other meanings that the document has defined by then come next, nearest first.
 - **A document is shown its own words.** If the use's document defines a candidate's meaning anywhere, the candidate names one of those definitions as `nearest`, and has its wording and fit.
-- **Uses follow the documents.** A token is a use of its standard spelling if that has a definition. Otherwise it's a use of the evident short form inside it, if it has one. But once a document has defined that inner form, only its own definition of the whole token can displace it. A token of just A to Z and digits is its own standard spelling. Other tokens' standard spellings, and finding "MRI" inside "MRI-guided", are only tested.
-- **Nothing is hidden.** A ranking, a list of meanings and a glossary entry each cite all the definitions of their short form, and no others.
-- **The glossary agrees with the documents.** A form is listed as defined, and only once, just if it has a definition. It's a conflict just if two of those are neither variants of each other nor joined by a chain of merges. No form is both defined and undefined. The undefined uses are just the tokens that hold an evident short form that isn't marked as known, where neither that nor the whole token is defined, outside prose in capitals, and none is a bracket or a punctuation mark. Recognizing evident forms and such prose is only tested.
+- **Uses follow the documents.** A token is a use of its standard spelling if that has a definition, and otherwise of the evident short form inside it, if there is one. But once a document has defined "TNF", its "anti-TNF" is a use of that, unless it defines the whole token too.
+- **Nothing is hidden.** The sources in a ranking, a list of meanings or a glossary entry are all the definitions of its short form, and no others.
+- **The glossary agrees with the documents.** It lists each form that has a definition once, and no other as defined. A form is a conflict just if two of its definitions are neither variants nor joined by merges.
+- **The undefined list is exact.** It has just the uses of evident short forms where neither the form nor the whole token is defined. It leaves out forms that are marked as known, prose in capitals, brackets and punctuation.
 - **Removal is exact.** Removing a document withdraws all its definitions and no others. The counts in a meaning's `variants()` and `vocabulary()` are always those of its remaining definitions.
-- **A rejection hides what it names.** No answer cites a definition of that short form whose expansion is a variant of the rejected one, and no other definition is hidden.
-- **Merges chain.** In a list of meanings or a glossary entry, two definitions share a meaning just if they're variants, or a chain of the merges in force joins them.
+- **A rejection hides what it names.** It hides the short form's definitions that have that expansion or a variant of it, and no others.
+- **Merges chain.** In a list of meanings or a glossary entry, two definitions share a meaning just if they're variants, or a chain of merges joins them. For a ranking, that's only tested.
 - **A run that's pointed out replaces what was found.** Its token has that run as a definition, and no other. Withdrawing it brings back just what was found.
-- **A preferred spelling is shown.** If any of a meaning's definitions has a preferred spelling, its `expansion()` is the commonest of those, or the first on a tie. That holds in a ranking, a list of meanings and the glossary. A candidate that names no `nearest` definition then has that spelling and its fit. The other rules here hold whatever is preferred. That a meaning with no such definition has its commonest spelling, and how a fit is worked out, are only tested.
-- **A correction changes only itself.** It's refused just for the reasons under "Correcting a glossary", and then nothing changes. Making or withdrawing one leaves the others as they were, and withdrawing says whether it was in force. Adding a document changes none, and removing one ends just those pointed out in it. Which tokens can be short forms is only tested.
+- **A preferred spelling is shown if it's one of the meaning's `variants()`.** The meaning's `expansion()` is then the commonest such spelling, or the one that sorts first on a tie. A candidate has that spelling and its fit, unless the use's document defines the meaning itself.
+- **A correction changes only itself.** It's refused just for the reasons under "Correcting a glossary", and then nothing changes. Making or withdrawing one leaves the others as they were, and withdrawing says whether it was in force. Adding a document changes none, and removing one ends just those pointed out in it.
 
-The rules about meanings hold whichever expansions count as trivial variants. That the right ones do
-is only tested, and if two are merged wrongly, a document that defines neither is shown just one.
+The rules rely on these steps, which are only tested. REVIEWS.md has mistakes in the first four.
+- **Finding definitions, and where each begins and ends.** One can be missed, made up from a remark, or quoted without its ending.
+- **Which tokens are the same short form.** It's only proved that a token of just A to Z and digits is its own standard spelling. If a plural isn't matched with its singular, an earlier definition of one doesn't count for the other.
+- **Which expansions are variants.** If two are taken for variants by mistake, no conflict is listed, a document that defines neither is shown just one, and rejecting either hides both.
+- **Where an expansion's spaces go.** They're put back between its tokens by rule, and may not be where the document had them. A preference has to match that spelling, and not the document's.
+- **Recognizing** possible and evident short forms, brackets, punctuation and prose in capitals.
+- **Picking out letters,** and ignoring their case and accents, if the short form or the expansion isn't all ASCII.
 
-Two of the rules rest on tests at run time. The letters are checked on each phrase before it's
-scored, and one that lacks them is passed over or refused. Asking a meaning for its expansion panics
-if it has none.
+Two things are checked on every call, and the proofs rely on that. A phrase that lacks the letters
+is passed over or refused before it's scored. Asking a meaning for its expansion panics if it has
+none.
 
 ## What's only tested
 - **Against a model, on generated documents and corrections that come and go at random** (tests/generated.tests): the scores and their reasons, which later definition is nearest, which spelling is commonest if none is preferred, the 20-token reach, the order of the candidates that aren't defined earlier, the order of the other lists, the list of corrections, and that answers don't depend on the order of additions, removals, corrections and withdrawals. Those documents have two short forms, with up to eight meanings each.
