@@ -78,3 +78,81 @@ These follow from rules or limits in README.md and NOTES.md, but could hurt a us
 - **Emphasis and marks hide a definition.** Nothing is learned from `**magnetic resonance imaging**
   (MRI)`, `computed tomography (**CT**)` or "Java™ Virtual Machine (JVM)". Those forms are listed as
   undefined.
+
+## 2027-01-08, at 7302d62
+The code is the same as above, so those bugs stand, and I looked elsewhere. From a throwaway program
+I tried the undefined list, short forms inside longer tokens, signs, dashes, chemical names and the
+vocabulary. I also tried:
+- 10,000 random histories of additions, removals, corrections and withdrawals, with odd Unicode
+  tokens. Each gave the same answers as a new corpus with its documents and its saved corrections,
+  shuffled. None caused a panic.
+- Ranking every token of a 288,000-token document with 16,000 definitions and 50 meanings of one form
+  (22 seconds), pointing out 10,000 runs in one document (0.2), and withdrawing 2,000 merges of one
+  form (3).
+- Adding the package to another project. Both of README.md's examples print what it shows.
+
+Each case below starts with an empty corpus, and uses `tokenize`.
+
+### Bugs, worst first
+They're numbered on from the last review's.
+
+**6. A sign after a bracketed short form is ignored, so a use is given its opposite.**
+- Input: add "Tumors were estrogen receptor-positive (ER+) or estrogen receptor-negative (ER-). ER+
+  tumors did better.", and expand token 16, the last ER. Or add "The estrogen receptor (ER) is absent
+  in estrogen receptor-negative (ER-) tumors. The ER binds DNA.", and expand token 18.
+- Right: in the first, "estrogen receptor-positive", or else no candidate, since by NOTES.md "ER+"
+  can't be a short form. In the second, "estrogen receptor". Neither text says that ER or ER+ is
+  "estrogen receptor-negative".
+- Seen: "estrogen receptor-negative" is first in both, with a score of 1.99. The glossary gives
+  plain ER the meanings with "-positive" and "-negative", as a conflict.
+
+**7. An ordinary "A" or "I" beside two short forms keeps them off the undefined list.**
+- Input: add "A US FDA panel met.", or "We measured type I IFN, TNF and IL-6." Get the glossary.
+- Right: US and FDA are undefined, and so are IFN, TNF and IL6. NOTES.md leaves out prose in capitals,
+  which neither sentence is, and says that a list isn't left out.
+- Seen: the first has no undefined forms, and the second has only IL6. With "The" for "A", or "II"
+  for "I", all of them are listed.
+
+**8. A hyphenated short form is cut up when a word is joined to it, so its own definition loses.**
+- Input: add a, "angiotensin II (Ang-II) causes Ang-II-induced hypertension", and b, "image
+  intensifier (II)". Expand token 6 of a.
+- Right: "angiotensin II". NOTES.md says that "MRI-guided" is a use of "MRI", and rule 3 that an
+  earlier definition beats other documents. "Ang-II" is mostly capitals, as README.md asks of a form
+  inside a token.
+- Seen: the only candidate is "image intensifier". Without b, the ranking is empty, and the token is
+  listed as a use of an undefined "II". Likewise, after "RNA sequencing (RNA-seq)", "RNA-seq-based"
+  gets only another document's "ribonucleic acid".
+
+**9. An expansion crosses a dash that's typed as "--", or as an en dash between spaces.**
+- Input: add "The results were clear -- cholangiocarcinoma (CCA) is rare."
+- Right: "cholangiocarcinoma", as it is with "—". NOTES.md says that an expansion doesn't cross
+  punctuation that ends a clause, and another tokenizer's "--" token does stop one.
+- Seen: "clear--cholangiocarcinoma", which conflicts with another document's right definition. With
+  " – " it's "clear–cholangiocarcinoma". And "MRI (magnetic resonance imaging -- a scan)" defines
+  nothing, though it does with "—".
+
+**10. A use is missed if the word that's joined to it has a possessive or a separate accent.**
+- Input: add "the European Union (EU). An EU-citizen's rights, an EU-citizen". Expand token 8.
+- Right: "European Union", as token 12 gets. NOTES.md says that a possessive doesn't change which
+  short form a token is.
+- Seen: no candidates, and nothing is listed as undefined. The same happens to "EU-Länder" if its ä
+  is typed as a and U+0308, and to "MRI-guided" with a soft hyphen in "guided".
+
+### For the owner to decide
+These follow from rules or limits in README.md and NOTES.md, but could hurt a user.
+- **A word before the term is taken in if it has the same initial.** "Patients were examined by
+  electroencephalography (EEG)" gives "examined by electroencephalography", which fits 84 to the real
+  term's 67, and conflicts with it. "pipes of polypropylene (PP)" and "presence of polyphenol
+  oxidase (PPO)" are learned whole too, at a fit of 100.
+- **A defined form that isn't mostly capitals is never seen inside a token.** After "heat shock
+  protein 90 (Hsp90)", "Hsp90-dependent" has no candidates. Nor has "Hb-based" after "hemoglobin (Hb)".
+- **A chemical name loses its numbers.** "1,2-dichloroethane (DCE)" and "1,1-dichloroethane (DCE)" are
+  one meaning, "dichloroethane", with no conflict. "1,2-dichloroethane (1,2-DCE)" defines nothing, and
+  "2DCE" is listed as undefined.
+- **A second short form in the brackets is taken for a remark.** "left and right ventricles (LV, RV)"
+  defines LV as all four words, and leaves RV undefined.
+- **Nothing is learned if a word is joined to both sides.** "lipopolysaccharide-induced (LPS-induced)"
+  and "tumor necrosis factor-alpha (TNF-alpha)" leave LPS and TNF undefined.
+- **The guess at plurals changes the surrounding words too.** `vocabulary()` has "aid" for "AIDS",
+  "http" for "HTTPS" and "texa" for "Texas". So "AIDS" near a use votes as much for a meaning that was
+  defined near "aid" as for one near "AIDS".
