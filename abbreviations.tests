@@ -409,3 +409,31 @@ test "a token that begins with the short form's first letter is kept whole" {
 }
 
 expect corpus_of([("a", "state-of-the-art tool (TAT)")]).glossary().defined.is_empty()
+
+fn Corpus.undefined_uses(self) -> List<Text> {
+  @glossary().undefined
+    .flat_map(entry => entry.uses.map(use => "{entry.short_form} {use.document}:{use.position}"))
+}
+
+test "ER+ isn't given the meaning of ER-" {
+  text = "Tumors were estrogen receptor-positive (ER+) or estrogen receptor-negative (ER-)."
+  corpus = corpus_of([("a", "{text} ER+ tumors did better.")])
+  expect corpus.offered_at("a", 16) == []
+  expect corpus.undefined_uses() == ["ER a:5", "ER a:12", "ER a:16"]
+}
+
+test "a form with a sign doesn't override the definition of the form alone" {
+  signed = "estrogen receptor-negative (ER{each("-", "−")})"
+  corpus =
+    corpus_of([("a", "The estrogen receptor (ER) is absent in {signed} tumors. The ER binds.")])
+  expect corpus.offered_at("a", 18) == ["estrogen receptor"]
+}
+
+test "a form with a sign is still defined by a perfect fit" {
+  corpus = corpus_of([
+    ("a", "nicotinamide adenine dinucleotide (NAD+)"),
+    ("b", "lymph node negative (LN-)"),
+  ])
+  expect corpus.expansions("NAD") == ["nicotinamide adenine dinucleotide"]
+  expect corpus.expansions("LN") == ["lymph node"]
+}
