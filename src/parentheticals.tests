@@ -178,16 +178,23 @@ fn slow_best(form: Str, terms: [Term]) -> (Text, Fit)? {
 
 fn pick(edit rng: random.Rng, choices: [Str]) -> Text { choices[rng.below(choices.size)] }
 
-test "the best expansion is found wherever it begins, however its words are joined" {
+fn random_form(edit rng: random.Rng) -> Text {
+  pick(edit rng, ["TA", "AT", "TT", "TAT", "ATT", "ÁTA", "XT", "2TA", "tat"])
+}
+
+fn random_terms(edit rng: random.Rng) -> List<Term> {
   vocabulary = "a at as art Árt t to the The of tool tumor's tA TAs x extra 2 2nd α".words().list()
+  List.filled_by(1 + rng.below(7), at => Term {
+    gap: if at == 0 { " " } else { pick(edit rng, [" ", " ", "-", "-", "/", "–", "\u{2011}"]) },
+    word: pick(edit rng, vocabulary),
+  })
+}
+
+test "the best expansion is found wherever it begins, however its words are joined" {
   var rng = random.new(each(1, 2)), found_count = 0
   for _ in 0..10_000 {
-    form = pick(edit rng, ["TA", "AT", "TT", "TAT", "ATT", "ÁTA", "XT", "2TA", "tat"])
-    terms = List.filled_by(1 + rng.below(7), at => Term {
-      gap: if at == 0 { " " } else { pick(edit rng, [" ", " ", "-", "-", "/", "–", "\u{2011}"]) },
-      word: pick(edit rng, vocabulary),
-    })
-
+    form = random_form(edit rng)
+    terms = random_terms(edit rng)
     all = tokenize(form + written(terms))
     found = best_ending_with(all, 0, word_positions(all, 1, all.size))
     expect found.map(one => (one.expansion, one.fit)) == slow_best(form, terms)
@@ -195,4 +202,35 @@ test "the best expansion is found wherever it begins, however its words are join
   }
 
   expect found_count > 500
+}
+
+// Returns the expansion that's learned from these terms and the bracket after them.
+fn learned(terms: [Term], bracket: [Text]) -> Text? {
+  before = tokenize(written(terms))
+  pairing = try pairing_at(before + bracket, before.size)
+  if pairing.end <= before.size { pairing.expansion } else { none }
+}
+
+test "a form with a sign takes a perfect fit, up to one word away, and nothing less" {
+  var rng = random.new(1), found_count = 0
+  for _ in 0..5_000 {
+    form = random_form(edit rng)
+    terms = random_terms(edit rng)
+    last_word = terms.find_last_where(term => term.gap == " ") else panic("no first word")
+    expected = [terms.size, last_word]
+      .filter_map(end => slow_best(form, terms[..end]))
+      .first_where(((_, fit)) => fit == 100)
+      .map(((shown, _)) => shown)
+
+    sign = pick(edit rng, ["+", "-", "\u{2010}", "\u{2011}", "–", "−", "++", "+/-", "−/−"])
+    expect learned(terms, tokenize("({form}{sign})")) == expected
+    expect learned(terms, tokenize("[or {form}{sign}, see below]")) == expected
+
+    // Other tokenizers keep several signs together, or leave a hyphen on its word.
+    expect learned(terms, ["-LRB-", form, sign, "-RRB-"]) == expected
+    expect learned(terms, ["(", "{form}-", ")"]) == expected
+    if expected is not none { found_count += 1 }
+  }
+
+  expect found_count > 100
 }
