@@ -33,7 +33,7 @@ These are about the definitions that count: those that were found and not replac
 - An expansion that stands before its bracketed short form may begin just after a hyphen, an en dash or a slash inside a token, as in "anti-tumor necrosis factor (TNF)". It may not if the token begins with the short form's first letter or digit, ignoring case, accents and an opening quote, so "non-negative matrix factorization (NMF)" keeps its "non-".
 - An expansion is judged on the text that I'd be shown. The best fit wins, and then the shorter.
 - A word that gives letters to a short form has to give its initial, or the x of "ex". The first and last words have to give some.
-- To be found, a definition needs a fit of 55. If the short form could be an ordinary word, as "dpi" could, it needs 100.
+- To be found, a definition needs a fit of 55. If the short form could be an ordinary word, as "dpi" could, it needs 100. So does a bracketed one that's directly followed by a plus, a hyphen, an en dash or a minus, even if that hyphen is left on its token.
 - One word may stand between an expansion and its bracket if the fit is 100, as in "Advanced Encryption Standard cipher (AES)". But a last noun that can give a letter stays in the expansion, as in "Domain Name System server (DNS)".
 - An expansion can't begin with a lower-case article, "and", "or" or "of", so "state-of-the-art tool (TAT)" defines nothing. A token that's kept whole counts as one word here, so "and-inverter graph (AIG)" is learned.
 - An expansion can't repeat its short form, so "GNU's Not Unix (GNU)" isn't learned.

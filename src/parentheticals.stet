@@ -3,8 +3,8 @@
 import unicode
 import ./alignment { Fit, has_letters_of, min_fit, perfect_fit }
 import ./short_forms
-import ./tokens { is_hyphen_or_slash, kind, spell }
-import ./words { bare_words, is_plural_of, letters, plain_words, word_set }
+import ./tokens { is_hyphen, is_hyphen_or_slash, kind, spell }
+import ./words { bare_words, is_letter_or_digit, is_plural_of, letters, plain_words, word_set }
 
 // Words that introduce a definition, as in (hereafter the "FDA") and (short for …).
 const lead_ins: Set<Text> = word_set("""
@@ -67,13 +67,28 @@ fn short_form_inside(tokens: [Text], opening: Size, end: Size) -> Pairing? {
   position = try lone_word(tokens, opening, end)
   clause = (tokens[..opening].find_last_where(token => ends_clause(token)) else -1) + 1
   nearby = word_positions(tokens, clause, opening)
-  if best_ending_with(tokens, position, nearby) is some(found) { return found }
+  if best_ending_with(tokens, position, nearby) is some(found) {
+    // A word that's skipped may stand for a sign, as in "estrogen receptor-negative (ER-)".
+    if found.fit == perfect_fit or not has_sign(tokens, position) { return found }
+  }
 
-  // A noun may come between the two, as in "Advanced Encryption Standard cipher (AES)". That's a
-  // weaker sign, so the fit has to be perfect.
+  // A noun may come between the two, as in "Advanced Encryption Standard cipher (AES)". That's
+  // weaker evidence, so the fit has to be perfect.
   if nearby.is_empty() { return none }
   earlier = try best_ending_with(tokens, position, nearby[..nearby.size - 1])
   if earlier.fit == perfect_fit { earlier } else { none }
+}
+
+fn has_sign(tokens: [Text], position: Size) -> Bool {
+  mark_after(tokens, position) is some(mark) and (is_hyphen(mark) or mark is '+' | '−')
+}
+
+// Returns the punctuation mark or symbol that directly follows a word. Some tokenizers leave a
+// hyphen on the word, and the one that begins "-RRB-" isn't in the text.
+fn mark_after(tokens: [Text], position: Size) -> Char? {
+  if tokens[position].char_list() is [.., last] and is_hyphen(last) { return last }
+  next = try tokens.get(position + 1)
+  if next.chars.any(is_letter_or_digit) { none } else { next.chars.first() }
 }
 
 // Returns the position of the only word in start..end, apart from lead-ins and a remark after it.
