@@ -234,3 +234,9 @@ test "a form with a sign takes a perfect fit, up to one word away, and nothing l
 
   expect found_count > 100
 }
+
+expect pairs("non - negative matrix factorization (NMF)")
+  == ["NMF = non-negative matrix factorization"]
+
+expect pairs("non - Hodgkin lymphoma (HL)") == ["HL = Hodgkin lymphoma"]
+expect pairs("Results - random forest (RF)") == ["RF = random forest"]
