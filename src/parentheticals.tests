@@ -240,3 +240,21 @@ expect pairs("non - negative matrix factorization (NMF)")
 
 expect pairs("non - Hodgkin lymphoma (HL)") == ["HL = Hodgkin lymphoma"]
 expect pairs("Results - random forest (RF)") == ["RF = random forest"]
+
+fn best_for(form: Str, phrase: Str) -> Text? {
+  all = tokenize("{form} {phrase}")
+  best_ending_with(all, 0, word_positions(all, 1, all.size))?.expansion
+}
+
+test "splitting a token at the hyphen after non gives an expansion no new place to begin" {
+  non = each("non", "Non", "NON")
+  hyphen = each("-", "\u{2010}", "\u{2011}", "–")
+  for form in ["NT", "NNT", "nt", "ÑT", "TN", "AT", "TT"] {
+    for next in ["new", "Net", "tool", "and-tool", "x-new", "x/tool", "the-new"] {
+      for rest in ["", "tool", "new", "new tool", "tool x"] {
+        expect best_for(form, "{non} {hyphen} {next} {rest}")
+          == best_for(form, "{non}{hyphen}{next} {rest}")
+      }
+    }
+  }
+}
