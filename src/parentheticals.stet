@@ -3,7 +3,7 @@
 import unicode
 import ./alignment { Fit, has_letters_of, min_fit, perfect_fit }
 import ./short_forms
-import ./tokens { is_hyphen, is_hyphen_or_slash, kind, spell }
+import ./tokens { is_hyphen, is_hyphen_or_slash, is_hyphen_token, kind, spell }
 import ./words { bare_words, is_letter_or_digit, is_plural_of, letters, plain_words, word_set }
 
 // Words that introduce a definition, as in (hereafter the "FDA") and (short for …).
@@ -112,7 +112,7 @@ fn best_ending_with(tokens: [Text], position: Size, nearby: [Size]) -> Pairing? 
   var starts = List<Start>()
   for token in in_reach {
     token_place = phrase.size - spell(tokens[token..end]).size
-    for offset in start_offsets(tokens[token], form) {
+    for offset in start_offsets_at(tokens, token, form) {
       starts.push(Start { token, offset, place: token_place + offset })
     }
   }
@@ -124,7 +124,19 @@ fn best_ending_with(tokens: [Text], position: Size, nearby: [Size]) -> Pairing? 
 // Where an expansion may begin: `offset` bytes into a token, and `place` bytes into the phrase.
 type Start { token: Size, offset: Size, place: Size }
 
-// Returns the bytes of a token at which an expansion of `form` may begin.
+// Returns the bytes of the token at `position` at which an expansion of `form` may begin.
+fn start_offsets_at(tokens: [Text], position: Size, form: Str) -> List<Size> {
+  offsets = start_offsets(tokens[position], form)
+  [.., word, link] = tokens[..position] else return offsets
+  if not (word.equals_no_case_ascii("non") and is_hyphen_token(link)) { return offsets }
+
+  // Losing a "non" reverses the meaning, so splitting at its hyphen mustn't add a place to begin.
+  prefix = word + link
+  unsplit = Set.of(start_offsets(prefix + tokens[position], form))
+  offsets.filter(offset => unsplit.has(prefix.size + offset))
+}
+
+// Returns those bytes for a token by itself.
 fn start_offsets(token: Str, form: Str) -> List<Size> {
   if false_starts.has(token) { return [] }
 

@@ -21,6 +21,10 @@ pub fn kind(token: Str) -> Kind {
 
 pub fn is_hyphen(c: Char) -> Bool { c is '-' | '\u{2010}' | '\u{2011}' | '–' }
 
+pub fn is_hyphen_token(token: Str) -> Bool {
+  token.chars.first() is some(c) and is_hyphen(c) and token.size == c.utf8_size()
+}
+
 pub fn is_hyphen_or_slash(c: Char) -> Bool { is_hyphen(c) or c == '/' }
 
 fn is_quote(c: Char) -> Bool { c is '"' | '\'' | '`' | '‘' | '’' | '“' | '”' | '«' | '»' }

@@ -92,7 +92,7 @@ test "a long token isn't read again for each word before it" {
 test "with eight times the hyphens in a token, adding it doesn't take sixteen times the memory" {
   piece = each("t-", "to-", "the/", "to-the–", "TNF-", "\u{301}-")
   ending = each("tumor necrosis factor", "necrosis factor", "necrosis TNF factor", "t-n-f", "x")
-  (before, after) = each(("x-", " (TNF)"), ("TNF (", ")"))
+  (before, after) = each(("x-", " (TNF)"), ("non - x-", " (TNF)"), ("TNF (", ")"))
   expect bytes_to_add("{before}{piece.repeat(800)}{ending}{after}")
     < 16 * bytes_to_add("{before}{piece.repeat(100)}{ending}{after}")
 }
