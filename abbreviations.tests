@@ -437,3 +437,19 @@ test "a form with a sign is still defined by a perfect fit" {
   expect corpus.expansions("NAD") == ["nicotinamide adenine dinucleotide"]
   expect corpus.expansions("LN") == ["lymph node"]
 }
+
+test "a reported value doesn't override the real definition" {
+  text = "The hazard ratio (HR) was computed. Smokers had a higher risk (HR = 1.4). The HR for men"
+  corpus = corpus_of([("a", text)])
+  expect corpus.offered_at("a", 21) == ["hazard ratio"]
+  expect corpus.glossary().conflicts().is_empty()
+}
+
+test "a form that's compared with a value is undefined until I point out its expansion" {
+  var corpus = corpus_of([("a", "odds ratio (OR > 2)"), ("b", "dimethyl sulfoxide (DMSO, 99.9%)")])
+  expect corpus.expansions("DMSO") == ["dimethyl sulfoxide"]
+  expect corpus.undefined_uses() == ["OR a:3"]
+
+  corpus.correct(:point_out("a", 3, 0, 2))
+  expect corpus.expansions("OR") == ["odds ratio"]
+}
