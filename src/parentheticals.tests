@@ -235,6 +235,27 @@ test "a form with a sign takes a perfect fit, up to one word away, and nothing l
   expect found_count > 100
 }
 
+test "a form takes nothing from before its bracket if a comparison follows it, and only then" {
+  var rng = random.new(1), found_count = 0
+  for _ in 0..3_000 {
+    form = random_form(edit rng)
+    terms = random_terms(edit rng)
+    comparison = pick(edit rng, ["=", "<", ">", "≤", "≥", "<=", ">=", "=="])
+    expect learned(terms, tokenize("({form}{comparison}1.4)")) is none
+    expect learned(terms, tokenize("[the {form} {comparison} 2, see below]")) is none
+    expect learned(terms, ["-LRB-", form, comparison, "2", "-RRB-"]) is none
+
+    alone = learned(terms, ["(", form, ")"])
+    remark =
+      pick(edit rng, [", 1.4", ": 1.4", "; p < 0.05", ", n = 12", ", > 99%", ": ≥ 2", ", -2"])
+    expect learned(terms, tokenize("({form}{remark})")) == alone
+    expect learned(terms, ["-LRB-", form, "-RRB-", comparison, "2"]) == alone
+    if alone is not none { found_count += 1 }
+  }
+
+  expect found_count > 100
+}
+
 expect pairs("non - negative matrix factorization (NMF)")
   == ["NMF = non-negative matrix factorization"]
 
