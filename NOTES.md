@@ -35,6 +35,7 @@ These are about the definitions that count: those that were found and not replac
 - An expansion is judged on the text that I'd be shown. The best fit wins, and then the shorter.
 - A word that gives letters to a short form has to give its initial, or the x of "ex". The first and last words have to give some.
 - To be found, a definition needs a fit of 55. If the short form could be an ordinary word, as "dpi" could, it needs 100. So does a bracketed one that's directly followed by a plus, a hyphen, an en dash or a minus, even if that hyphen is left on its token.
+- A bracketed short form that's directly followed by =, <, >, ≤ or ≥ takes no expansion from the words before the bracket. A token such as "<=" or "+/-" counts as its first character.
 - One word may stand between an expansion and its bracket if the fit is 100, as in "Advanced Encryption Standard cipher (AES)". But a last noun that can give a letter stays in the expansion, as in "Domain Name System server (DNS)".
 - An expansion can't begin with a lower-case article, "and", "or" or "of", so "state-of-the-art tool (TAT)" defines nothing. A token that's kept whole counts as one word here, so "and-inverter graph (AIG)" is learned.
 - An expansion can't repeat its short form, so "GNU's Not Unix (GNU)" isn't learned.

@@ -141,6 +141,7 @@ A tie goes to the meaning that's defined more often.
 - Plurals are guessed from spelling. Irregular ones, such as "analyses", aren't merged, and "sales force" and "salesforce" stay two meanings. "news service" and "new service" become one, though a document that defines either is shown its own words.
 - An extra noun before the bracket stays in the expansion if it can give a letter, as in "Domain Name System server (DNS)".
 - A sign isn't part of a short form, so "ER+" and "ER-" are both uses of "ER". In brackets, a form that's directly followed by +, a hyphen, an en dash or − needs a fit of 100. So "estrogen receptor-negative (ER-)" defines nothing, and "lymph node negative (LN-)" gives "lymph node". But "hemoglobin (Hb - see below)" is missed, and "ER- (estrogen receptor-negative)", where the form isn't in the brackets, defines ER.
+- A bracketed short form that's directly followed by =, <, >, ≤ or ≥ takes no expansion from the words before the bracket. So "a higher risk (HR = 1.4)" defines nothing, but nor does "odds ratio (OR > 2)", unless you point it out. A value after a comma or a colon isn't noticed, so "a higher risk (HR: 1.4)" does define HR.
 - If your tokenizer splits at hyphens, "non - negative matrix factorization (NMF)" keeps its "non", as it does unsplit. No other prefix is known, so "un - used memory (UM)" gives "used memory". And split or not, "non" is only kept for a form that begins with N, so "non-Hodgkin lymphoma (HL)" gives "Hodgkin lymphoma".
 - A text that's split only at spaces may be accepted, and lose definitions. A token such as "(MRI)," gives it away, but "[HR]" and "(magnetic" don't.
 - A token inside the brackets of "SHORT (expansion)" is read again for each lead-in word before it and each comma after it. That's about 200 times at worst, which took 4.5 seconds for a token of 240 KB.

@@ -65,6 +65,7 @@ fn short_form_inside(tokens: [Text], opening: Size, end: Size) -> Pairing? {
   claim if result is some(found) { found.is_quoted_from(tokens) }
 
   position = try lone_word(tokens, opening, end)
+  if reports_value(tokens, position) { return none }
   clause = (tokens[..opening].find_last_where(token => ends_clause(token)) else -1) + 1
   nearby = word_positions(tokens, clause, opening)
   if best_ending_with(tokens, position, nearby) is some(found) {
@@ -77,6 +78,11 @@ fn short_form_inside(tokens: [Text], opening: Size, end: Size) -> Pairing? {
   if nearby.is_empty() { return none }
   earlier = try best_ending_with(tokens, position, nearby[..nearby.size - 1])
   if earlier.fit == perfect_fit { earlier } else { none }
+}
+
+// The words before a value line up by chance too often, as in "a higher risk (HR = 1.4)".
+fn reports_value(tokens: [Text], position: Size) -> Bool {
+  mark_after(tokens, position) is some('=' | '<' | '>' | '≤' | '≥')
 }
 
 fn has_sign(tokens: [Text], position: Size) -> Bool {
