@@ -453,3 +453,23 @@ test "a form that's compared with a value is undefined until I point out its exp
   corpus.correct(:point_out("a", 3, 0, 2))
   expect corpus.expansions("OR") == ["odds ratio"]
 }
+
+test "my definition of NAbs beats another document's of NAb" {
+  corpus =
+    corpus_of([("a", "neutralizing antibodies (NAbs). Each NAb"), ("b", "natural antibody (NAb)")])
+  expect corpus.offered_at("a", 7) == ["neutralizing antibodies", "natural antibody"]
+  found = corpus.glossary()
+  expect found.defined.map(entry => entry.short_form) == ["NAb"]
+    and found.conflicts() == found.defined
+}
+
+test "defining HDACis defines HDACi" {
+  corpus = corpus_of([("a", "histone deacetylase inhibitors (HDACis). One HDACi")])
+  expect corpus.offered_at("a", 8) == ["histone deacetylase inhibitors"]
+  expect corpus.undefined_uses() == []
+}
+
+test "an s after any other small letter isn't a plural" {
+  found = corpus_of([("a", "DBus, MLOps, UV-Vis and SGLT2is")]).glossary()
+  expect found.undefined.map(entry => entry.short_form) == ["DBus", "MLOps", "SGLT2i", "UV"]
+}
