@@ -56,6 +56,30 @@ test "however a short form is written, it's a use of the same one" (picks: Capit
   }
 }
 
+test "an s after a small letter is a plural in just the known endings" {
+  heads = "A D V É Ω 2".words().list()
+  small = "a b e g i u".words().list()
+  var singulars = Set<Text>()
+  for first in heads + small { singulars.extend(["{first}Ab", "{first}Ag"]) }
+  for first in heads {
+    for second in heads.filter(head => head != "V") { singulars.add("{first}{second}i") }
+  }
+
+  start = each("", "HD", "m")
+  for first in heads + small {
+    for second in heads + small {
+      for last in small {
+        ending = "{first}{second}{last}"
+        expected = if singulars.has(ending) { "{start}{ending}" } else { "{start}{ending}s" }
+        expect standard("{start}{ending}s") == expected
+        expect standard(unicode.nfd("{start}{first}-{second}{last}s'")) == expected
+      }
+    }
+  }
+}
+
+expect standard("Abs") == "Ab" and standard("Ags") == "Ag" and standard("Dis") == "Dis"
+
 type Ordinary = anti | guided | over | to | on | ex | co
 
 test "ordinary words are never part of a short form, and never join two into one" (
