@@ -23,6 +23,7 @@ These are about the definitions that count: those that were found and not replac
 - Two definitions of one token, as in "Microsoft (MS (manuscript))", tie. Both are nearest under rule 3, and the meaning that's defined more often in the corpus goes first.
 - A short form is one token of 2 to 12 characters, with at least one letter. It may have digits, "&" and "/", but no subscripts, so "NO₂" is neither a short form nor a use of "NO".
 - Periods, hyphens, a plural s, the es of "OSes" and a possessive don't change which short form a token is. Case does, so "WHO" isn't "who".
+- A last s is a plural after a capital or a digit that isn't the first character, in the endings "Abs" and "Ags", and in "is" after two capitals or digits, except in "Vis". That goes for a short form inside an expansion too, apart from the words "Abs" and "Ags" themselves.
 - "MRI-guided" and "anti-TNF" are uses of "MRI" and "TNF", unless the whole token has a definition. Another document's definition of the whole doesn't count once this one has defined the part.
 - A token is ranked as one short form. So "anti-TNF" is never offered the meanings of both the whole and the part, and "DNS-over-TLS" is a use of "DNS".
 - "LC-MS", "MRI/CT" and "HIV-1" are forms of their own, and can be listed as undefined even if their parts are defined.

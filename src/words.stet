@@ -90,13 +90,26 @@ pub fn without_possessive(word: Str) -> Str {
   word
 }
 
-// Drops the ending from the plural of a short form, such as "IDs", "MP3s" or "OSes".
+// Drops the ending from the plural of a short form, such as "IDs", "MP3s", "OSes" or "NAbs".
 pub fn without_plural_mark(word: Str) -> Str {
   root = word.strip_suffix("s") else return word
   if root.bytes is [.., 'A'..='Z', 'S' | 'X' | 'Z', 'e'] { return root.trim_suffix("e") }
-  [_, .., last] = root.char_list() else return word
-  if unicode.is_upper(last) or unicode.is_digit(last) { root } else { word }
+  if takes_plural_s(root) { root } else { word }
 }
+
+// After most small letters an s is part of the name, as in "DBus" and "MLOps". The exceptions are
+// antibodies, antigens, and inhibitors such as "HDACis", which "UV-Vis" only looks like.
+fn takes_plural_s(form: Str) -> Bool {
+  match form.char_list() {
+    [.., 'A', 'b' | 'g'] => true
+    [.., 'V', 'i'] => false
+    [.., first, second, 'i'] => is_capital_or_digit(first) and is_capital_or_digit(second)
+    [_, .., last] => is_capital_or_digit(last)
+    else => false
+  }
+}
+
+fn is_capital_or_digit(c: Char) -> Bool { unicode.is_upper(c) or unicode.is_digit(c) }
 
 // Returns the words of a text, without possessive endings. A hyphen or any other punctuation ends a
 // word.
@@ -115,9 +128,12 @@ pub fn bare_words(text: Str) -> List<Text> {
 
 // Returns those words in lower case and without accents.
 pub fn plain_words(text: Str) -> List<Text> {
-  bare_words(text)
-    .map(word => text_search.fold(without_plural_mark(word)))
-    .filter(word => not word.is_empty())
+  bare_words(text).map(word => plain_word(word)).filter(word => not word.is_empty())
+}
+
+fn plain_word(word: Str) -> Text {
+  // These may just have a title's capital, which mustn't make them differ from "abs" and "ags".
+  text_search.fold(if word is "Abs" | "Ags" { word } else { without_plural_mark(word) })
 }
 
 // Returns the singular of a regular English plural, or else the word itself. It's a guess, since

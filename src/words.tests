@@ -47,6 +47,8 @@ test "trivial variants share a key" {
     ("greenhouse gases", "greenhouse gas"),
     ("object IDs", "object ID"),
     ("virtual CPUs", "virtual CPU"),
+    ("HDACis therapy", "HDACi therapy"),
+    ("Abs Ratio", "abs ratio"),
     ("cable ties", "cable tie"),
   )
 
