@@ -473,3 +473,41 @@ test "an s after any other small letter isn't a plural" {
   found = corpus_of([("a", "DBus, MLOps, UV-Vis and SGLT2is")]).glossary()
   expect found.undefined.map(entry => entry.short_form) == ["DBus", "MLOps", "SGLT2i", "UV"]
 }
+
+test "a word that's joined to a hyphenated form doesn't hide it" {
+  var corpus = corpus_of([
+    ("a", "angiotensin II (Ang-II) causes Ang-II-induced hypertension"),
+    ("b", "image intensifier (II)"),
+    ("c", "Ang-II-induced"),
+  ])
+
+  expect corpus.offered_at("a", 6) == ["angiotensin II"]
+  expect corpus.offered_at("c", 0) == ["angiotensin II"]
+  expect corpus.remove("b")
+  expect corpus.undefined_uses() == ["II a:1"]
+}
+
+test "a token is a use of its longest defined form, unless my document has defined another" {
+  corpus = corpus_of([
+    ("a", "RNA sequencing (RNA-seq). RNA-seq-based"),
+    ("b", "ribonucleic acid (RNA). RNA-seq-based"),
+    ("c", "RNA-seq-based"),
+  ])
+
+  expect corpus.offered_at("a", 6) == ["RNA sequencing"]
+  expect corpus.offered_at("b", 6) == ["ribonucleic acid"]
+  expect corpus.offered_at("c", 0) == ["RNA sequencing"]
+}
+
+test "a word that's joined to a form with few capitals doesn't hide it, but another form does" {
+  corpus = corpus_of([
+    ("a", "hemoglobin (Hb). Hb-based"),
+    ("b", "heat shock protein 90 (Hsp90). Hsp90-dependent"),
+    ("c", "mass spectrometry (MS). LC-MS-based"),
+  ])
+
+  expect corpus.offered_at("a", 5) == ["hemoglobin"]
+  expect corpus.offered_at("b", 8) == ["heat shock protein 90"]
+  expect corpus.offered_at("c", 6) == []
+  expect corpus.undefined_uses() == ["LCMS c:6"]
+}
