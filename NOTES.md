@@ -8,7 +8,7 @@
 These are about the definitions that count: those that were found and not replaced, and those that I pointed out, unless I've rejected them.
 1. Apart from spaces, every expansion that I'm shown is exactly my text at the place that its source names, also when it begins inside a token.
 2. Every expansion contains its short form's letters, in order.
-3. A definition earlier in the same document beats any amount of evidence from other documents. The first expansion for a use is word for word that of its nearest earlier definition, whatever other documents are added or removed.
+3. A definition earlier in the same document beats any amount of evidence from other documents. The first expansion for a use is word for word that of its nearest earlier definition, whatever other documents are added or removed. That's also so when the use is its plural or singular, or has ordinary words joined to it.
 4. Removing a document withdraws all the evidence that it contributed, and no other.
 5. No meaning is hidden from me: a ranking has every meaning that the documents give the short form.
 6. Rankings, meanings and the glossary depend only on the documents and corrections now in force, whatever order they came in. A correction that's withdrawn or refused leaves no trace.
@@ -24,8 +24,9 @@ These are about the definitions that count: those that were found and not replac
 - A short form is one token of 2 to 12 characters, with at least one letter. It may have digits, "&" and "/", but no subscripts, so "NO₂" is neither a short form nor a use of "NO".
 - Periods, hyphens, a plural s, the es of "OSes" and a possessive don't change which short form a token is. Case does, so "WHO" isn't "who".
 - A last s is a plural after a capital or a digit that isn't the first character, in the endings "Abs" and "Ags", and in "is" after two capitals or digits, except in "Vis". That goes for a short form inside an expansion too, apart from the words "Abs" and "Ags" themselves.
-- "MRI-guided" and "anti-TNF" are uses of "MRI" and "TNF", unless the whole token has a definition. Another document's definition of the whole doesn't count once this one has defined the part.
-- A token is ranked as one short form. So "anti-TNF" is never offered the meanings of both the whole and the part, and "DNS-over-TLS" is a use of "DNS".
+- Ordinary words that are hyphenated to either end of a defined form don't hide it, and such a token is never listed as undefined. Of several defined forms, including the whole token, the one with the longest standard spelling is used, and then the first. Once my document has defined one of them at or before the use, only those that it defines count, wherever it defines them.
+- A possessive on the last joined word, as in "EU-citizen's", doesn't hide a defined form either.
+- A token is ranked as one short form. So "anti-TNF" is never offered the meanings of both the whole and the part, and "DNS-over-TLS" is a use of "DNS", and not of "TLS". Once my document has defined "DNS", another's definition of "DNS-over-TLS" doesn't count, even in "DNS-over-TLS-based".
 - "LC-MS", "MRI/CT" and "HIV-1" are forms of their own, and can be listed as undefined even if their parts are defined.
 - Expansions are one meaning if they match once case, accents, spacing, punctuation, possessives, "&" for "and", and the endings that are guessed to be plurals are set aside. A plus sign isn't punctuation, so "C++" isn't "C".
 - The guess at a plural goes by spelling, and before the last word it can depend on spacing and case. So some variants stay two meanings, such as "sales force" and "salesforce", or "IDs list" and "ids list". Some different terms are one, such as "news service" and "new service", or "root DNS" and "root DN".

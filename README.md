@@ -123,6 +123,14 @@ add the same documents, and then make the corrections in any order.
 - A **Meaning** has its preferred or else its commonest spelling as `expansion()`, all its `variants()`, the `vocabulary()` around it, and its `sources()`.
 - A source is a **Definition**, which has a `document`, the short form's `position`, and the expansion's tokens as `start..end`. Positions count tokens from 0. The expansion begins `start_offset` bytes into token `start`. That's 0 unless it's joined to the word before it: in "anti-tumor necrosis factor (TNF)", `tokens[source.start][source.start_offset..]` is "tumor".
 
+## Which short form a token is
+A token is a use of the first of these *readings* that has a definition:
+1. The whole token.
+2. What's left without ordinary words that are hyphenated to either end, the longest first, and then the leftmost. So "Ang-II-induced" can be "Ang-II" or else "II", and "Hb-based" can be "Hb".
+3. The first form in it that's mostly capitals, such as the "DNS" of "DNS-over-TLS".
+
+But once its document has defined one of them, only those that the document defines count.
+
 ## How a use is ranked
 Meanings that the same document defines at or before the use come first, the nearest on top, and
 score from 1 to 2. The others follow, by a score from 0 to 1 that isn't a probability:
@@ -140,6 +148,7 @@ A tie goes to the meaning that's defined more often.
 - Any alphabet with capitals works, but plurals and function words are only known for English.
 - Plurals are guessed from spelling. Irregular ones, such as "analyses", aren't merged, and "sales force" and "salesforce" stay two meanings. "news service" and "new service" become one, though a document that defines either is shown its own words.
 - After a small letter, a short form's last s is a plural only in "Abs" and "Ags", and in "is" after two capitals or digits, except in "Vis". So "NAbs" is "NAb" and "SGLT2is" is "SGLT2i", while "DBus" and "MLOps" stay whole. But "Tregs" isn't matched with "Treg", and "Abs" for absorbance is filed under "Ab".
+- An ordinary word is told by its spelling. It has three or more characters, of which all but the first are small letters, or it's a common one of two, such as "to" or "co". So "LC-MS-based" isn't a use of "MS", and a word with a soft hyphen hides the form that it's joined to. And "Ang" and "seq" pass for words, so "RNA-seq-based" is a use of "RNA" in a document that has defined only that.
 - An extra noun before the bracket stays in the expansion if it can give a letter, as in "Domain Name System server (DNS)".
 - A sign isn't part of a short form, so "ER+" and "ER-" are both uses of "ER". In brackets, a form that's directly followed by +, a hyphen, an en dash or − needs a fit of 100. So "estrogen receptor-negative (ER-)" defines nothing, and "lymph node negative (LN-)" gives "lymph node". But "hemoglobin (Hb - see below)" is missed, and "ER- (estrogen receptor-negative)", where the form isn't in the brackets, defines ER.
 - A bracketed short form that's directly followed by =, <, >, ≤ or ≥ takes no expansion from the words before the bracket. So "a higher risk (HR = 1.4)" defines nothing, but nor does "odds ratio (OR > 2)", unless you point it out. A value after a comma or a colon isn't noticed, so "a higher risk (HR: 1.4)" does define HR.
@@ -167,10 +176,10 @@ The rules:
 - **They have the letters.** A defined short form has at least one letter or digit, and each of its expansions contains them all in order.
 - **Earlier definitions win.** If a document defines a short form at or before a use, the first candidate is the nearest such definition, word for word. If one token has two definitions, it may be either. The other meanings that the document has defined by then come next, nearest first.
 - **A document is shown its own words.** If the use's document defines a candidate's meaning anywhere, the candidate names one of those definitions as `nearest`, and has its wording and fit.
-- **Uses follow the documents.** A token is a use of its standard spelling if that has a definition, and otherwise of the evident short form inside it, if there is one. But once a document has defined "TNF", its "anti-TNF" is a use of that, unless it defines the whole token too.
+- **Uses follow the documents.** A token is a use of the first of its readings that has a definition. But once its document has defined one of them, it's a use of the first that the document defines, whatever other documents say. The readings begin with its standard spelling, and include any evident short form that's found in it. What the others are, and their order, is only tested.
 - **Nothing is hidden.** The sources in a ranking, a list of meanings or a glossary entry are all the definitions of its short form, and no others.
 - **The glossary agrees with the documents.** It lists each form that has a definition once, and no other as defined. A form is a conflict just if two of its definitions are neither variants nor joined by merges.
-- **The undefined list is exact.** It has just the uses of evident short forms where neither the form nor the whole token is defined. It leaves out forms that are marked as known, prose in capitals, brackets and punctuation.
+- **The undefined list is exact.** It has just the uses of evident short forms in tokens that have no defined reading. It leaves out forms that are marked as known, prose in capitals, brackets and punctuation.
 - **Removal is exact.** Removing a document withdraws all its definitions and no others. The counts in a meaning's `variants()` and `vocabulary()` are always those of its remaining definitions.
 - **A rejection hides what it names.** It hides the short form's definitions that have that expansion or a variant of it, and no others.
 - **Merges chain.** In a list of meanings or a glossary entry, two definitions share a meaning just if they're variants, or a chain of merges joins them. For a ranking, that's only tested.

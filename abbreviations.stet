@@ -298,10 +298,8 @@ pub fn Corpus.expand(self, id: Str, position: Int) -> List<Candidate> fails UseE
     every source in text.definitions {
       if not @rejects(source)
           and source.position <= position
-          and short_forms.evident_in(text.tokens[position]) == source.short_form
-          and text.definitions.all(
-            own => not @counts_for(own, short_forms.standard(text.tokens[position]))
-          ) {
+          and @first_defined_in(text, short_forms.readings(text.tokens[position]))
+            == source.short_form {
         ranking.leads_with_earlier(result, text.definitions, source.position, position)
       }
     }
@@ -324,21 +322,77 @@ pub fn Corpus.expand(self, id: Str, position: Int) -> List<Candidate> fails UseE
   ranking.rank(form, @evidence.meanings(form), surrounding, text.definitions, position)
 }
 
-// Returns the short form that a document's token is a use of. Once the document has defined "TNF",
-// its "anti-TNF" is a use of that, unless it defines the whole token too.
+// Returns the short form that a document's token is a use of. Once the document has defined one of
+// the token's readings, only those that it defines count. So after "TNF", its "anti-TNF" is a use
+// of that, unless it defines the whole token too.
 fn Corpus.form_at(self, text: Document, position: Size) -> Text {
   require position < text.tokens.size
-  claim result == @evidence.form_of(text.tokens[position])
-    or (short_forms.evident_in(text.tokens[position]) == result
-      and text.definitions.any(own => @counts_for(own, result) and own.position <= position))
+  proved require every own in text.definitions { @evidence.has(own) }
+
+  spec readings = short_forms.readings(text.tokens[position])
+  spec is_defined_earlier = text.definitions.any(
+    own => own.position <= position and readings.has(own.short_form) and not @rejects(own)
+  )
+
+  claim if is_defined_earlier {
+    @first_defined_in(text, readings) == result
+  } else {
+    result == @evidence.form_of(text.tokens[position])
+  }
 
   token = text.tokens[position]
-  form = @evidence.form_of(token)
-  part = short_forms.evident_in(token) else return form
-  if part == form or text.definitions.any(own => @counts_for(own, form)) { return form }
-  is_defined_earlier =
-    text.definitions.any(own => @counts_for(own, part) and own.position <= position)
-  if is_defined_earlier { part } else { form }
+  forms = short_forms.readings(token).filter(form => @evidence.defines(form))
+  prove every form: Text {
+    forms.has(form) == (readings.has(form) and @evidence.defines(form))
+  }
+
+  prove (forms.first() else short_forms.standard(token)) == @evidence.form_of(token)
+  prove every own in text.definitions { @rejects(own) or @evidence.counts(own) }
+  prove every own in text.definitions {
+    @rejects(own) or forms.has(own.short_form) == readings.has(own.short_form)
+  }
+
+  proof own_forms_are_kept(self, text, readings)
+  prove @first_defined_in(text, forms) == @first_defined_in(text, readings)
+  first = forms.first() else return short_forms.standard(token)
+  if forms.size == 1 or @is_defined_in(text, first) { return first }
+
+  // A long token can hold many forms, so the definitions aren't searched again for each.
+  possible = Set.of(forms)
+  var defined_here = Set<Text>()
+  for at, own in text.definitions {
+    invariant every form: Text {
+      defined_here.has(form)
+        == (forms.has(form) and text.definitions[..at].any(seen => @counts_for(seen, form)))
+    }
+
+    invariant defined_here.is_empty() or is_defined_earlier
+
+    if own.position > position and defined_here.is_empty() { return first }
+    if defined_here.has(forms[1]) { return forms[1] }  // Only the first could have beaten it.
+    if not possible.has(own.short_form) or defined_here.has(own.short_form) { continue }
+    if not @rejects(own) { defined_here.add(own.short_form) }
+  }
+
+  prove every form in forms { defined_here.has(form) == @is_defined_in(text, form) }
+  forms.first_where(form => defined_here.has(form)) else first
+}
+
+spec fn Corpus.first_defined_in(self, text: Document, forms: [Text]) -> Text? {
+  forms.first_where(form => @is_defined_in(text, form))
+}
+
+// Leaving out the forms that nothing defines doesn't change which is a document's first.
+proof fn own_forms_are_kept(corpus: Corpus, text: Document, forms: [Text]) {
+  require every own in text.definitions { corpus.evidence.has(own) }
+  claim corpus.first_defined_in(text, forms.filter(form => corpus.evidence.defines(form)))
+    == corpus.first_defined_in(text, forms)
+
+  if forms.size > 0 { own_forms_are_kept(corpus, text, forms[..forms.size - 1]) }
+}
+
+fn Corpus.is_defined_in(self, text: Document, form: Str) -> Bool {
+  text.definitions.any(own => @counts_for(own, form))
 }
 
 fn Corpus.counts_for(self, own: Definition, form: Str) -> Bool {
@@ -404,10 +458,22 @@ spec fn Corpus.is_defined(self, form: Str) -> Bool {
 // Which short form a token is a use of depends on the documents that are here now, and on no
 // others.
 pub proof fn uses_follow_the_documents(corpus: Corpus, token: Str) {
-  spec whole = short_forms.standard(token)
+  spec readings = short_forms.readings(token)
 
-  claim corpus.evidence.form_of(token)
-    == if corpus.is_defined(whole) { whole } else { short_forms.evident_in(token) else whole }
+  claim every at in 0..readings.size {
+    if corpus.is_defined(readings[at])
+        and every before in 0..at { not corpus.is_defined(readings[before]) } {
+      corpus.evidence.form_of(token) == readings[at]
+    }
+  }
+
+  claim if corpus.evidence.form_of(token) returns form {
+    corpus.is_defined(form) or form == short_forms.standard(token)
+  }
+
+  prove every form: Text {
+    corpus.is_defined(form) == corpus.evidence.has_definition_of(form)
+  }
 }
 
 // Answers cite just the definitions that count. A rejection stops those that it names, in any of

@@ -240,10 +240,17 @@ pub fn Evidence.form_of(self, token: Str) -> Text {
     }
   }
 
-  claim if not @has_definition_of(short_forms.standard(token)) {
-    result == (short_forms.evident_in(token) else short_forms.standard(token))
+  spec tried = short_forms.readings(token)
+
+  claim every at in 0..tried.size {
+    if @has_definition_of(tried[at])
+        and every before in 0..at { not @has_definition_of(tried[before]) } {
+      result == tried[at]
+    }
   }
 
-  whole = short_forms.standard(token)
-  if @defines(whole) { whole } else { short_forms.evident_in(token) else whole }
+  claim tried.has(result) and (@has_definition_of(result) or result == short_forms.standard(token))
+
+  readings = short_forms.readings(token)
+  readings.first_where(form => @defines(form)) else readings[0]
 }

@@ -43,6 +43,7 @@ pub spec fn is_unexplained(
     and evident == form
     and not evidence.defines(form)
     and not evidence.defines(short_forms.standard(token))
+    and not short_forms.without_joined_words(token).any(inner => evidence.defines(inner))
     and not evidence.rulings.is_known(form)
     and not short_forms.is_shouted(text.tokens, use.position)
 }
@@ -122,6 +123,7 @@ fn undefined_uses(documents: Map<Text, Document>, evidence: Evidence) -> Map<Tex
         continue
       }
 
+      if short_forms.without_joined_words(token).any(inner => defined.has(inner)) { continue }
       uses.get_or_insert(form, []).push(Use { document: id, position })
     }
   }

@@ -149,6 +149,20 @@ fn long_tokens() {
   }
 }
 
+// Any run of these parts could be the form that's meant.
+fn long_uses() {
+  words = "anti-".repeat(40_000)
+  cases: List<(Text, Text)> = [("Hb", "hemoglobin"), ("dpi", "dots per inch")]
+  for (form, expansion) in cases {
+    var corpus = Corpus()
+    corpus.add("long", tokenize("{words}{form}-{words}based. {expansion} ({form})"))
+    start = Clock.monotonic()
+    ranked = corpus.expand("long", 0)
+    if Clock.monotonic() - start > 1s { panic("a long token was slow to rank") }
+    if ranked[0].expansion != expansion { panic("a long token hid its form") }
+  }
+}
+
 fn timed<E>(name: Str, work: fn() fails E) fails E {
   start = Clock.monotonic()
   work()
@@ -163,4 +177,5 @@ fn main() {
   timed("one long document", one_long_document)
   timed("hostile texts", hostile_texts)
   timed("long tokens", long_tokens)
+  timed("long uses", long_uses)
 }

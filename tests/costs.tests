@@ -88,6 +88,25 @@ test "a long token isn't read again for each word before it" {
   expect bytes_to_add(each("as ", "x-as ").repeat(30) + rest) < 2 * bytes_to_add(rest)
 }
 
+fn bytes_to_read(token: Str) -> Int {
+  var corpus = Corpus()
+  corpus.add("a", [Text(token)] + tokenize(". hemoglobin (Hb), dots per inch (dpi)"))
+  sim.bytes_allocated(() => {
+    _ = corpus.expand("a", 0)
+    _ = corpus.glossary()
+  })
+}
+
+test "with eight times the words joined to a form, reading it doesn't take sixteen times the memory" {
+  word = each("to-", "anti-", "dpi-", "Abs-")
+  middle = each("", "Hb-", "II-", "-", ".")
+  form = each("", "Hb-", "II-")
+  [short, long] = [100, 800].map(
+    n => bytes_to_read("{word.repeat(n)}{form}{middle.repeat(n)}{word.repeat(n)}based")
+  ) else panic("two sizes")
+  expect long < 16 * short
+}
+
 // Each piece is a place to begin, which fits poorly, fits well or is refused.
 test "with eight times the hyphens in a token, adding it doesn't take sixteen times the memory" {
   piece = each("t-", "to-", "the/", "to-the–", "TNF-", "\u{301}-")
