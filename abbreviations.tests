@@ -511,3 +511,19 @@ test "a word that's joined to a form with few capitals doesn't hide it, but anot
   expect corpus.offered_at("c", 6) == []
   expect corpus.undefined_uses() == ["LCMS c:6"]
 }
+
+test "a suspended hyphen keeps its space, and one inside a compound has none" {
+  corpus =
+    corpus_of([("a", "low- to middle-income countries (LMICs)"), ("b", "peer - to - peer (PTP)")])
+  expect corpus.expansions("LMIC") == ["low- to middle-income countries"]
+  expect corpus.expansions("PTP") == ["peer-to-peer"]
+}
+
+test "a run that I point out has no space before a period or inside its brackets" {
+  var corpus =
+    corpus_of([("a", "Acme Widget Holdings, Inc. (AWH)"), ("b", "poly(ethylene glycol) (PEG)")])
+  corpus.correct(:point_out("a", 7, 0, 6))
+  corpus.correct(:point_out("b", 6, 0, 5))
+  expect corpus.glossary().defined.map(entry => entry.meanings[0].expansion())
+    == ["Acme Widget Holdings, Inc.", "poly (ethylene glycol)"]
+}

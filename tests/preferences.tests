@@ -137,3 +137,11 @@ test "a document that defines the meaning keeps its own words and fit, before or
     and only.fit == 100
     and only.meaning.expansion() == "database"
 }
+
+test "my text's own spelling can be preferred, though it has a suspended hyphen" {
+  (mine, heading) = ("small- and medium-sized enterprises", "Small and Medium-Sized Enterprises")
+  var corpus =
+    corpus_of([("a", "{heading} (SMEs)"), ("b", "{heading} (SMEs)"), ("c", "{mine} (SMEs)")])
+  corpus.correct(:prefer("SME", mine))
+  expect shown(corpus, "SME") == [mine]
+}
