@@ -40,3 +40,37 @@ test "a word isn't cut at a subscript digit or a soft hyphen" {
     expect tokenize(all.join(" ")) == all
   }
 }
+
+// What's written around a word that follows another.
+table Setting   | before: Str        | after: Str {
+  spaced        | " "                | ""
+  listed        | ", "               | ""
+  shortened     | " "                | "."
+  round         | " ("               | ")"
+  square        | " ["               | "]"
+  nested        | " (["              | ".])."
+  wide          | " （"              | "）"
+  possessive    | " "                | "'s"
+  compound      | " pre-"            | ""
+  alternative   | " pre/"            | ""
+  joined_and    | " pre-and-"        | ""
+  joined_or     | " pre/or/"         | ""
+  joined_to     | " pre–to\u{2011}"  | ""
+  suspended_and | " pre- and "       | ""
+  suspended_or  | " pre\u{2010} or " | ""
+  suspended_to  | " pre-, mid– to "  | ""
+}
+
+type WordNumber = Int where 0 <= it < 5
+
+test "ordinary writing is spelled as it was written, even if it was split at its hyphens" (
+  pieces: List<(Setting, WordNumber)>,
+) {
+  words = ["alpha", "android", "order", "tool", "OR"]
+  text =
+    "first" + pieces.map(((setting, n)) => "{setting.before}{words[n]}{setting.after}").join("")
+  expect spell(tokenize(text)) == text
+
+  split = text.char_list().map(c => if is_hyphen_or_slash(c) { " {c} " } else { "{c}" }).join("")
+  expect spell(tokenize(split)) == text
+}
