@@ -34,6 +34,7 @@ These are about the definitions that count: those that were found and not replac
 - An expansion doesn't cross a bracket, or punctuation that ends a clause. It may have commas.
 - An expansion that stands before its bracketed short form may begin just after a hyphen, an en dash or a slash inside a token, as in "anti-tumor necrosis factor (TNF)". It may not if the token begins with the short form's first letter or digit, ignoring case, accents and an opening quote, so "non-negative matrix factorization (NMF)" keeps its "non-".
 - After "non", in any case, and a hyphen token, an expansion may begin only where it could if the three tokens were one. A hyphen token is a single hyphen or en dash.
+- An expansion has no space before a period or a closing bracket, or after an opening one. A hyphen token keeps a space before a lower-case "and", "or" or "to", unless another hyphen token follows that word in the expansion.
 - An expansion is judged on the text that I'd be shown. The best fit wins, and then the shorter.
 - A word that gives letters to a short form has to give its initial, or the x of "ex". The first and last words have to give some.
 - To be found, a definition needs a fit of 55. If the short form could be an ordinary word, as "dpi" could, it needs 100. So does a bracketed one that's directly followed by a plus, a hyphen, an en dash or a minus, even if that hyphen is left on its token.

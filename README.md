@@ -153,6 +153,8 @@ A tie goes to the meaning that's defined more often.
 - A sign isn't part of a short form, so "ER+" and "ER-" are both uses of "ER". In brackets, a form that's directly followed by +, a hyphen, an en dash or − needs a fit of 100. So "estrogen receptor-negative (ER-)" defines nothing, and "lymph node negative (LN-)" gives "lymph node". But "hemoglobin (Hb - see below)" is missed, and "ER- (estrogen receptor-negative)", where the form isn't in the brackets, defines ER.
 - A bracketed short form that's directly followed by =, <, >, ≤ or ≥ takes no expansion from the words before the bracket. So "a higher risk (HR = 1.4)" defines nothing, but nor does "odds ratio (OR > 2)", unless you point it out. A value after a comma or a colon isn't noticed, so "a higher risk (HR: 1.4)" does define HR.
 - If your tokenizer splits at hyphens, "non - negative matrix factorization (NMF)" keeps its "non", as it does unsplit. No other prefix is known, so "un - used memory (UM)" gives "used memory". And split or not, "non" is only kept for a form that begins with N, so "non-Hodgkin lymphoma (HL)" gives "Hodgkin lymphoma".
+- Tokens don't say where the spaces were, so an expansion's are put back by rule. There's none before a period, or just inside a round or square bracket. So "poly(ethylene glycol)" gains one before its bracket, and "Microsoft .NET" becomes "Microsoft. NET".
+- A hyphen that's a token of its own has a space after it only before a lower-case "and", "or" or "to" that no other hyphen follows. That's right for "small- and medium-sized" and "peer-to-peer". But "pre- and/or post-" and "SMALL- AND MEDIUM-SIZED" lose their space, and a "how-to" that was split at its hyphen gains one.
 - A text that's split only at spaces may be accepted, and lose definitions. A token such as "(MRI)," gives it away, but "[HR]" and "(magnetic" don't.
 - A token inside the brackets of "SHORT (expansion)" is read again for each lead-in word before it and each comma after it. That's about 200 times at worst, which took 4.5 seconds for a token of 240 KB.
 - A lone word in capitals, such as the heading "NOTES", can't be told from a short form, and is listed as undefined unless you mark it as known.

@@ -76,7 +76,10 @@ pub fn spell(tokens: [Text], offset: Size = 0) -> Text {
 
   var text: Text = tokens[0][offset..]
   for at, token in tokens[1..] {
-    if has_space_between(tokens[at], token) { text.push(' ') }
+    if has_space_between(tokens[at], token) or starts_with_suspended_hyphen(tokens[at..]) {
+      text.push(' ')
+    }
+
     text.add(token)
   }
 
@@ -87,9 +90,18 @@ spec fn unspaced(bytes: [u8]) -> [u8] { bytes.filter(byte => byte != ' ') }
 
 fn has_space_between(left: Str, right: Str) -> Bool {
   if left is "'" | "’" and right == "s" { return false }
+  if kind(left) == :opening or kind(right) == :closing { return false }
   not (is_joiner(left)
     or is_joiner(right)
-    or right is "," | "+" | "'" | "’" | "'s" | "’s" | "'S" | "’S")
+    or right is "," | "." | "+" | "'" | "’" | "'s" | "’s" | "'S" | "’S")
+}
+
+// Such a hyphen ends its word, as in "small- and medium-sized", but not in "peer-to-peer". Case
+// matters, since "exclusive-OR" is one word.
+fn starts_with_suspended_hyphen(tokens: [Text]) -> Bool {
+  tokens is [first, "and" | "or" | "to", ..]
+    and is_hyphen_token(first)
+    and not (tokens.get(2) is some(next) and is_hyphen_token(next))
 }
 
 fn is_joiner(token: Str) -> Bool { not token.is_empty() and token.chars.all(is_hyphen_or_slash) }

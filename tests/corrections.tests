@@ -242,7 +242,7 @@ test "none of the rules for guessing apply to a run that's pointed out" {
   (phrase, form, fit) = each(
     ("GNU's Not Unix", "GNU", 100),
     ("a neural network", "ANN", 100),
-    ("heart ( . ) rate", "HR", 100),
+    ("heart (.) rate", "HR", 100),
     ("heart quick rate", "HR", 70),
     ("heart very quick rate", "HR", 55),
     ("three", "HR", 55),
