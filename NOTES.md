@@ -1,8 +1,7 @@
 # Notes
 
 ## Open questions
-- Should a preferred spelling be shown when no definition is spelled that way? The ticket says "exactly that spelling", but rule 1 and SPEC.md say that every expansion is in my texts. The rule is kept, so such a preference waits, and preferring "tumour" does nothing while every paper has "tumor".
-- Should a preference replace a document's own words in its rankings? Rule 3 forbids that for the nearest earlier definition. For a later one, and for earlier ones further down the ranking, only the last tickets' "a document still sees its own words" does. That's kept too, since the candidate names that definition as its reason.
+- Should a longer form that my document only defines after a use take it from a shorter one that it defined before? With "RNA" defined before "RNA-seq-based" and "RNA-seq" after it, the token is a use of "RNA-seq", as the ticket's 'as with "anti-TNF" today' implies. That form has no earlier definition, so another document's meaning of it can then come first.
 
 ## Rules that must always hold
 These are about the definitions that count: those that were found and not replaced, and those that I pointed out, unless I've rejected them.

@@ -160,7 +160,8 @@ A tie goes to the meaning that's defined more often.
 - A lone word in capitals, such as the heading "NOTES", can't be told from a short form, and is listed as undefined unless you mark it as known.
 
 In one run, 84 MB of manual pages took 3.4 seconds to tokenize and add, and 1 GB. A long token
-takes time in step with its length: 30 ms for one with 80,000 hyphens before "(TNF)". For each
+takes time in step with its length: 30 ms for one with 80,000 hyphens before "(TNF)", and 20 to 50 ms
+to rank one of 80,000 ordinary words, since each short run of them is looked up. For each
 meaning, ranking takes time for its spellings and for each definition in the use's own document, but
 not for each source. An answer stays as it was when the corpus changes, and is cheap to keep.
 
@@ -189,12 +190,12 @@ The rules:
 - **A preferred spelling is shown if it's one of the meaning's `variants()`.** The meaning's `expansion()` is then the commonest such spelling, or the one that sorts first on a tie. A candidate has that spelling and its fit, unless the use's document defines the meaning itself.
 - **A correction changes only itself.** It's refused just for the reasons under "Correcting a glossary", and then nothing changes. Making or withdrawing one leaves the others as they were, and withdrawing says whether it was in force. Adding a document changes none, and removing one ends just those pointed out in it.
 
-The rules rely on these steps, which are only tested. REVIEWS.md has mistakes in the first four.
+The rules rely on these steps, which are only tested. The bugs in REVIEWS.md that are still open are 2, 3, 5, 7, 9 and part of 10, and all but 5 are in these steps.
 - **Finding definitions, and where each begins and ends.** One can be missed, made up from a remark, or quoted without its ending.
 - **Which tokens are the same short form.** It's only proved that a token of just A to Z and digits is its own standard spelling. If a plural isn't matched with its singular, an earlier definition of one doesn't count for the other.
 - **Which expansions are variants.** If two are taken for variants by mistake, no conflict is listed, a document that defines neither is shown just one, and rejecting either hides both.
 - **Where an expansion's spaces go.** They're put back between its tokens by rule, and may not be where the document had them. A preference has to match that spelling, and not the document's.
-- **Recognizing** possible and evident short forms, brackets, punctuation and prose in capitals.
+- **Recognizing** possible and evident short forms, the ordinary words that are joined to them, brackets, punctuation and prose in capitals.
 - **Picking out letters,** and ignoring their case and accents, if the short form or the expansion isn't all ASCII.
 
 Two things are checked on every call, and the proofs rely on that. A phrase that lacks the letters
