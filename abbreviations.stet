@@ -330,32 +330,34 @@ fn Corpus.form_at(self, text: Document, position: Size) -> Text {
   proved require every own in text.definitions { @evidence.has(own) }
 
   spec readings = short_forms.readings(text.tokens[position])
-  spec is_defined_earlier = text.definitions.any(
-    own => own.position <= position and readings.has(own.short_form) and not @rejects(own)
-  )
+  spec usual = @evidence.form_of(text.tokens[position])
 
-  claim if is_defined_earlier {
+  claim if @is_defined_in(text, usual) { result == usual }
+  claim if @defines_earlier(text, readings, position) {
     @first_defined_in(text, readings) == result
   } else {
-    result == @evidence.form_of(text.tokens[position])
+    result == usual
   }
 
   token = text.tokens[position]
   forms = short_forms.readings(token).filter(form => @evidence.defines(form))
-  prove every form: Text {
-    forms.has(form) == (readings.has(form) and @evidence.defines(form))
-  }
-
   prove (forms.first() else short_forms.standard(token)) == @evidence.form_of(token)
-  prove every own in text.definitions { @rejects(own) or @evidence.counts(own) }
-  prove every own in text.definitions {
-    @rejects(own) or forms.has(own.short_form) == readings.has(own.short_form)
-  }
-
+  prove @defines_earlier(text, forms, position) == @defines_earlier(text, readings, position)
   proof own_forms_are_kept(self, text, readings)
   prove @first_defined_in(text, forms) == @first_defined_in(text, readings)
-  first = forms.first() else return short_forms.standard(token)
-  if forms.size == 1 or @is_defined_in(text, first) { return first }
+  if forms.is_empty() { short_forms.standard(token) } else { @choose_form(text, forms, position) }
+}
+
+fn Corpus.choose_form(self, text: Document, forms: [Text], position: Size) -> Text {
+  require not forms.is_empty()
+  claim if @is_defined_in(text, forms[0]) { result == forms[0] }
+  claim if @defines_earlier(text, forms, position) {
+    @first_defined_in(text, forms) == result
+  } else {
+    result == forms[0]
+  }
+
+  if forms.size == 1 or @is_defined_in(text, forms[0]) { return forms[0] }
 
   // A long token can hold many forms, so the definitions aren't searched again for each.
   possible = Set.of(forms)
@@ -366,16 +368,23 @@ fn Corpus.form_at(self, text: Document, position: Size) -> Text {
         == (forms.has(form) and text.definitions[..at].any(seen => @counts_for(seen, form)))
     }
 
-    invariant defined_here.is_empty() or is_defined_earlier
+    invariant defined_here.is_empty() or @defines_earlier(text, forms, position)
 
-    if own.position > position and defined_here.is_empty() { return first }
+    if own.position > position and defined_here.is_empty() { return forms[0] }
     if defined_here.has(forms[1]) { return forms[1] }  // Only the first could have beaten it.
     if not possible.has(own.short_form) or defined_here.has(own.short_form) { continue }
     if not @rejects(own) { defined_here.add(own.short_form) }
   }
 
   prove every form in forms { defined_here.has(form) == @is_defined_in(text, form) }
-  forms.first_where(form => defined_here.has(form)) else first
+  forms.first_where(form => defined_here.has(form)) else forms[0]
+}
+
+// Whether a document defines one of these forms at or before `position`.
+spec fn Corpus.defines_earlier(self, text: Document, forms: [Text], position: Int) -> Bool {
+  any own in text.definitions {
+    own.position <= position and forms.has(own.short_form) and not @rejects(own)
+  }
 }
 
 spec fn Corpus.first_defined_in(self, text: Document, forms: [Text]) -> Text? {
