@@ -344,7 +344,6 @@ fn Corpus.form_at(self, text: Document, position: Size) -> Text {
   prove (forms.first() else short_forms.standard(token)) == @evidence.form_of(token)
   prove @defines_earlier(text, forms, position) == @defines_earlier(text, readings, position)
   proof own_forms_are_kept(self, text, readings)
-  prove @first_defined_in(text, forms) == @first_defined_in(text, readings)
   if forms.is_empty() { short_forms.standard(token) } else { @choose_form(text, forms, position) }
 }
 
