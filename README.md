@@ -159,11 +159,11 @@ A tie goes to the meaning that's defined more often.
 - A token inside the brackets of "SHORT (expansion)" is read again for each lead-in word before it and each comma after it. That's about 200 times at worst, which took 4.5 seconds for a token of 240 KB.
 - A lone word in capitals, such as the heading "NOTES", can't be told from a short form, and is listed as undefined unless you mark it as known.
 
-In one run, 84 MB of manual pages took 3.4 seconds to tokenize and add, and 1 GB. A long token
-takes time in step with its length: 30 ms for one with 80,000 hyphens before "(TNF)", and 20 to 50 ms
-to rank one of 80,000 ordinary words, since each short run of them is looked up. For each
-meaning, ranking takes time for its spellings and for each definition in the use's own document, but
-not for each source. An answer stays as it was when the corpus changes, and is cheap to keep.
+In one run, 84 MB of manual pages took 3.4 seconds to tokenize and add, and 1 GB. A long token takes
+time in step with its length: 30 ms for one with 80,000 hyphens before "(TNF)", and 20 to 50 ms to
+rank one of 80,000 ordinary words, since each short run of them is looked up. For each meaning,
+ranking takes time for its spellings and for each definition in the use's own document, but not for
+each source. An answer stays as it was when the corpus changes, and is cheap to keep.
 
 Making or withdrawing a correction reads no document, except the one that you point into.
 Withdrawing a merge works out its short form's other merges again.
@@ -204,6 +204,7 @@ none.
 
 ## What's only tested
 - **Against a model, on generated documents and corrections that come and go at random** (tests/generated.tests): the scores and their reasons, which later definition is nearest, which spelling is commonest if none is preferred, the 20-token reach, the order of the candidates that aren't defined earlier, the order of the other lists, the list of corrections, and that answers don't depend on the order of additions, removals, corrections and withdrawals. Those documents have two short forms, with up to eight meanings each.
-- **Against a slow search, on small phrases:** the letter fit, and where an expansion begins, including inside a token.
-- **By counting allocations:** that keeping an answer doesn't make later calls copy its sources, that a correction costs no more among documents that don't define its short form, and that the work on a token grows only in step with its length. test/large.stet also times tokens with 80,000 hyphens, corrections among 20,000 documents, and a ranking with 20,000 preferences.
-- **By examples and generated inputs:** which definitions are found, which variants merge, the least fit of 55, the reason that a refusal gives, saving corrections, tokenizing, and that no input causes a panic.
+- **Against a model that tries every run of a token's parts** (tests/joined.tests): which forms a hyphenated token can be a use of, and that the longest and then the leftmost is taken.
+- **Against a slow search, on small phrases:** the letter fit, where an expansion begins, including inside a token, and what a form with a sign takes.
+- **By counting allocations:** that keeping an answer doesn't make later calls copy its sources, that a correction costs no more among documents that don't define its short form, and that the work on a token grows only in step with its length. test/large.stet also times adding and ranking tokens with 80,000 hyphens, corrections among 20,000 documents, and a ranking with 20,000 preferences.
+- **By examples and generated inputs:** which definitions are found, which endings are plurals, where spaces go, which variants merge, the least fit of 55, the reason that a refusal gives, saving corrections, tokenizing, and that no input causes a panic.
