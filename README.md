@@ -160,7 +160,7 @@ A tie goes to the meaning that's defined more often.
 - A lone word in capitals, such as the heading "NOTES", can't be told from a short form, and is listed as undefined unless you mark it as known.
 
 In one run, 84 MB of manual pages took 3.4 seconds to tokenize and add, and 1 GB. A long token takes
-time in step with its length: 30 ms for one with 80,000 hyphens before "(TNF)", and 20 to 50 ms to
+time in step with its length: 30 ms for one with 80,000 hyphens before "(TNF)", and 10 to 60 ms to
 rank one of 80,000 ordinary words, since each short run of them is looked up. For each meaning,
 ranking takes time for its spellings and for each definition in the use's own document, but not for
 each source. An answer stays as it was when the corpus changes, and is cheap to keep.
