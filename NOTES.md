@@ -1,8 +1,5 @@
 # Notes
 
-## Open questions
-- Should a longer form that my document only defines after a use take it from a shorter one that it defined before? With "RNA" defined before "RNA-seq-based" and "RNA-seq" after it, the token is a use of "RNA-seq", as the ticket's 'as with "anti-TNF" today' implies. That form has no earlier definition, so another document's meaning of it can then come first.
-
 ## Rules that must always hold
 These are about the definitions that count: those that were found and not replaced, and those that I pointed out, unless I've rejected them.
 1. Apart from spaces, every expansion that I'm shown is exactly my text at the place that its source names, also when it begins inside a token.

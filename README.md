@@ -149,6 +149,7 @@ A tie goes to the meaning that's defined more often.
 - Plurals are guessed from spelling. Irregular ones, such as "analyses", aren't merged, and "sales force" and "salesforce" stay two meanings. "news service" and "new service" become one, though a document that defines either is shown its own words.
 - After a small letter, a short form's last s is a plural only in "Abs" and "Ags", and in "is" after two capitals or digits, except in "Vis". So "NAbs" is "NAb" and "SGLT2is" is "SGLT2i", while "DBus" and "MLOps" stay whole. But "Tregs" isn't matched with "Treg", and "Abs" for absorbance is filed under "Ab".
 - An ordinary word is told by its spelling. It has three or more characters, of which all but the first are small letters, or it's a common one of two, such as "to" or "co". So "LC-MS-based" isn't a use of "MS", and a word with a soft hyphen hides the form that it's joined to. And "Ang" and "seq" pass for words, so "RNA-seq-based" is a use of "RNA" in a document that has defined only that.
+- If a document defines "RNA" before "RNA-seq-based", and "RNA-seq" only after it, the token is a use of "RNA-seq". That form has no earlier definition, so another document's meaning of it can come first.
 - An extra noun before the bracket stays in the expansion if it can give a letter, as in "Domain Name System server (DNS)".
 - A sign isn't part of a short form, so "ER+" and "ER-" are both uses of "ER". In brackets, a form that's directly followed by +, a hyphen, an en dash or − needs a fit of 100. So "estrogen receptor-negative (ER-)" defines nothing, and "lymph node negative (LN-)" gives "lymph node". But "hemoglobin (Hb - see below)" is missed, and "ER- (estrogen receptor-negative)", where the form isn't in the brackets, defines ER.
 - A bracketed short form that's directly followed by =, <, >, ≤ or ≥ takes no expansion from the words before the bracket. So "a higher risk (HR = 1.4)" defines nothing, but nor does "odds ratio (OR > 2)", unless you point it out. A value after a comma or a colon isn't noticed, so "a higher risk (HR: 1.4)" does define HR.
