@@ -1,12 +1,4 @@
-fn corpus_of(texts: [(Str, Str)]) -> Corpus {
-  var corpus = Corpus()
-  for (id, text) in texts { corpus.add(id, tokenize(text)) }
-  corpus
-}
-
-fn Corpus.expansions(self, short_form: Str) -> List<Text> {
-  @meanings(short_form).map(found => found.expansion())
-}
+import ./tests/helpers { corpus_of, expansions_at, expansions_of, undefined_forms, undefined_uses }
 
 test "trivial variants are one meaning, and other expansions aren't" {
   corpus = corpus_of([
@@ -16,7 +8,7 @@ test "trivial variants are one meaning, and other expansions aren't" {
     ("d", "its C.P.U. (central processing unit)"),
   ])
 
-  expect corpus.expansions(each("CPU", "CPUs")) == ["central processing unit", "cost per unit"]
+  expect expansions_of(corpus, each("CPU", "CPUs")) == ["central processing unit", "cost per unit"]
   expect corpus.meanings("CPU")[0].sources().map(source => source.document) == ["b", "c", "d"]
   expect corpus.meanings(each("cpu", "GPU", "")).is_empty()
 }
@@ -52,11 +44,11 @@ test "removing a document leaves the corpus as if it had never been added" {
 test "an id can't be used twice, until its document is removed" {
   var corpus = corpus_of([("a", "heart rate (HR)")])
   expect corpus.add("a", tokenize("human resources (HR)")) fails :duplicate_id("a")
-  expect corpus.expansions("HR") == ["heart rate"]
+  expect expansions_of(corpus, "HR") == ["heart rate"]
 
   expect corpus.remove("a")
   corpus.add("a", tokenize("human resources (HR)"))
-  expect corpus.expansions("HR") == ["human resources"]
+  expect expansions_of(corpus, "HR") == ["human resources"]
 }
 
 test "a text that was split only at spaces is refused" {
@@ -103,8 +95,7 @@ test "letter fit decides when the words don't, and then the number of definition
     ("e", "MS"),
   ])
 
-  expect corpus.expand("e", 0).map(candidate => candidate.expansion)
-    == ["multiple sclerosis", "mass spectrometry", "Microsoft"]
+  expect expansions_at(corpus, "e", 0) == ["multiple sclerosis", "mass spectrometry", "Microsoft"]
 }
 
 test "a distant, poorly fitting earlier definition beats a hundred other documents" {
@@ -131,7 +122,7 @@ test "every meaning that's defined earlier beats other documents, however they a
     "Microsoft (MS), manuscript (MS), main store (MS) {"and ".repeat(5000)} brain lesions MS"
   )
   corpus.add("new", all)
-  expect corpus.expand("new", all.size - 1).map(candidate => candidate.expansion)
+  expect expansions_at(corpus, "new", all.size - 1)
     == ["main store", "manuscript", "Microsoft", "multiple sclerosis"]
 }
 
@@ -209,8 +200,8 @@ test "a token that's too long for a short form is passed over, however well it l
 test "a hyphenated token is a use of its part, except while the whole of it is defined" {
   var corpus = corpus_of([("a", "tumor necrosis factor (TNF) and anti-TNF"), ("c", "anti-TNF")])
   before = copy corpus
-  expect corpus.expand("c", 0).map(found => found.expansion) == ["tumor necrosis factor"]
-  expect corpus.expand("a", 7).map(found => found.expansion) == ["tumor necrosis factor"]
+  expect expansions_at(corpus, "c", 0) == ["tumor necrosis factor"]
+  expect expansions_at(corpus, "a", 7) == ["tumor necrosis factor"]
 
   corpus.add("b", tokenize("another new trial in tumor necrosis factor (anti-TNF)"))
   expect corpus.expand("c", 0)[0].meaning.sources().map(source => source.document) == ["b"]
@@ -242,7 +233,7 @@ test "two sources that share a position keep their order through a removal" {
 test "the Penn Treebank's names for brackets aren't short forms" {
   var corpus = Corpus()
   corpus.add("a", ["least", "significant", "bit", "-LRB-", "LSB", "-RRB-", "-LSB-", "1", "-RSB-"])
-  expect corpus.glossary().undefined.map(entry => entry.short_form) == []
+  expect undefined_forms(corpus) == []
   expect corpus.expand("a", 6).is_empty()
 }
 
@@ -252,8 +243,8 @@ test "a hyphenated token's short form isn't made up from parts that are apart" {
     ("b", "North Dakota (ND)"),
   ])
 
-  expect corpus.expand("a", 0).map(candidate => candidate.expansion) == []
-  expect corpus.glossary().undefined.map(entry => entry.short_form) == ["CEO", "DNS", "RAM"]
+  expect expansions_at(corpus, "a", 0) == []
+  expect undefined_forms(corpus) == ["CEO", "DNS", "RAM"]
 }
 
 test "another document can't take a hyphenated use away from an earlier definition" {
@@ -266,7 +257,7 @@ test "another document can't take a hyphenated use away from an earlier definiti
 
 test "a document that defines both a token and its part means the whole token" {
   corpus = corpus_of([("a", "exact mass spectrometry (exMS), multiple sclerosis (MS), ex-MS")])
-  expect corpus.expand("a", 13).map(found => found.expansion) == ["exact mass spectrometry"]
+  expect expansions_at(corpus, "a", 13) == ["exact mass spectrometry"]
 }
 
 test "a possessive changes neither a meaning nor its fit, whatever follows it" {
@@ -280,7 +271,7 @@ test "a possessive changes neither a meaning nor its fit, whatever follows it" {
     == [[100, 100]]
 }
 
-expect corpus_of([("a", "heart rate (HR)")]).expansions("HRs'") == ["heart rate"]
+expect expansions_of(corpus_of([("a", "heart rate (HR)")]), "HRs'") == ["heart rate"]
 
 test "a plural in -es is the same surrounding word as its singular" {
   corpus = corpus_of([("a", "main store (MS)"), ("b", "metal signal (MS) processes viruses")])
@@ -306,23 +297,19 @@ test "spacing, case or a plural doesn't make a conflict" {
 
 test "other documents' C doesn't replace my C++" {
   corpus = corpus_of([("a", "C++ compiler (CC)"), ("b", "C compiler (CC), C compiler (CC)")])
-  expect corpus.expand("a", 5).map(found => found.expansion) == ["C++ compiler", "C compiler"]
+  expect expansions_at(corpus, "a", 5) == ["C++ compiler", "C compiler"]
 }
 
 test "a subscript or a soft hyphen doesn't leave half a word to be read" {
   corpus =
     corpus_of([("a", "NO₂ isn't nitric oxide (NO). Inter\u{ad}national normalized ratio (INR)")])
-  expect corpus.expand("a", 0).map(found => found.expansion) == []
+  expect expansions_at(corpus, "a", 0) == []
   expect corpus.meanings("INR").map(found => found.sources()[0].fit) == [100]
 }
 
 test "a list of short forms is undefined even if one of them spells a function word" {
-  found = corpus_of([("a", "AML, ALL, CML and other leukemias")]).glossary()
-  expect found.undefined.map(entry => entry.short_form) == ["ALL", "AML", "CML"]
-}
-
-fn Corpus.offered_at(self, id: Str, position: Int) -> List<Text> {
-  @expand(id, position).map(candidate => candidate.expansion)
+  corpus = corpus_of([("a", "AML, ALL, CML and other leukemias")])
+  expect undefined_forms(corpus) == ["ALL", "AML", "CML"]
 }
 
 test "my own wording is shown to me, and the commonest to a document that has none" {
@@ -333,8 +320,8 @@ test "my own wording is shown to me, and the commonest to a document that has no
     ("d", "NS"),
   ])
 
-  expect corpus.offered_at("c", each(0, 10)) == ["news service"]
-  expect corpus.offered_at("d", 0) == ["new service"]
+  expect expansions_at(corpus, "c", each(0, 10)) == ["news service"]
+  expect expansions_at(corpus, "d", 0) == ["new service"]
   expect corpus.glossary().defined is [entry]
     and entry.short_form == "NS"
     and entry.meanings is [only]
@@ -344,13 +331,13 @@ test "my own wording is shown to me, and the commonest to a document that has no
 
 test "other documents' root DN doesn't replace my root DNS" {
   corpus = corpus_of([("a", "root DN (RD), root DN (RD)"), ("b", "root DNS (RD) RD")])
-  expect corpus.offered_at("b", 5) == ["root DNS"]
+  expect expansions_at(corpus, "b", 5) == ["root DNS"]
 }
 
 test "of my own two spellings, a use gets the nearest earlier one" {
   corpus = corpus_of([("a", "Heart Rates (HR) HR, heart rate (HR) HR")])
-  expect corpus.offered_at("a", 5) == ["Heart Rates"]
-  expect corpus.offered_at("a", 12) == ["heart rate"]
+  expect expansions_at(corpus, "a", 5) == ["Heart Rates"]
+  expect expansions_at(corpus, "a", 12) == ["heart rate"]
 }
 
 test "my own definition gives the fit, before or after the use" {
@@ -383,9 +370,9 @@ test "a term is learned after a hyphen or a slash" {
     ("c", "We stained α-smooth muscle actin (SMA)."),
   ])
 
-  expect corpus.expansions("MS") == ["mass spectrometry"]
-  expect corpus.expansions("CT") == ["computed tomography"]
-  expect corpus.expansions("SMA") == ["smooth muscle actin"]
+  expect expansions_of(corpus, "MS") == ["mass spectrometry"]
+  expect expansions_of(corpus, "CT") == ["computed tomography"]
+  expect expansions_of(corpus, "SMA") == ["smooth muscle actin"]
   expect corpus.glossary().undefined.is_empty()
 }
 
@@ -410,23 +397,18 @@ test "a token that begins with the short form's first letter is kept whole" {
 
 expect corpus_of([("a", "state-of-the-art tool (TAT)")]).glossary().defined.is_empty()
 
-fn Corpus.undefined_uses(self) -> List<Text> {
-  @glossary().undefined
-    .flat_map(entry => entry.uses.map(use => "{entry.short_form} {use.document}:{use.position}"))
-}
-
 test "ER+ isn't given the meaning of ER-" {
   text = "Tumors were estrogen receptor-positive (ER+) or estrogen receptor-negative (ER-)."
   corpus = corpus_of([("a", "{text} ER+ tumors did better.")])
-  expect corpus.offered_at("a", 16) == []
-  expect corpus.undefined_uses() == ["ER a:5", "ER a:12", "ER a:16"]
+  expect expansions_at(corpus, "a", 16) == []
+  expect undefined_uses(corpus) == ["ER a:5", "ER a:12", "ER a:16"]
 }
 
 test "a form with a sign doesn't override the definition of the form alone" {
   signed = "estrogen receptor-negative (ER{each("-", "−")})"
   corpus =
     corpus_of([("a", "The estrogen receptor (ER) is absent in {signed} tumors. The ER binds.")])
-  expect corpus.offered_at("a", 18) == ["estrogen receptor"]
+  expect expansions_at(corpus, "a", 18) == ["estrogen receptor"]
 }
 
 test "a form with a sign is still defined by a perfect fit" {
@@ -434,30 +416,30 @@ test "a form with a sign is still defined by a perfect fit" {
     ("a", "nicotinamide adenine dinucleotide (NAD+)"),
     ("b", "lymph node negative (LN-)"),
   ])
-  expect corpus.expansions("NAD") == ["nicotinamide adenine dinucleotide"]
-  expect corpus.expansions("LN") == ["lymph node"]
+  expect expansions_of(corpus, "NAD") == ["nicotinamide adenine dinucleotide"]
+  expect expansions_of(corpus, "LN") == ["lymph node"]
 }
 
 test "a reported value doesn't override the real definition" {
   text = "The hazard ratio (HR) was computed. Smokers had a higher risk (HR = 1.4). The HR for men"
   corpus = corpus_of([("a", text)])
-  expect corpus.offered_at("a", 21) == ["hazard ratio"]
+  expect expansions_at(corpus, "a", 21) == ["hazard ratio"]
   expect corpus.glossary().conflicts().is_empty()
 }
 
 test "a form that's compared with a value is undefined until I point out its expansion" {
   var corpus = corpus_of([("a", "odds ratio (OR > 2)"), ("b", "dimethyl sulfoxide (DMSO, 99.9%)")])
-  expect corpus.expansions("DMSO") == ["dimethyl sulfoxide"]
-  expect corpus.undefined_uses() == ["OR a:3"]
+  expect expansions_of(corpus, "DMSO") == ["dimethyl sulfoxide"]
+  expect undefined_uses(corpus) == ["OR a:3"]
 
   corpus.correct(:point_out("a", 3, 0, 2))
-  expect corpus.expansions("OR") == ["odds ratio"]
+  expect expansions_of(corpus, "OR") == ["odds ratio"]
 }
 
 test "my definition of NAbs beats another document's of NAb" {
   corpus =
     corpus_of([("a", "neutralizing antibodies (NAbs). Each NAb"), ("b", "natural antibody (NAb)")])
-  expect corpus.offered_at("a", 7) == ["neutralizing antibodies", "natural antibody"]
+  expect expansions_at(corpus, "a", 7) == ["neutralizing antibodies", "natural antibody"]
   found = corpus.glossary()
   expect found.defined.map(entry => entry.short_form) == ["NAb"]
     and found.conflicts() == found.defined
@@ -465,13 +447,13 @@ test "my definition of NAbs beats another document's of NAb" {
 
 test "defining HDACis defines HDACi" {
   corpus = corpus_of([("a", "histone deacetylase inhibitors (HDACis). One HDACi")])
-  expect corpus.offered_at("a", 8) == ["histone deacetylase inhibitors"]
-  expect corpus.undefined_uses() == []
+  expect expansions_at(corpus, "a", 8) == ["histone deacetylase inhibitors"]
+  expect undefined_uses(corpus) == []
 }
 
 test "an s after any other small letter isn't a plural" {
-  found = corpus_of([("a", "DBus, MLOps, UV-Vis and SGLT2is")]).glossary()
-  expect found.undefined.map(entry => entry.short_form) == ["DBus", "MLOps", "SGLT2i", "UV"]
+  corpus = corpus_of([("a", "DBus, MLOps, UV-Vis and SGLT2is")])
+  expect undefined_forms(corpus) == ["DBus", "MLOps", "SGLT2i", "UV"]
 }
 
 test "a word that's joined to a hyphenated form doesn't hide it" {
@@ -481,10 +463,10 @@ test "a word that's joined to a hyphenated form doesn't hide it" {
     ("c", "Ang-II-induced"),
   ])
 
-  expect corpus.offered_at("a", 6) == ["angiotensin II"]
-  expect corpus.offered_at("c", 0) == ["angiotensin II"]
+  expect expansions_at(corpus, "a", 6) == ["angiotensin II"]
+  expect expansions_at(corpus, "c", 0) == ["angiotensin II"]
   expect corpus.remove("b")
-  expect corpus.undefined_uses() == ["II a:1"]
+  expect undefined_uses(corpus) == ["II a:1"]
 }
 
 test "a token is a use of its longest defined form, unless my document has defined another" {
@@ -494,9 +476,9 @@ test "a token is a use of its longest defined form, unless my document has defin
     ("c", "RNA-seq-based"),
   ])
 
-  expect corpus.offered_at("a", 6) == ["RNA sequencing"]
-  expect corpus.offered_at("b", 6) == ["ribonucleic acid"]
-  expect corpus.offered_at("c", 0) == ["RNA sequencing"]
+  expect expansions_at(corpus, "a", 6) == ["RNA sequencing"]
+  expect expansions_at(corpus, "b", 6) == ["ribonucleic acid"]
+  expect expansions_at(corpus, "c", 0) == ["RNA sequencing"]
 }
 
 test "a word that's joined to a form with few capitals doesn't hide it, but another form does" {
@@ -506,17 +488,17 @@ test "a word that's joined to a form with few capitals doesn't hide it, but anot
     ("c", "mass spectrometry (MS). LC-MS-based"),
   ])
 
-  expect corpus.offered_at("a", 5) == ["hemoglobin"]
-  expect corpus.offered_at("b", 8) == ["heat shock protein 90"]
-  expect corpus.offered_at("c", 6) == []
-  expect corpus.undefined_uses() == ["LCMS c:6"]
+  expect expansions_at(corpus, "a", 5) == ["hemoglobin"]
+  expect expansions_at(corpus, "b", 8) == ["heat shock protein 90"]
+  expect expansions_at(corpus, "c", 6) == []
+  expect undefined_uses(corpus) == ["LCMS c:6"]
 }
 
 test "a suspended hyphen keeps its space, and one inside a compound has none" {
   corpus =
     corpus_of([("a", "low- to middle-income countries (LMICs)"), ("b", "peer - to - peer (PTP)")])
-  expect corpus.expansions("LMIC") == ["low- to middle-income countries"]
-  expect corpus.expansions("PTP") == ["peer-to-peer"]
+  expect expansions_of(corpus, "LMIC") == ["low- to middle-income countries"]
+  expect expansions_of(corpus, "PTP") == ["peer-to-peer"]
 }
 
 test "a run that I point out has no space before a period or inside its brackets" {

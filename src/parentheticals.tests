@@ -1,5 +1,6 @@
 import random
 import ./tokens { tokenize }
+import /tests/helpers { pick }
 
 fn found_in(all: [Text]) -> List<Text> {
   var lines = List<Text>()
@@ -175,8 +176,6 @@ fn slow_best(form: Str, terms: [Term]) -> (Text, Fit)? {
 
   accepted.min_by(((shown, fit)) => (-fit, shown.size))
 }
-
-fn pick(edit rng: random.Rng, choices: [Str]) -> Text { choices[rng.below(choices.size)] }
 
 fn random_form(edit rng: random.Rng) -> Text {
   pick(edit rng, ["TA", "AT", "TT", "TAT", "ATT", "ÁTA", "XT", "2TA", "tat"])

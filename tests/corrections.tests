@@ -1,36 +1,8 @@
 // Examples of making, withdrawing and listing corrections.
 
 import abbreviations { Correction, Corpus, tokenize }
-import json { Json }
-
-pub fn corpus_of(texts: [(Str, Str)]) -> Corpus {
-  var corpus = Corpus()
-  for (id, text) in texts { corpus.add(id, tokenize(text)) }
-  corpus
-}
-
-pub fn expansions_at(corpus: Corpus, id: Str, position: Int) -> List<Text> {
-  corpus.expand(id, position).map(candidate => candidate.expansion)
-}
-
-fn source_counts(corpus: Corpus, form: Str) -> List<Int> {
-  corpus.meanings(form).map(meaning => meaning.source_count())
-}
-
-fn undefined_forms(corpus: Corpus) -> List<Text> {
-  corpus.glossary().undefined.map(entry => entry.short_form)
-}
-
-// Returns why a correction is refused, having checked that it changes nothing.
-fn refusal(corpus: Corpus, correction: Correction) -> Text? {
-  var tried = copy corpus
-  tried.correct(correction) catch reason {
-    expect tried == corpus and not tried.withdraw(correction) and tried == corpus
-    return "{reason}"
-  }
-
-  none
-}
+import json
+import ./helpers { Saved, corpus_of, expansions_at, refusal, source_counts, undefined_forms }
 
 test "a known form is left off the undefined list, and can still be defined" {
   var corpus = corpus_of([("a", "NAME: the FDA reads APIs and API-based tools")])
@@ -296,8 +268,6 @@ test "positions that are far out of range are refused without a panic" {
   correction = Correction.point_out("a", each(far), each(far), each(far))
   expect refusal(corpus_of([("a", "HR: heart rate")]), correction) is not none
 }
-
-pub data Saved is Json { corrections: List<Correction> }
 
 test "the listed corrections can be saved, and made last first on another corpus" {
   texts =

@@ -2,6 +2,7 @@
 // model can know what a document says without using any of the package's code.
 
 import random
+import ./helpers { pick }
 
 // Two forms and a few words, so that documents often define the same things.
 pub table Form | letters: Str | first: Str | other_first: Str | last: Str | other_last: Str {
@@ -131,8 +132,6 @@ pub fn random_piece(edit rng: random.Rng) -> Piece {
     else => :gap(1 + rng.below(24))
   }
 }
-
-pub fn pick<T: Copy>(edit rng: random.Rng, choices: [T]) -> T { choices[rng.below(choices.size)] }
 
 fn mark(text: Str) -> Token { Token { text } }
 

@@ -3,7 +3,8 @@
 
 import abbreviations { Candidate, Corpus, Correction, Meaning, tokenize }
 import random
-import ./drafts { Draft, Form, Piece, Sense, Written, pick, random_piece }
+import ./drafts { Draft, Form, Piece, Sense, Written, random_piece }
+import ./helpers { pick }
 
 const ids: List<Text> = ["", "a", "A", "a b", "b", "10", "9", "é"]
 

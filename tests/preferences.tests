@@ -2,7 +2,7 @@
 
 import abbreviations { Corpus, tokenize }
 import json
-import ./corrections { Saved, corpus_of, expansions_at }
+import ./helpers { Saved, corpus_of, expansions_at }
 
 // Returns how the glossary spells a form's meanings, having checked that their list agrees.
 fn shown(corpus: Corpus, form: Str) -> List<Text> {
