@@ -59,122 +59,11 @@ test "a text that was split only at spaces is refused" {
   corpus.add("c", [])
 }
 
-const clinic = "Patients with multiple sclerosis (MS) had new brain lesions after a relapse."
-const lab = "Peptide ions from each sample were weighed by mass spectrometry (MS)."
-
-// Ranks the last "MS" before any "|" in a text, which joins a corpus that has both meanings.
-fn ranked_in(text: Str) -> List<Candidate> {
-  (before, _) = text.cut('|')
-  position = tokenize(before).find_last_where(token => token.starts_with("MS")) else panic("no MS")
-  corpus_of([("clinic", clinic), ("lab", lab), ("new", text)]).expand("new", position)
-}
-
-fn best_in(text: Str) -> Text { ranked_in(text)[0].expansion }
-
-test "the surrounding words choose between other documents' meanings" {
-  expect best_in("A lesion showed that the patient had MS.") == "multiple sclerosis"
-  expect best_in("We ran MS on the peptides.") == "mass spectrometry"
-  expect best_in("An MS-related lesion") == "multiple sclerosis"
-}
-
-test "a candidate has its sources and the reasons for its rank" {
-  [first, second] = ranked_in("MS lesions in the brain relapse") else panic("MS has two meanings")
-  expect first.meaning.sources().map(source => (source.document, source.start, source.end))
-    == [("clinic", 2, 4)]
-  expect (first.fit, first.context_match, first.score.to_fixed(3)) == (100, 0.75, "0.500")
-  expect (second.fit, second.context_match, second.score.to_fixed(3)) == (100, 0.0, "0.200")
-  expect first.nearest == :elsewhere
-}
-
-test "letter fit decides when the words don't, and then the number of definitions" {
-  corpus = corpus_of([
-    ("a", "Microsoft (MS). Microsoft (MS). Microsoft (MS)."),
-    ("b", clinic),
-    ("c", clinic),
-    ("d", lab),
-    ("e", "MS"),
-  ])
-
-  expect expansions_at(corpus, "e", 0) == ["multiple sclerosis", "mass spectrometry", "Microsoft"]
-}
-
-test "a distant, poorly fitting earlier definition beats a hundred other documents" {
-  var corpus = Corpus()
-  for n in 0..100 { corpus.add("clinic {n}", tokenize(clinic)) }
-  all = tokenize("Microsoft (MS) {"and ".repeat(5000)} patients relapse with brain lesions MS")
-  corpus.add("new", all)
-  ranked = corpus.expand("new", all.size - 1)
-  expect ranked.map(candidate => candidate.expansion) == ["Microsoft", "multiple sclerosis"]
-  expect ranked[0].nearest is :earlier(source) and source.position == 2
-}
-
-test "the nearest earlier definition wins, even over a later one that's closer" {
-  expect best_in("multiple sclerosis (MS), Microsoft (MS), lesions MS") == "Microsoft"
-  expect best_in("Microsoft (MS) and so on and on. MS | multiple sclerosis (MS)") == "Microsoft"
-  expect best_in("multiple sclerosis (MS), Microsoft (MS)") == "Microsoft"
-  expect best_in("multiple sclerosis (MS), MS (Microsoft)") == "Microsoft"
-}
-
-test "every meaning that's defined earlier beats other documents, however they agree" {
-  var corpus = Corpus()
-  for n in 0..100 { corpus.add("clinic {n}", tokenize(clinic)) }
-  all = tokenize(
-    "Microsoft (MS), manuscript (MS), main store (MS) {"and ".repeat(5000)} brain lesions MS"
-  )
-  corpus.add("new", all)
-  expect expansions_at(corpus, "new", all.size - 1)
-    == ["main store", "manuscript", "Microsoft", "multiple sclerosis"]
-}
-
-test "two meanings that share one short form's token both beat other documents" {
-  expect ranked_in("Microsoft (MS (manuscript)), brain lesions MS").map(found => found.expansion)
-    == ["manuscript", "Microsoft", "multiple sclerosis", "mass spectrometry"]
-}
-
-test "a later definition counts for less the further off it is" {
-  expect best_in("MS lesion | {"and ".repeat(30)} main store (MS)") == "main store"
-  expect best_in("MS lesion | {"and ".repeat(3000)} main store (MS)") == "multiple sclerosis"
-  expect ranked_in("MS | main store (MS), main store (MS)")[0].nearest is :later(source)
-    and source.position == 5
-}
-
-test "a common meaning doesn't drown a rare one whose words match" {
-  var corpus = corpus_of([("lab", lab), ("odd", "A peptide sample in multiple sclerosis (MS)")])
-  for n in 0..100 { corpus.add("clinic {n}", tokenize(clinic)) }
-  expect corpus.expand_among("MS", ["peptide", "samples"])[0].expansion == "mass spectrometry"
-  expect corpus.expand_among("MS", [])[0].expansion == "multiple sclerosis"
-}
-
 test "a use has to exist, but needn't be defined" {
   corpus = corpus_of([("a", "an MRI")])
   expect corpus.expand("a", each(0, 1)).is_empty()
   expect corpus.expand("b", 0) fails :no_such_document("b")
   expect corpus.expand("a", each(-1, 2, Int.max_value())) fails :no_such_token(_)
-}
-
-test "a glossary lists meanings, conflicts and undefined forms" {
-  found = corpus_of([
-    ("lab", "{lab} It took an MRI-guided sample of messenger RNA (mRNA)."),
-    ("clinic", "MRIs helped. {clinic} See TERMS OF USE."),
-    ("notes", "Messenger RNAs (mRNAs) and MS-related work"),
-  ]).glossary()
-
-  expect found.defined.map(entry => (entry.short_form, entry.meanings.size))
-    == [("mRNA", 1), ("MS", 2)]
-  expect found.conflicts().map(entry => entry.short_form) == ["MS"]
-  expect found.undefined.map(entry => entry.short_form) == ["MRI", "RNA"]
-  expect found.undefined[0].uses
-    == [Use { document: "clinic", position: 0 }, Use { document: "lab", position: 17 }]
-}
-
-test "removing documents settles a conflict, and then leaves the form undefined" {
-  var corpus = corpus_of([("clinic", clinic), ("lab", lab), ("memo", "MS")])
-  expect corpus.remove("lab")
-  expect corpus.glossary().conflicts().is_empty() and corpus.glossary().undefined.is_empty()
-
-  expect corpus.remove("clinic")
-  unexplained = Undefined { short_form: "MS", uses: [Use { document: "memo", position: 0 }] }
-  expect corpus.glossary() == Glossary { defined: [], undefined: [unexplained] }
 }
 
 test "odd tokens around a definition neither hide it nor cause a panic" (odd: List<Text>) {
@@ -212,29 +101,10 @@ test "a hyphenated token is a use of its part, except while the whole of it is d
   expect corpus.expand("a", 7) == before.expand("a", 7) and corpus.glossary() == before.glossary()
 }
 
-test "forms that differ only in case or accents are listed in one order, whichever came first" {
-  texts = [
-    ("a", "Department of Defense (DoD) and PhD"),
-    ("b", "date of death (DOD) and PHD"),
-    ("c", "dóra ó dea (DÓD) and PĤD"),
-  ]
-
-  found = corpus_of(if each(false, true) { texts.reversed() } else { texts }).glossary()
-  expect found.defined.map(entry => entry.short_form) == ["DOD", "DoD", "DÓD"]
-  expect found.undefined.map(entry => entry.short_form) == ["PHD", "PhD", "PĤD"]
-}
-
 test "two sources that share a position keep their order through a removal" {
   var corpus = corpus_of([("a", "heart rate (HR)"), ("b", "heart rate (HR (heart rate))")])
   expect corpus.remove("a")
   expect corpus.meanings("HR")[0].sources().map(source => source.start) == [0, 5]
-}
-
-test "the Penn Treebank's names for brackets aren't short forms" {
-  var corpus = Corpus()
-  corpus.add("a", ["least", "significant", "bit", "-LRB-", "LSB", "-RRB-", "-LSB-", "1", "-RSB-"])
-  expect undefined_forms(corpus) == []
-  expect corpus.expand("a", 6).is_empty()
 }
 
 test "a hyphenated token's short form isn't made up from parts that are apart" {
@@ -273,13 +143,6 @@ test "a possessive changes neither a meaning nor its fit, whatever follows it" {
 
 expect expansions_of(corpus_of([("a", "heart rate (HR)")]), "HRs'") == ["heart rate"]
 
-test "a plural in -es is the same surrounding word as its singular" {
-  corpus = corpus_of([("a", "main store (MS)"), ("b", "metal signal (MS) processes viruses")])
-  expect corpus.expand_among("MS", [each("process", "virus")])[0].expansion == "metal signal"
-  expect corpus.meanings("MS")[1].vocabulary().map(entry => entry.0)
-    == ["metal", "process", "signal", "virus"]
-}
-
 test "spacing, case or a plural doesn't make a conflict" {
   text = each(
     "pulse width (PW), pulsewidth (PW)",
@@ -305,11 +168,6 @@ test "a subscript or a soft hyphen doesn't leave half a word to be read" {
     corpus_of([("a", "NO₂ isn't nitric oxide (NO). Inter\u{ad}national normalized ratio (INR)")])
   expect expansions_at(corpus, "a", 0) == []
   expect corpus.meanings("INR").map(found => found.sources()[0].fit) == [100]
-}
-
-test "a list of short forms is undefined even if one of them spells a function word" {
-  corpus = corpus_of([("a", "AML, ALL, CML and other leukemias")])
-  expect undefined_forms(corpus) == ["ALL", "AML", "CML"]
 }
 
 test "my own wording is shown to me, and the commonest to a document that has none" {

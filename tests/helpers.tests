@@ -7,6 +7,10 @@ import random
 // How a caller would save a list of corrections.
 pub data Saved is Json { corrections: List<Correction> }
 
+// Two texts that give "MS" different meanings, among different words.
+pub const clinic = "Patients with multiple sclerosis (MS) had new brain lesions after a relapse."
+pub const lab = "Peptide ions from each sample were weighed by mass spectrometry (MS)."
+
 pub fn corpus_of(texts: [(Str, Str)]) -> Corpus {
   var corpus = Corpus()
   for (id, text) in texts { corpus.add(id, tokenize(text)) }
