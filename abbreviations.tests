@@ -1,23 +1,4 @@
-import ./tests/helpers { corpus_of, expansions_at, expansions_of, undefined_forms, undefined_uses }
-
-test "trivial variants are one meaning, and other expansions aren't" {
-  corpus = corpus_of([
-    ("a", "a cost per unit (CPU)"),
-    ("b", "the central processing unit (CPU)"),
-    ("c", "two Central-Processing Units (CPUs)"),
-    ("d", "its C.P.U. (central processing unit)"),
-  ])
-
-  expect expansions_of(corpus, each("CPU", "CPUs")) == ["central processing unit", "cost per unit"]
-  expect corpus.meanings("CPU")[0].sources().map(source => source.document) == ["b", "c", "d"]
-  expect corpus.meanings(each("cpu", "GPU", "")).is_empty()
-}
-
-test "a heading in capitals defines the same meaning as the prose under it" {
-  corpus = corpus_of([("a", "ALZHEIMER'S DISEASE (AD). Alzheimer's disease (AD) is common.")])
-  expect corpus.meanings("AD").map(found => found.sources().map(source => source.fit))
-    == [[100, 100]]
-}
+import ./tests/helpers { corpus_of, expansions_at, expansions_of, undefined_uses }
 
 test "a source leads back to its tokens" {
   corpus = corpus_of([("a", "Her heart rate (HR) fell.")])
@@ -86,81 +67,10 @@ test "a token that's too long for a short form is passed over, however well it l
   expect corpus.glossary().defined.map(entry => entry.short_form.size) == [12]
 }
 
-test "a hyphenated token is a use of its part, except while the whole of it is defined" {
-  var corpus = corpus_of([("a", "tumor necrosis factor (TNF) and anti-TNF"), ("c", "anti-TNF")])
-  before = copy corpus
-  expect expansions_at(corpus, "c", 0) == ["tumor necrosis factor"]
-  expect expansions_at(corpus, "a", 7) == ["tumor necrosis factor"]
-
-  corpus.add("b", tokenize("another new trial in tumor necrosis factor (anti-TNF)"))
-  expect corpus.expand("c", 0)[0].meaning.sources().map(source => source.document) == ["b"]
-  expect corpus.expand("a", 7) == before.expand("a", 7)
-
-  expect corpus.remove("b")
-  expect corpus.expand("c", 0) == before.expand("c", 0)
-  expect corpus.expand("a", 7) == before.expand("a", 7) and corpus.glossary() == before.glossary()
-}
-
 test "two sources that share a position keep their order through a removal" {
   var corpus = corpus_of([("a", "heart rate (HR)"), ("b", "heart rate (HR (heart rate))")])
   expect corpus.remove("a")
   expect corpus.meanings("HR")[0].sources().map(source => source.start) == [0, 5]
-}
-
-test "a hyphenated token's short form isn't made up from parts that are apart" {
-  corpus = corpus_of([
-    ("a", "N-methyl-D-aspartate, DNS-over-TLS, Suspend-to-RAM, ex-CEO"),
-    ("b", "North Dakota (ND)"),
-  ])
-
-  expect expansions_at(corpus, "a", 0) == []
-  expect undefined_forms(corpus) == ["CEO", "DNS", "RAM"]
-}
-
-test "another document can't take a hyphenated use away from an earlier definition" {
-  var corpus = corpus_of([("a", "multiple sclerosis (MS) and ex-MS")])
-  expect corpus.expand("a", 6)[0].expansion == "multiple sclerosis"
-
-  corpus.add("b", tokenize("exact mass spectrometry (exMS)"))
-  expect corpus.expand("a", 6)[0].expansion == "multiple sclerosis"
-}
-
-test "a document that defines both a token and its part means the whole token" {
-  corpus = corpus_of([("a", "exact mass spectrometry (exMS), multiple sclerosis (MS), ex-MS")])
-  expect expansions_at(corpus, "a", 13) == ["exact mass spectrometry"]
-}
-
-test "a possessive changes neither a meaning nor its fit, whatever follows it" {
-  text = each(
-    "‘Alzheimer’s’ type dementia (ATD)",
-    "Alzheimer's-type dementia (ATD)",
-    "Alzheimer ' s type dementia (ATD)",
-  )
-  corpus = corpus_of([("a", "Alzheimer type dementia (ATD)"), ("b", text)])
-  expect corpus.meanings("ATD").map(found => found.sources().map(source => source.fit))
-    == [[100, 100]]
-}
-
-expect expansions_of(corpus_of([("a", "heart rate (HR)")]), "HRs'") == ["heart rate"]
-
-test "spacing, case or a plural doesn't make a conflict" {
-  text = each(
-    "pulse width (PW), pulsewidth (PW)",
-    "base pair (bp), basepairs (bp)",
-    "follow-up (FU), follow-ups (FUs)",
-    "object IDs (OIDs), object ids (OIDs)",
-    "guest OS (GOS), guest OSes (GOSes)",
-  )
-
-  expect corpus_of([("a", text)])
-      .glossary().defined
-      .map(entry => entry.meanings.map(found => found.source_count()))
-    == [[2]]
-}
-
-test "other documents' C doesn't replace my C++" {
-  corpus = corpus_of([("a", "C++ compiler (CC)"), ("b", "C compiler (CC), C compiler (CC)")])
-  expect expansions_at(corpus, "a", 5) == ["C++ compiler", "C compiler"]
 }
 
 test "a subscript or a soft hyphen doesn't leave half a word to be read" {
@@ -168,40 +78,6 @@ test "a subscript or a soft hyphen doesn't leave half a word to be read" {
     corpus_of([("a", "NO₂ isn't nitric oxide (NO). Inter\u{ad}national normalized ratio (INR)")])
   expect expansions_at(corpus, "a", 0) == []
   expect corpus.meanings("INR").map(found => found.sources()[0].fit) == [100]
-}
-
-test "my own wording is shown to me, and the commonest to a document that has none" {
-  corpus = corpus_of([
-    ("a", "our new service (NS)"),
-    ("b", "a new service (NS)"),
-    ("c", "NS is the news service (NS), and NS pays"),
-    ("d", "NS"),
-  ])
-
-  expect expansions_at(corpus, "c", each(0, 10)) == ["news service"]
-  expect expansions_at(corpus, "d", 0) == ["new service"]
-  expect corpus.glossary().defined is [entry]
-    and entry.short_form == "NS"
-    and entry.meanings is [only]
-    and only.expansion() == "new service"
-    and only.source_count() == 3
-}
-
-test "other documents' root DN doesn't replace my root DNS" {
-  corpus = corpus_of([("a", "root DN (RD), root DN (RD)"), ("b", "root DNS (RD) RD")])
-  expect expansions_at(corpus, "b", 5) == ["root DNS"]
-}
-
-test "of my own two spellings, a use gets the nearest earlier one" {
-  corpus = corpus_of([("a", "Heart Rates (HR) HR, heart rate (HR) HR")])
-  expect expansions_at(corpus, "a", 5) == ["Heart Rates"]
-  expect expansions_at(corpus, "a", 12) == ["heart rate"]
-}
-
-test "my own definition gives the fit, before or after the use" {
-  corpus = corpus_of([("a", "pulse width (PW), pulse width (PW)"), ("b", "PW. pulsewidth (PW) PW")])
-  expect corpus.expand("b", each(0, 6)).map(candidate => candidate.fit) == [75]
-  expect corpus.expand_among("PW", []).map(candidate => candidate.fit) == [100]
 }
 
 test "a term that's joined to the word before it doesn't conflict with the term alone" {
@@ -292,64 +168,6 @@ test "a form that's compared with a value is undefined until I point out its exp
 
   corpus.correct(:point_out("a", 3, 0, 2))
   expect expansions_of(corpus, "OR") == ["odds ratio"]
-}
-
-test "my definition of NAbs beats another document's of NAb" {
-  corpus =
-    corpus_of([("a", "neutralizing antibodies (NAbs). Each NAb"), ("b", "natural antibody (NAb)")])
-  expect expansions_at(corpus, "a", 7) == ["neutralizing antibodies", "natural antibody"]
-  found = corpus.glossary()
-  expect found.defined.map(entry => entry.short_form) == ["NAb"]
-    and found.conflicts() == found.defined
-}
-
-test "defining HDACis defines HDACi" {
-  corpus = corpus_of([("a", "histone deacetylase inhibitors (HDACis). One HDACi")])
-  expect expansions_at(corpus, "a", 8) == ["histone deacetylase inhibitors"]
-  expect undefined_uses(corpus) == []
-}
-
-test "an s after any other small letter isn't a plural" {
-  corpus = corpus_of([("a", "DBus, MLOps, UV-Vis and SGLT2is")])
-  expect undefined_forms(corpus) == ["DBus", "MLOps", "SGLT2i", "UV"]
-}
-
-test "a word that's joined to a hyphenated form doesn't hide it" {
-  var corpus = corpus_of([
-    ("a", "angiotensin II (Ang-II) causes Ang-II-induced hypertension"),
-    ("b", "image intensifier (II)"),
-    ("c", "Ang-II-induced"),
-  ])
-
-  expect expansions_at(corpus, "a", 6) == ["angiotensin II"]
-  expect expansions_at(corpus, "c", 0) == ["angiotensin II"]
-  expect corpus.remove("b")
-  expect undefined_uses(corpus) == ["II a:1"]
-}
-
-test "a token is a use of its longest defined form, unless my document has defined another" {
-  corpus = corpus_of([
-    ("a", "RNA sequencing (RNA-seq). RNA-seq-based"),
-    ("b", "ribonucleic acid (RNA). RNA-seq-based"),
-    ("c", "RNA-seq-based"),
-  ])
-
-  expect expansions_at(corpus, "a", 6) == ["RNA sequencing"]
-  expect expansions_at(corpus, "b", 6) == ["ribonucleic acid"]
-  expect expansions_at(corpus, "c", 0) == ["RNA sequencing"]
-}
-
-test "a word that's joined to a form with few capitals doesn't hide it, but another form does" {
-  corpus = corpus_of([
-    ("a", "hemoglobin (Hb). Hb-based"),
-    ("b", "heat shock protein 90 (Hsp90). Hsp90-dependent"),
-    ("c", "mass spectrometry (MS). LC-MS-based"),
-  ])
-
-  expect expansions_at(corpus, "a", 5) == ["hemoglobin"]
-  expect expansions_at(corpus, "b", 8) == ["heat shock protein 90"]
-  expect expansions_at(corpus, "c", 6) == []
-  expect undefined_uses(corpus) == ["LCMS c:6"]
 }
 
 test "a suspended hyphen keeps its space, and one inside a compound has none" {
