@@ -1,4 +1,4 @@
-// Examples of making, withdrawing and listing corrections.
+// Examples of making, withdrawing and listing corrections. Preferences are in preferences.tests.
 
 import abbreviations { Correction, Corpus, tokenize }
 import json
@@ -228,6 +228,27 @@ test "none of the rules for guessing apply to a run that's pointed out" {
   }
 }
 
+test "any odd tokens can be part of a run that's pointed out" (odd: List<Text>) {
+  run = odd + ["h", "(", "", "r"] + odd
+  var corpus = Corpus()
+  corpus.add("a", ["HR"] + run)
+  before = copy corpus
+  correction = Correction.point_out("a", 0, 1, 1 + run.size)
+  corpus.correct(correction)
+  expect expansions_at(corpus, "a", 0)[0].replace(" ", "") == run.join("").replace(" ", "")
+  expect corpus.expand_among("HR", odd)[0].fit >= 55
+  expect corpus.withdraw(correction) and corpus == before
+}
+
+test "a run that I point out has no space before a period or inside its brackets" {
+  var corpus =
+    corpus_of([("a", "Acme Widget Holdings, Inc. (AWH)"), ("b", "poly(ethylene glycol) (PEG)")])
+  corpus.correct(:point_out("a", 7, 0, 6))
+  corpus.correct(:point_out("b", 6, 0, 5))
+  expect corpus.glossary().defined.map(entry => entry.meanings[0].expansion())
+    == ["Acme Widget Holdings, Inc.", "poly (ethylene glycol)"]
+}
+
 test "20 tokens may lie between a run and its short form, on either side, and no more" {
   gap = each(0, 20, 21)
   filler = " x ".repeat(gap)
@@ -287,18 +308,6 @@ test "the listed corrections can be saved, and made last first on another corpus
   }
 }
 
-test "any odd tokens can be part of a run that's pointed out" (odd: List<Text>) {
-  run = odd + ["h", "(", "", "r"] + odd
-  var corpus = Corpus()
-  corpus.add("a", ["HR"] + run)
-  before = copy corpus
-  correction = Correction.point_out("a", 0, 1, 1 + run.size)
-  corpus.correct(correction)
-  expect expansions_at(corpus, "a", 0)[0].replace(" ", "") == run.join("").replace(" ", "")
-  expect corpus.expand_among("HR", odd)[0].fit >= 55
-  expect corpus.withdraw(correction) and corpus == before
-}
-
 test "a list that was saved before there were preferences still loads" {
   file = `{"corrections":[{"reject":["RE","roughly those of ed"]},`
     + `{"merge":["PID","process ID","process identifier"]},`
@@ -309,28 +318,4 @@ test "a list that was saved before there were preferences still loads" {
     :mark_known("NAME"),
     :point_out("paper", 2, 4, 6),
   ]
-}
-
-test "a preference is named by any spelling of its short form, and by its own exactly" {
-  var corpus = Corpus()
-  corpus.correct(:prefer("HRs", "heart rate"))
-  corpus.correct(:prefer("HR", "Heart Rate"))
-  corpus.correct(:prefer("H.R.", "heart rate"))
-  expect corpus.corrections() == [:prefer("HR", "Heart Rate"), :prefer("HR", "heart rate")]
-
-  expect not corpus.withdraw(:prefer("HR", "heart rates"))
-  expect not corpus.withdraw(:prefer("HRT", "heart rate"))
-  expect corpus.withdraw(:prefer("HRs", "Heart Rate"))
-  expect not corpus.withdraw(:prefer("HR", "Heart Rate"))
-  expect corpus.corrections() == [:prefer("HR", "heart rate")]
-  expect corpus.withdraw(:prefer("HR", "heart rate")) and corpus == Corpus()
-}
-
-test "a preference is refused for the same reasons as a rejection" {
-  expect refusal(Corpus(), :prefer("HR", "pulse")) == "\"pulse\" lacks the letters of HR, in order"
-  expect refusal(Corpus(), :prefer("(", "heart rate")) == "\"(\" can't be a short form"
-
-  form = each("HRs", "H", "", "if")
-  spelling = each("", "three", "rate of health", "Héart Rate")
-  expect refusal(Corpus(), :prefer(form, spelling)) == refusal(Corpus(), :reject(form, spelling))
 }

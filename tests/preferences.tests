@@ -1,8 +1,8 @@
-// Examples of how answers are spelled when a spelling is preferred.
+// Examples of preferring a spelling, and of how answers are then spelled.
 
 import abbreviations { Corpus, tokenize }
 import json
-import ./helpers { Saved, corpus_of, expansions_at }
+import ./helpers { Saved, corpus_of, expansions_at, refusal }
 
 // Returns how the glossary spells a form's meanings, having checked that their list agrees.
 fn shown(corpus: Corpus, form: Str) -> List<Text> {
@@ -29,6 +29,30 @@ fn tnf_in_house_style() -> Corpus {
   corpus.correct(:merge("TNF", american, british))
   corpus.correct(:prefer("TNF", british))
   corpus
+}
+
+test "a preference is named by any spelling of its short form, and by its own exactly" {
+  var corpus = Corpus()
+  corpus.correct(:prefer("HRs", "heart rate"))
+  corpus.correct(:prefer("HR", "Heart Rate"))
+  corpus.correct(:prefer("H.R.", "heart rate"))
+  expect corpus.corrections() == [:prefer("HR", "Heart Rate"), :prefer("HR", "heart rate")]
+
+  expect not corpus.withdraw(:prefer("HR", "heart rates"))
+  expect not corpus.withdraw(:prefer("HRT", "heart rate"))
+  expect corpus.withdraw(:prefer("HRs", "Heart Rate"))
+  expect not corpus.withdraw(:prefer("HR", "Heart Rate"))
+  expect corpus.corrections() == [:prefer("HR", "heart rate")]
+  expect corpus.withdraw(:prefer("HR", "heart rate")) and corpus == Corpus()
+}
+
+test "a preference is refused for the same reasons as a rejection" {
+  expect refusal(Corpus(), :prefer("HR", "pulse")) == "\"pulse\" lacks the letters of HR, in order"
+  expect refusal(Corpus(), :prefer("(", "heart rate")) == "\"(\" can't be a short form"
+
+  form = each("HRs", "H", "", "if")
+  spelling = each("", "three", "rate of health", "Héart Rate")
+  expect refusal(Corpus(), :prefer(form, spelling)) == refusal(Corpus(), :reject(form, spelling))
 }
 
 test "a merged meaning is shown in the preferred spelling, until that's withdrawn" {
