@@ -204,8 +204,8 @@ is passed over or refused before it's scored. Asking a meaning for its expansion
 none.
 
 ## What's only tested
-- **Against a model, on generated documents and corrections that come and go at random** (tests/generated.tests): the scores and their reasons, which later definition is nearest, which spelling is commonest if none is preferred, the 20-token reach, the order of the candidates that aren't defined earlier, the order of the other lists, the list of corrections, and that answers don't depend on the order of additions, removals, corrections and withdrawals. Those documents have two short forms, with up to eight meanings each.
-- **Against a model that tries every run of a token's parts** (tests/joined.tests): which forms a hyphenated token can be a use of, and that the longest and then the leftmost is taken.
+- **Against a model, on generated documents and corrections that come and go at random** (tests/models/scores_and_corrections.tests): the scores and their reasons, which later definition is nearest, which spelling is commonest if none is preferred, the 20-token reach, the order of the candidates that aren't defined earlier, the order of the other lists, the list of corrections, and that answers don't depend on the order of additions, removals, corrections and withdrawals. Those documents have two short forms, with up to eight meanings each.
+- **Against a model that tries every run of a token's parts** (tests/models/readings.tests): which forms a hyphenated token can be a use of, and that the longest and then the leftmost is taken.
 - **Against a slow search, on small phrases:** the letter fit, where an expansion begins, including inside a token, and what a form with a sign takes.
 - **By counting allocations:** that keeping an answer doesn't make later calls copy its sources, that a correction costs no more among documents that don't define its short form, and that the work on a token grows only in step with its length. test/large.stet also times adding and ranking tokens with 80,000 hyphens, corrections among 20,000 documents, and a ranking with 20,000 preferences.
 - **By examples and generated inputs:** which definitions are found, which endings are plurals, where spaces go, which variants merge, the least fit of 55, the reason that a refusal gives, saving corrections, tokenizing, and that no input causes a panic.

@@ -156,21 +156,21 @@ fn fit_alone(form: Str, phrase: Str) -> Fit? {
 }
 
 // A word, and the space, hyphen or slash that's before it.
-type Term { gap: Text, word: Text }
+type PhraseWord { gap: Text, text: Text }
 
-fn written(terms: [Term]) -> Text { terms.map(term => term.gap + term.word).join("") }
+fn written(phrase: [PhraseWord]) -> Text { phrase.map(word => word.gap + word.text).join("") }
 
 // Tries every word at which an expansion may begin, and returns the best with its fit.
-fn slow_best(form: Str, terms: [Term]) -> (Text, Fit)? {
+fn slow_best(form: Str, phrase: [PhraseWord]) -> (Text, Fit)? {
   var accepted = List<(Text, Fit)>(), may_cut = false
-  for at, term in terms {
-    if term.gap == " " {
-      may_cut = words.letters(term.word)[0] != words.letters(form)[0]
-    } else if not may_cut or term.word is "a" | "an" | "and" | "of" | "or" | "the" {
+  for at, word in phrase {
+    if word.gap == " " {
+      may_cut = words.letters(word.text)[0] != words.letters(form)[0]
+    } else if not may_cut or word.text is "a" | "an" | "and" | "of" | "or" | "the" {
       continue
     }
 
-    shown = term.word + written(terms[at + 1..])
+    shown = word.text + written(phrase[at + 1..])
     if fit_alone(form, shown) is some(fit) { accepted.push((shown, fit)) }
   }
 
@@ -181,11 +181,11 @@ fn random_form(edit rng: random.Rng) -> Text {
   pick(edit rng, ["TA", "AT", "TT", "TAT", "ATT", "ÁTA", "XT", "2TA", "tat"])
 }
 
-fn random_terms(edit rng: random.Rng) -> List<Term> {
+fn random_phrase(edit rng: random.Rng) -> List<PhraseWord> {
   vocabulary = "a at as art Árt t to the The of tool tumor's tA TAs x extra 2 2nd α".words().list()
-  List.filled_by(1 + rng.below(7), at => Term {
+  List.filled_by(1 + rng.below(7), at => PhraseWord {
     gap: if at == 0 { " " } else { pick(edit rng, [" ", " ", "-", "-", "/", "–", "\u{2011}"]) },
-    word: pick(edit rng, vocabulary),
+    text: pick(edit rng, vocabulary),
   })
 }
 
@@ -193,19 +193,19 @@ test "the best expansion is found wherever it begins, however its words are join
   var rng = random.new(each(1, 2)), found_count = 0
   for _ in 0..10_000 {
     form = random_form(edit rng)
-    terms = random_terms(edit rng)
-    all = tokenize(form + written(terms))
+    phrase = random_phrase(edit rng)
+    all = tokenize(form + written(phrase))
     found = best_ending_with(all, 0, word_positions(all, 1, all.size))
-    expect found.map(one => (one.expansion, one.fit)) == slow_best(form, terms)
+    expect found.map(one => (one.expansion, one.fit)) == slow_best(form, phrase)
     if found is not none { found_count += 1 }
   }
 
   expect found_count > 500
 }
 
-// Returns the expansion that's learned from these terms and the bracket after them.
-fn learned(terms: [Term], bracket: [Text]) -> Text? {
-  before = tokenize(written(terms))
+// Returns the expansion that's learned from this phrase and the bracket after it.
+fn learned(phrase: [PhraseWord], bracket: [Text]) -> Text? {
+  before = tokenize(written(phrase))
   pairing = try pairing_at(before + bracket, before.size)
   if pairing.end <= before.size { pairing.expansion } else { none }
 }
@@ -214,20 +214,20 @@ test "a form with a sign takes a perfect fit, up to one word away, and nothing l
   var rng = random.new(1), found_count = 0
   for _ in 0..5_000 {
     form = random_form(edit rng)
-    terms = random_terms(edit rng)
-    last_word = terms.find_last_where(term => term.gap == " ") else panic("no first word")
-    expected = [terms.size, last_word]
-      .filter_map(end => slow_best(form, terms[..end]))
+    phrase = random_phrase(edit rng)
+    last_word = phrase.find_last_where(word => word.gap == " ") else panic("no first word")
+    expected = [phrase.size, last_word]
+      .filter_map(end => slow_best(form, phrase[..end]))
       .first_where(((_, fit)) => fit == 100)
       .map(((shown, _)) => shown)
 
     sign = pick(edit rng, ["+", "-", "\u{2010}", "\u{2011}", "–", "−", "++", "+/-", "−/−"])
-    expect learned(terms, tokenize("({form}{sign})")) == expected
-    expect learned(terms, tokenize("[or {form}{sign}, see below]")) == expected
+    expect learned(phrase, tokenize("({form}{sign})")) == expected
+    expect learned(phrase, tokenize("[or {form}{sign}, see below]")) == expected
 
     // Other tokenizers keep several signs together, or leave a hyphen on its word.
-    expect learned(terms, ["-LRB-", form, sign, "-RRB-"]) == expected
-    expect learned(terms, ["(", "{form}-", ")"]) == expected
+    expect learned(phrase, ["-LRB-", form, sign, "-RRB-"]) == expected
+    expect learned(phrase, ["(", "{form}-", ")"]) == expected
     if expected is not none { found_count += 1 }
   }
 
@@ -238,17 +238,17 @@ test "a form takes nothing from before its bracket if a comparison follows it, a
   var rng = random.new(1), found_count = 0
   for _ in 0..3_000 {
     form = random_form(edit rng)
-    terms = random_terms(edit rng)
+    phrase = random_phrase(edit rng)
     comparison = pick(edit rng, ["=", "<", ">", "≤", "≥", "<=", ">=", "=="])
-    expect learned(terms, tokenize("({form}{comparison}1.4)")) is none
-    expect learned(terms, tokenize("[the {form} {comparison} 2, see below]")) is none
-    expect learned(terms, ["-LRB-", form, comparison, "2", "-RRB-"]) is none
+    expect learned(phrase, tokenize("({form}{comparison}1.4)")) is none
+    expect learned(phrase, tokenize("[the {form} {comparison} 2, see below]")) is none
+    expect learned(phrase, ["-LRB-", form, comparison, "2", "-RRB-"]) is none
 
-    alone = learned(terms, ["(", form, ")"])
+    alone = learned(phrase, ["(", form, ")"])
     remark =
       pick(edit rng, [", 1.4", ": 1.4", "; p < 0.05", ", n = 12", ", > 99%", ": ≥ 2", ", -2"])
-    expect learned(terms, tokenize("({form}{remark})")) == alone
-    expect learned(terms, ["-LRB-", form, "-RRB-", comparison, "2"]) == alone
+    expect learned(phrase, tokenize("({form}{remark})")) == alone
+    expect learned(phrase, ["-LRB-", form, "-RRB-", comparison, "2"]) == alone
     if alone is not none { found_count += 1 }
   }
 

@@ -2,7 +2,7 @@
 // model can know what a document says without using any of the package's code.
 
 import random
-import ./helpers { pick }
+import ../helpers { pick }
 
 // Two forms and a few words, so that documents often define the same things.
 pub table Form | letters: Str | first: Str | other_first: Str | last: Str | other_last: Str {

@@ -2,7 +2,7 @@
 
 import abbreviations { Corpus, Use }
 import random
-import ./helpers { pick }
+import ../helpers { pick }
 
 const ordinary_words: List<Text> = ["anti", "Ang", "seq", "pre", "to", "co", "über", "dependent"]
 const other_parts: List<Text> = ["II", "RNA", "Hb", "Hsp90", "hs", "2"]

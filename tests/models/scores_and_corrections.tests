@@ -1,10 +1,11 @@
-// Compares a corpus with a model that reads all its documents again for each answer, through random
-// additions and removals of generated documents and corrections.
+// Checks every part of each answer, down to its scores, as documents and corrections come and go at
+// random. The documents are generated by drafts.tests, and the model reads them all again for each
+// answer.
 
 import abbreviations { Candidate, Corpus, Correction, Meaning, tokenize }
 import random
 import ./drafts { Draft, Form, Piece, Sense, Written, random_piece }
-import ./helpers { pick }
+import ../helpers { pick }
 
 const ids: List<Text> = ["", "a", "A", "a b", "b", "10", "9", "é"]
 

@@ -1,6 +1,6 @@
-// Compares a corpus with a plain list of documents, through random additions and removals.
-// Documents are made of sentences whose meanings are written out here, so the model does no
-// alignment.
+// Checks which sources each answer cites, and that earlier definitions come first, as documents
+// come and go at random. They're made of a few fixed sentences whose meanings are written out here,
+// so the model works out no fits or scores.
 
 import abbreviations { Corpus, tokenize }
 
