@@ -47,3 +47,18 @@ test "a use has to exist, but needn't be defined" {
   expect corpus.expand("b", 0) fails :no_such_document("b")
   expect corpus.expand("a", each(-1, 2, Int.max_value())) fails :no_such_token(_)
 }
+
+fn failure_message<E: Shown>(call: fn() fails E) -> Text? {
+  call() catch failure { return "{failure}" }
+  none
+}
+
+test "a call that fails says why" {
+  var corpus = corpus_of([("a", "heart rate (HR)")])
+  expect failure_message(() => corpus.add("a", [])) == "there's already a document called a"
+  expect failure_message(() => { _ = corpus.expand("b", 0) }) == "there's no document called b"
+  expect failure_message(() => { _ = corpus.expand("a", 5) })
+    == "the document has no token at position 5"
+  expect failure_message(() => corpus.add("b", ["heart", "rate", "(HR),"]))
+    == "the brackets in (HR), have to be tokens of their own"
+}

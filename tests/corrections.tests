@@ -2,7 +2,9 @@
 
 import abbreviations { Correction, Corpus, tokenize }
 import json
-import ./helpers { Saved, corpus_of, expansions_at, refusal, source_counts, undefined_forms }
+import ./helpers {
+  Saved, corpus_of, expansions_at, refusal, source_counts, undefined_forms, undefined_uses,
+}
 
 test "a known form is left off the undefined list, and can still be defined" {
   var corpus = corpus_of([("a", "NAME: the FDA reads APIs and API-based tools")])
@@ -26,8 +28,19 @@ test "a form stays known until that's withdrawn, whatever documents come and go"
   expect corpus == corpus_of([("b", "NAME")])
 }
 
+test "a correction takes a hyphenated short form whole" {
+  var corpus = corpus_of([("a", "tumor necrosis factor: anti-TNF")])
+  corpus.correct(:mark_known("anti-TNF"))
+  expect undefined_uses(corpus) == ["TNF a:4"]
+  expect refusal(corpus, :point_out("a", 4, 0, 3))
+    == "\"tumor necrosis factor\" lacks the letters of antiTNF, in order"
+
+  corpus.correct(:mark_known("TNF"))
+  expect undefined_uses(corpus) == []
+}
+
 test "only a short form can be marked as known" {
-  token = each("(", "", "A", "42", "-LRB-", "if", "A B", "ABCDEFGHIJKLM")
+  token = each("(", "", "A", "42", "-LRB-", "if", "10m", "A B", "ABCDEFGHIJKLM")
   expect refusal(Corpus(), :mark_known(token)) == "\"{token}\" can't be a short form"
 }
 
@@ -82,6 +95,15 @@ test "only an expansion that has the letters in order can be rejected" {
     == "\"{expansion}\" lacks the letters of HR, in order"
   expect refusal(Corpus(), :reject("H", "heart")) == "\"H\" can't be a short form"
   expect refusal(Corpus(), :reject("HR", "three")) is none
+}
+
+test "a variant withdraws a rejection, even if it lacks the letters to make one" {
+  var corpus = Corpus()
+  expect refusal(corpus, :reject("HRS", "heart rate"))
+    == "\"heart rate\" lacks the letters of HRS, in order"
+
+  corpus.correct(:reject("HRS", "heart rates"))
+  expect corpus.withdraw(:reject("HRS", "heart rate")) and corpus.corrections().is_empty()
 }
 
 const tnf_texts: List<(Str, Str)> = [

@@ -78,3 +78,32 @@ test "a document that defines both a token and its part means the whole token" {
   corpus = corpus_of([("a", "exact mass spectrometry (exMS), multiple sclerosis (MS), ex-MS")])
   expect expansions_at(corpus, "a", 13) == ["exact mass spectrometry"]
 }
+
+test "a longer form that my document defines after the use takes it, unless that's rejected" {
+  var corpus =
+    corpus_of([("a", "ribonucleic acid (RNA). RNA-seq-based work. RNA sequencing (RNA-seq)")])
+  expect corpus.expand("a", 6) is [longer]
+    and longer.expansion == "RNA sequencing"
+    and longer.nearest is :later(source)
+    and source.position == 12
+
+  corpus.correct(:reject("RNA-seq", "RNA sequencing"))
+  expect corpus.expand("a", 6) is [shorter]
+    and shorter.expansion == "ribonucleic acid"
+    and shorter.nearest is :earlier(source)
+    and source.position == 3
+  expect undefined_forms(corpus) == []
+}
+
+test "a possessive on a joined word doesn't hide a form" {
+  corpus = corpus_of([("a", "the European Union (EU). An EU-citizen's rights")])
+  expect expansions_at(corpus, "a", 8) == ["European Union"]
+}
+
+test "forms that are joined to each other or to a number make a form of their own" {
+  definitions = "magnetic resonance imaging (MRI), computed tomography (CT), "
+    + "human immunodeficiency virus (HIV)."
+  corpus = corpus_of([("a", "{definitions} MRI/CT in HIV-1")])
+  expect expansions_at(corpus, "a", each(20, 22)) == []
+  expect undefined_uses(corpus) == ["HIV1 a:22", "MRI/CT a:20"]
+}

@@ -86,6 +86,16 @@ test "two meanings that share one short form's token both beat other documents" 
     == ["manuscript", "Microsoft", "multiple sclerosis", "mass spectrometry"]
 }
 
+test "of two meanings that share one token, the one that's defined more often is first" {
+  var corpus = corpus_of([("a", "Microsoft (MS (manuscript)) MS"), ("b", "Microsoft (MS)")])
+  expect expansions_at(corpus, "a", 7) == ["Microsoft", "manuscript"]
+  expect corpus.expand("a", 7) is [first, second] and first.score == second.score
+
+  expect corpus.remove("b")
+  corpus.add("b", tokenize("manuscript (MS)"))
+  expect expansions_at(corpus, "a", 7) == ["manuscript", "Microsoft"]
+}
+
 test "a later definition counts for less the further off it is" {
   expect best_in("MS lesion | {"and ".repeat(30)} main store (MS)") == "main store"
   expect best_in("MS lesion | {"and ".repeat(3000)} main store (MS)") == "multiple sclerosis"
