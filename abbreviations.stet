@@ -57,7 +57,7 @@ pub fn tokenize(text: Str) -> List<Text> { tokens.tokenize(text) }
 
 // A collection of documents, and what they say about abbreviations.
 pub type Corpus { documents: Map<Text, Document>, evidence: Evidence }
-  claim every id, text in @documents { text.id == id }
+  claim every id, document in @documents { document.id == id }
 
   // The evidence is exactly the definitions in the documents that are here now.
   claim every source: Definition { @evidence.has(source) == is_supplied(@documents, source) }
@@ -65,11 +65,11 @@ pub type Corpus { documents: Map<Text, Document>, evidence: Evidence }
 pub Corpus is Equal
 
 spec fn is_supplied(documents: Map<Text, Document>, source: Definition) -> Bool {
-  documents.get(source.document) is some(text) and text.definitions.has(source)
+  documents.get(source.document) is some(document) and document.definitions.has(source)
 }
 
 // Whether a definition is in a document that's here now, and isn't rejected.
-spec fn Corpus.counts(self, source: Definition) -> Bool {
+spec fn Corpus.has_unrejected(self, source: Definition) -> Bool {
   is_supplied(@documents, source) and not @rejects(source)
 }
 
@@ -77,16 +77,16 @@ fn Corpus.rejects(self, source: Definition) -> Bool { @evidence.rulings.rejects(
 
 spec fn Corpus.is_in_force(self, correction: Correction) -> Bool {
   :point_out(id, position, start, end) = correction else return @evidence.rulings.has(correction)
-  @documents.get(id) is some(text) and text.points_out(position, start, end)
+  @documents.get(id) is some(document) and document.points_out(position, start, end)
 }
 
 // Whether two corpora have the same documents, with the same definitions found in them.
-spec fn Corpus.has_texts_of(self, other: Corpus) -> Bool {
+spec fn Corpus.has_documents_of(self, other: Corpus) -> Bool {
   every id: Text {
-    if @documents.get(id) is some(text) {
+    if @documents.get(id) is some(document) {
       other.documents.get(id) is some(same)
-        and text.tokens == same.tokens
-        and every source: Definition { text.was_found(source) == same.was_found(source) }
+        and document.tokens == same.tokens
+        and every source: Definition { document.was_found(source) == same.was_found(source) }
     } else {
       not other.documents.has(id)
     }
@@ -108,16 +108,16 @@ pub fn Corpus.add(edit self, id: Str, take tokens: List<Text>) fails AddError {
   if @documents.has(id) { fail :duplicate_id(id) }
   if parentheticals.unsplit_token(tokens) is some(token) { fail :unsplit_brackets(token) }
 
-  text = Document(id, tokens)
-  for at, source in text.definitions {
+  document = Document(id, tokens)
+  for at, source in document.definitions {
     invariant every other: Definition {
-      @evidence.has(other) == ((old @evidence).has(other) or text.definitions[..at].has(other))
+      @evidence.has(other) == ((old @evidence).has(other) or document.definitions[..at].has(other))
     }
 
     @evidence.add(source)
   }
 
-  @documents[id] = text
+  @documents[id] = document
 }
 
 // Removes a document, all that was learned from it and all that was pointed out in it. Returns
@@ -137,8 +137,8 @@ pub fn Corpus.remove(edit self, id: Str) -> Bool {
       == ((old self).is_in_force(made) and not (made is :point_out(owner, _, _, _) and owner == id))
   }
 
-  text = @documents.swap_remove(id) else return false
-  @evidence.replace(text.definitions, [])
+  document = @documents.swap_remove(id) else return false
+  @evidence.replace(document.definitions, [])
   true
 }
 
@@ -149,11 +149,11 @@ pub fn Corpus.correct(edit self, correction: Correction) fails CorrectionError {
     :merge(form, one, other) => can_expand(form, one) and can_expand(form, other)
     :mark_known(form) => can_be_short_form(form)
     :point_out(id, position, start, end) =>
-      @documents.get(id) is some(text) and can_point_out(text, position, start, end)
+      @documents.get(id) is some(document) and can_point_out(document, position, start, end)
     :prefer(form, spelling) => can_expand(form, spelling)
   }
 
-  claim if fails { identical(self, old self) } else { @has_texts_of(old self) }
+  claim if fails { identical(self, old self) } else { @has_documents_of(old self) }
   claim if succeeds {
     every made: Correction {
       @is_in_force(made) == ((old self).is_in_force(made) or made.is_same_as(correction))
@@ -182,18 +182,18 @@ pub fn Corpus.correct(edit self, correction: Correction) fails CorrectionError {
 }
 
 fn Corpus.point_out(edit self, id: Str, position: Int, start: Int, end: Int) fails CorrectionError {
-  edit text = @documents.get(id) else fail :no_such_document(id)
-  if run_refusal(text, position, start, end) is some(reason) { fail reason }
-  if text.points_out(position, start, end) { return }
-  found = text.definitions_at(position)
-  text.point_out(position, start, end)
-  @evidence.replace(found, text.definitions_at(position))
+  edit document = @documents.get(id) else fail :no_such_document(id)
+  if run_refusal(document, position, start, end) is some(reason) { fail reason }
+  if document.points_out(position, start, end) { return }
+  found = document.definitions_at(position)
+  document.point_out(position, start, end)
+  @evidence.replace(found, document.definitions_at(position))
 }
 
 // Withdraws a correction, which may be named by trivial variants of anything but a preferred
 // spelling. Returns false if it wasn't in force.
 pub fn Corpus.withdraw(edit self, correction: Correction) -> Bool {
-  claim result == (old self).is_in_force(correction) and @has_texts_of(old self)
+  claim result == (old self).is_in_force(correction) and @has_documents_of(old self)
   claim every made: Correction {
     @is_in_force(made) == ((old self).is_in_force(made) and not made.is_same_as(correction))
   }
@@ -211,11 +211,11 @@ pub fn Corpus.withdraw(edit self, correction: Correction) -> Bool {
 }
 
 fn Corpus.withdraw_run(edit self, id: Str, position: Int, start: Int, end: Int) -> Bool {
-  edit text = @documents.get(id) else return false
-  if not text.points_out(position, start, end) { return false }
-  given = text.definitions_at(position)
-  text.restore(position)
-  @evidence.replace(given, text.definitions_at(position))
+  edit document = @documents.get(id) else return false
+  if not document.points_out(position, start, end) { return false }
+  given = document.definitions_at(position)
+  document.restore(position)
+  @evidence.replace(given, document.definitions_at(position))
   true
 }
 
@@ -223,8 +223,8 @@ fn Corpus.withdraw_run(edit self, id: Str, position: Int, start: Int, end: Int) 
 // same documents, gives the same answers.
 pub fn Corpus.corrections(self) -> List<Correction> {
   var runs = List<(Text, Int, Int, Int)>()
-  for id, text in @documents {
-    for position, run in text.pointed_out { runs.push((id, position, run.start, run.end)) }
+  for id, document in @documents {
+    for position, run in document.pointed_out { runs.push((id, position, run.start, run.end)) }
   }
 
   var all = @evidence.rulings.corrections()
@@ -234,8 +234,8 @@ pub fn Corpus.corrections(self) -> List<Correction> {
 
 // Returns a document's tokens, as for quoting a source, or none if there's no such document.
 pub fn Corpus.tokens(self, id: Str) -> [Text]? {
-  claim if @documents.get(id) is some(text) {
-    result is some(all) and all == text.tokens
+  claim if @documents.get(id) is some(document) {
+    result is some(all) and all == document.tokens
   } else {
     result is none
   }
@@ -248,11 +248,11 @@ pub fn Corpus.meanings(self, short_form: Str) -> List<Frozen<Meaning>> {
   claim @evidence.are_meanings_of(result, short_forms.standard(short_form))
   claim every source: Definition {
     (any found in result { found.has_source(source) })
-      == (source.short_form == short_forms.standard(short_form) and @counts(source))
+      == (source.short_form == short_forms.standard(short_form) and @has_unrejected(source))
   }
 
   claim every found in result {
-    @evidence.spells(found.value, short_forms.standard(short_form))
+    @evidence.honors_preferences(found.value, short_forms.standard(short_form))
   }
 
   @evidence.meanings(short_forms.standard(short_form))
@@ -261,113 +261,118 @@ pub fn Corpus.meanings(self, short_form: Str) -> List<Frozen<Meaning>> {
 // Ranks the meanings of the short form at a position in a document, best first. The list is empty
 // if nothing defines it.
 pub fn Corpus.expand(self, id: Str, position: Int) -> List<Candidate> fails UseError {
-  claim succeeds == (@documents.get(id) is some(text) and 0 <= position < text.tokens.size)
+  claim succeeds == (@documents.get(id) is some(document) and 0 <= position < document.tokens.size)
 
-  claim if succeeds and @documents.get(id) is some(text) {
-    @is_full_answer(result, @form_at(text, position))
+  claim if succeeds and @documents.get(id) is some(document) {
+    @is_full_answer(result, @form_at(document, position))
   }
 
-  claim if succeeds and @documents.get(id) is some(text) {
-    @follows_preferences(result, @form_at(text, position))
+  claim if succeeds and @documents.get(id) is some(document) {
+    @shows_preferences(result, @form_at(document, position))
   }
 
   // An earlier definition in the same document only loses to a nearer one.
-  claim if succeeds and @documents.get(id) is some(text) {
-    every source in text.definitions {
+  claim if succeeds and @documents.get(id) is some(document) {
+    every source in document.definitions {
       if not @rejects(source)
           and source.position <= position
-          and source.short_form == @evidence.form_of(text.tokens[position]) {
-        ranking.leads_with_earlier(result, text.definitions, source.position, position)
+          and source.short_form == @evidence.form_of(document.tokens[position]) {
+        ranking.leads_with_earlier(result, document.definitions, source.position, position)
       }
     }
   }
 
   // A token that's spelled like one that the document has defined is never read another way.
-  claim if succeeds and @documents.get(id) is some(text) {
-    every source in text.definitions {
+  claim if succeeds and @documents.get(id) is some(document) {
+    every source in document.definitions {
       if not @rejects(source)
           and source.position <= position
-          and text.tokens[source.position] == text.tokens[position] {
-        ranking.leads_with_earlier(result, text.definitions, source.position, position)
+          and document.tokens[source.position] == document.tokens[position] {
+        ranking.leads_with_earlier(result, document.definitions, source.position, position)
       }
     }
   }
 
   // No other document can change that for a form inside a token, such as the "TNF" in "anti-TNF".
-  claim if succeeds and @documents.get(id) is some(text) {
-    every source in text.definitions {
+  claim if succeeds and @documents.get(id) is some(document) {
+    every source in document.definitions {
       if not @rejects(source)
           and source.position <= position
-          and @first_defined_in(text, short_forms.readings(text.tokens[position]))
+          and @first_defined_in(document, short_forms.readings(document.tokens[position]))
             == source.short_form {
-        ranking.leads_with_earlier(result, text.definitions, source.position, position)
+        ranking.leads_with_earlier(result, document.definitions, source.position, position)
       }
     }
   }
 
   // Earlier definitions come first all the way down the ranking, and not just at its top.
-  claim if succeeds and @documents.get(id) is some(text) {
-    ranking.puts_earlier_first(result, text.definitions, position)
+  claim if succeeds and @documents.get(id) is some(document) {
+    ranking.puts_earlier_first(result, document.definitions, position)
   }
 
   // A document is never shown another's words for a meaning that it defines itself.
-  claim if succeeds and @documents.get(id) is some(text) {
-    every candidate in result { candidate.keeps_wording_of(text.definitions) }
+  claim if succeeds and @documents.get(id) is some(document) {
+    every candidate in result { candidate.keeps_wording_of(document.definitions) }
   }
 
-  text = @documents.get(id) else fail :no_such_document(id)
-  if not (0 <= position < text.tokens.size) { fail :no_such_token(position) }
-  form = @form_at(text, position)
-  surrounding = context.around(text.tokens, position, position + 1, form)
-  ranking.rank(form, @evidence.meanings(form), surrounding, text.definitions, position)
+  document = @documents.get(id) else fail :no_such_document(id)
+  if not (0 <= position < document.tokens.size) { fail :no_such_token(position) }
+  form = @form_at(document, position)
+  surrounding = context.around(document.tokens, position, position + 1, form)
+  ranking.rank(form, @evidence.meanings(form), surrounding, document.definitions, position)
 }
 
 // Returns the short form that a document's token is a use of. Once the document has defined one of
 // the token's readings, only those that it defines count. So after "TNF", its "anti-TNF" is a use
 // of that, unless it defines the whole token too.
-fn Corpus.form_at(self, text: Document, position: Size) -> Text {
-  require position < text.tokens.size
-  proved require every own in text.definitions { @evidence.has(own) }
+fn Corpus.form_at(self, document: Document, position: Size) -> Text {
+  require position < document.tokens.size
+  proved require every own in document.definitions { @evidence.has(own) }
 
-  spec readings = short_forms.readings(text.tokens[position])
-  spec usual = @evidence.form_of(text.tokens[position])
+  spec readings = short_forms.readings(document.tokens[position])
+  spec usual = @evidence.form_of(document.tokens[position])
 
-  claim if @is_defined_in(text, usual) { result == usual }
-  claim if @defines_earlier(text, readings, position) {
-    @first_defined_in(text, readings) == result
+  claim if @is_defined_in(document, usual) { result == usual }
+  claim if @defines_earlier(document, readings, position) {
+    @first_defined_in(document, readings) == result
   } else {
     result == usual
   }
 
-  token = text.tokens[position]
+  token = document.tokens[position]
   forms = short_forms.readings(token).filter(form => @evidence.defines(form))
   prove (forms.first() else short_forms.standard(token)) == @evidence.form_of(token)
-  prove @defines_earlier(text, forms, position) == @defines_earlier(text, readings, position)
-  proof own_forms_are_kept(self, text, readings)
-  if forms.is_empty() { short_forms.standard(token) } else { @choose_form(text, forms, position) }
+  prove @defines_earlier(document, forms, position)
+    == @defines_earlier(document, readings, position)
+  proof own_forms_are_kept(self, document, readings)
+  if forms.is_empty() {
+    short_forms.standard(token)
+  } else {
+    @choose_form(document, forms, position)
+  }
 }
 
-fn Corpus.choose_form(self, text: Document, forms: [Text], position: Size) -> Text {
+fn Corpus.choose_form(self, document: Document, forms: [Text], position: Size) -> Text {
   require not forms.is_empty()
-  claim if @is_defined_in(text, forms[0]) { result == forms[0] }
-  claim if @defines_earlier(text, forms, position) {
-    @first_defined_in(text, forms) == result
+  claim if @is_defined_in(document, forms[0]) { result == forms[0] }
+  claim if @defines_earlier(document, forms, position) {
+    @first_defined_in(document, forms) == result
   } else {
     result == forms[0]
   }
 
-  if forms.size == 1 or @is_defined_in(text, forms[0]) { return forms[0] }
+  if forms.size == 1 or @is_defined_in(document, forms[0]) { return forms[0] }
 
   // A long token can hold many forms, so the definitions aren't searched again for each.
   possible = Set.of(forms)
   var defined_here = Set<Text>()
-  for at, own in text.definitions {
+  for at, own in document.definitions {
     invariant every form: Text {
       defined_here.has(form)
-        == (forms.has(form) and text.definitions[..at].any(seen => @counts_for(seen, form)))
+        == (forms.has(form) and document.definitions[..at].any(seen => @defines_form(seen, form)))
     }
 
-    invariant defined_here.is_empty() or @defines_earlier(text, forms, position)
+    invariant defined_here.is_empty() or @defines_earlier(document, forms, position)
 
     if own.position > position and defined_here.is_empty() { return forms[0] }
     if defined_here.has(forms[1]) { return forms[1] }  // Only the first could have beaten it.
@@ -375,42 +380,44 @@ fn Corpus.choose_form(self, text: Document, forms: [Text], position: Size) -> Te
     if not @rejects(own) { defined_here.add(own.short_form) }
   }
 
-  prove every form in forms { defined_here.has(form) == @is_defined_in(text, form) }
+  prove every form in forms { defined_here.has(form) == @is_defined_in(document, form) }
   forms.first_where(form => defined_here.has(form)) else forms[0]
 }
 
 // Whether a document defines one of these forms at or before `position`.
-spec fn Corpus.defines_earlier(self, text: Document, forms: [Text], position: Int) -> Bool {
-  any own in text.definitions {
+spec fn Corpus.defines_earlier(self, document: Document, forms: [Text], position: Int) -> Bool {
+  any own in document.definitions {
     own.position <= position and forms.has(own.short_form) and not @rejects(own)
   }
 }
 
-spec fn Corpus.first_defined_in(self, text: Document, forms: [Text]) -> Text? {
-  forms.first_where(form => @is_defined_in(text, form))
+spec fn Corpus.first_defined_in(self, document: Document, forms: [Text]) -> Text? {
+  forms.first_where(form => @is_defined_in(document, form))
 }
 
 // Leaving out the forms that nothing defines doesn't change which is a document's first.
-proof fn own_forms_are_kept(corpus: Corpus, text: Document, forms: [Text]) {
-  require every own in text.definitions { corpus.evidence.has(own) }
-  claim corpus.first_defined_in(text, forms.filter(form => corpus.evidence.defines(form)))
-    == corpus.first_defined_in(text, forms)
+proof fn own_forms_are_kept(corpus: Corpus, document: Document, forms: [Text]) {
+  require every own in document.definitions { corpus.evidence.has(own) }
+  claim corpus.first_defined_in(document, forms.filter(form => corpus.evidence.defines(form)))
+    == corpus.first_defined_in(document, forms)
 
-  if forms.size > 0 { own_forms_are_kept(corpus, text, forms[..forms.size - 1]) }
+  if forms.size > 0 {
+    own_forms_are_kept(corpus, document, forms[..forms.size - 1])
+  }
 }
 
-fn Corpus.is_defined_in(self, text: Document, form: Str) -> Bool {
-  text.definitions.any(own => @counts_for(own, form))
+fn Corpus.is_defined_in(self, document: Document, form: Str) -> Bool {
+  document.definitions.any(own => @defines_form(own, form))
 }
 
-fn Corpus.counts_for(self, own: Definition, form: Str) -> Bool {
+fn Corpus.defines_form(self, own: Definition, form: Str) -> Bool {
   own.short_form == form and not @rejects(own)
 }
 
 // Ranks the meanings of a short form that's used outside the corpus, as in a search query.
 pub fn Corpus.expand_among(self, short_form: Str, surrounding: [Text]) -> List<Candidate> {
   claim @is_full_answer(result, @evidence.form_of(short_form))
-  claim @follows_preferences(result, @evidence.form_of(short_form))
+  claim @shows_preferences(result, @evidence.form_of(short_form))
   claim every candidate in result { candidate.nearest is :elsewhere }
 
   form = @evidence.form_of(short_form)
@@ -430,7 +437,7 @@ pub fn Corpus.glossary(self) -> Glossary {
   }
 
   claim every entry in result.defined {
-    every found in entry.meanings { @evidence.spells(found.value, entry.short_form) }
+    every found in entry.meanings { @evidence.honors_preferences(found.value, entry.short_form) }
   }
 
   claim every form: Text {
@@ -460,7 +467,7 @@ pub fn Corpus.glossary(self) -> Glossary {
 
 // Whether a short form has a definition that counts.
 spec fn Corpus.is_defined(self, form: Str) -> Bool {
-  any source: Definition { source.short_form == form and @counts(source) }
+  any source: Definition { source.short_form == form and @has_unrejected(source) }
 }
 
 // Which short form a token is a use of depends on the documents that are here now, and on no
@@ -490,20 +497,20 @@ pub proof fn only_rejections_hide(corpus: Corpus, source: Definition, form: Text
   require is_supplied(corpus.documents, source)
   require short_forms.standard(form) == source.short_form
   require words.variant_key(expansion) == words.variant_key(source.expansion)
-  claim corpus.counts(source) != corpus.is_in_force(:reject(form, expansion))
+  claim corpus.has_unrejected(source) != corpus.is_in_force(:reject(form, expansion))
 }
 
 // Whether a ranking cites just the definitions of `form` in the documents, and takes each of its
 // expansions from one of them.
 spec fn Corpus.is_full_answer(self, ranked: [Candidate], form: Str) -> Bool {
   (every candidate in ranked { candidate.is_attested() }) and every source: Definition {
-    ranking.cites(ranked, source) == (source.short_form == form and @counts(source))
+    ranking.cites(ranked, source) == (source.short_form == form and @has_unrejected(source))
   }
 }
 
-spec fn Corpus.follows_preferences(self, ranked: [Candidate], form: Str) -> Bool {
+spec fn Corpus.shows_preferences(self, ranked: [Candidate], form: Str) -> Bool {
   every candidate in ranked {
-    @evidence.spells(candidate.meaning.value, form) and candidate.shows_preference(form)
+    @evidence.honors_preferences(candidate.meaning.value, form) and candidate.shows_preference(form)
   }
 }
 
@@ -514,7 +521,7 @@ pub proof fn preferences_are_honored(
   source: Definition,
   form: Text,
 ) {
-  require corpus.evidence.spells(found, short_forms.standard(form))
+  require corpus.evidence.honors_preferences(found, short_forms.standard(form))
   require found.has_source(source) and corpus.is_in_force(:prefer(form, source.expansion))
   claim if found.expansion() returns spelling { corpus.is_in_force(:prefer(form, spelling)) }
 
@@ -530,7 +537,8 @@ pub proof fn expansions_are_genuine(corpus: Corpus, ranked: [Candidate], form: S
   claim every candidate in ranked { candidate.is_attested() }
   claim every source: Definition {
     if ranking.cites(ranked, source) {
-      corpus.documents.get(source.document) is some(text) and source.is_quoted_from(text.tokens)
+      corpus.documents.get(source.document) is some(document)
+        and source.is_quoted_from(document.tokens)
     }
   }
 }
@@ -562,7 +570,7 @@ spec fn Corpus.is_genuine(self, spelling: Str, found: Meaning, form: Str) -> Boo
   alignment.has_letters_of(spelling, form) and any source: Definition {
     found.has_source(source)
       and source.expansion == spelling
-      and @documents.get(source.document) is some(text)
-      and source.is_quoted_from(text.tokens)
+      and @documents.get(source.document) is some(document)
+      and source.is_quoted_from(document.tokens)
   }
 }

@@ -70,12 +70,12 @@ pub spec fn can_expand(short_form: Str, expansion: Str) -> Bool {
 }
 
 // The 20 is written out, so that a slip in `max_gap` breaks the proof.
-pub spec fn can_point_out(text: Document, position: Int, start: Int, end: Int) -> Bool {
-  0 <= position < text.tokens.size
-    and 0 <= start < end <= text.tokens.size
+pub spec fn can_point_out(document: Document, position: Int, start: Int, end: Int) -> Bool {
+  0 <= position < document.tokens.size
+    and 0 <= start < end <= document.tokens.size
     and (position < start <= position + 1 + 20 or end <= position <= end + 20)
-    and (not text.pointed_out.has(position) or text.points_out(position, start, end))
-    and can_expand(text.tokens[position], spell(text.tokens[start..end]))
+    and (not document.pointed_out.has(position) or document.points_out(position, start, end))
+    and can_expand(document.tokens[position], spell(document.tokens[start..end]))
 }
 
 // Returns why a correction can't name this short form and these expansions of it, if it can't.
@@ -92,20 +92,21 @@ pub fn wording_refusal(short_form: Str, expansions: [Str]) -> CorrectionError? {
 
 // Returns why the tokens in start..end can't be pointed out for the one at `position`, if they
 // can't.
-pub fn run_refusal(text: Document, position: Int, start: Int, end: Int) -> CorrectionError? {
-  claim (result is none) == can_point_out(text, position, start, end)
+pub fn run_refusal(document: Document, position: Int, start: Int, end: Int) -> CorrectionError? {
+  claim (result is none) == can_point_out(document, position, start, end)
 
-  if not (0 <= position < text.tokens.size) { return :no_such_token(position) }
+  if not (0 <= position < document.tokens.size) { return :no_such_token(position) }
   if end <= start { return :empty_run }
   if start < 0 { return :no_such_token(start) }
-  if end > text.tokens.size { return :no_such_token(end - 1) }
+  if end > document.tokens.size { return :no_such_token(end - 1) }
   if start <= position < end { return :run_includes_short_form }
   if max(start - position - 1, position - end) > max_gap { return :run_too_far }
-  if text.pointed_out.get(position) is some(run) and not text.points_out(position, start, end) {
+  if document.pointed_out.get(position) is some(run)
+      and not document.points_out(position, start, end) {
     return :already_pointed_out(run.start, run.end)
   }
 
-  wording_refusal(text.tokens[position], [spell(text.tokens[start..end])])
+  wording_refusal(document.tokens[position], [spell(document.tokens[start..end])])
 }
 
 // The corrections that apply to every document. Short forms are in their standard spellings.

@@ -1,4 +1,4 @@
-// Reads one text by itself, so that what it contributes never depends on the other documents.
+// Reads one document by itself, so that what it contributes never depends on the others.
 
 import xxh
 import ./alignment { Fit, has_letters_of }
@@ -9,7 +9,7 @@ import ./short_forms
 import ./tokens { spell }
 import ./words
 
-// One place where a text defines a short form. Positions count the document's tokens from 0.
+// One place where a document defines a short form. Positions count the document's tokens from 0.
 pub type Definition {
   pub readonly document: Text,
   pub readonly short_form: Text,  // In its standard spelling, such as "CPU" for "CPUs".

@@ -1,8 +1,8 @@
 import ./tokens { tokenize }
 
 test "a definition says where it is, and which words surround it" {
-  text = Document("manual", tokenize("Two central processing units (CPUs) share a cache."))
-  expect text.definitions == [
+  document = Document("manual", tokenize("Two central processing units (CPUs) share a cache."))
+  expect document.definitions == [
     Definition {
       document: "manual",
       short_form: "CPU",
@@ -19,9 +19,9 @@ test "a definition says where it is, and which words surround it" {
 }
 
 test "every definition in a text is kept, in order" {
-  text =
+  document =
     Document("paper", tokenize("multiple sclerosis (MS), MS (mass spectrometry), heart rate (HR)"))
-  expect text.definitions.map(found => (found.position, found.expansion))
+  expect document.definitions.map(found => (found.position, found.expansion))
     == [(3, "multiple sclerosis"), (6, "mass spectrometry"), (15, "heart rate")]
 }
 

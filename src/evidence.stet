@@ -55,7 +55,7 @@ fn Terms.meaning_of(self, keys: [Text], preferences: Set<Text>) -> Frozen<Meanin
     result.has_source(source) == (keys.has(source.variant_key) and @has(source))
   }
 
-  claim result.follows(preferences)
+  claim result.honors_preferences(preferences)
 
   Frozen.of(Meaning(keys.map(key => @by_key[key]), preferences))
 }
@@ -77,19 +77,19 @@ pub spec fn Evidence.has(self, source: Definition) -> Bool {
   @by_form.get(source.short_form) is some(filed) and filed.has(source)
 }
 
-pub spec fn Evidence.counts(self, source: Definition) -> Bool {
+pub spec fn Evidence.has_unrejected(self, source: Definition) -> Bool {
   @has(source) and not @rulings.rejects(source)
 }
 
 pub spec fn Evidence.has_definition_of(self, form: Str) -> Bool {
-  any source: Definition { @counts(source) and source.short_form == form }
+  any source: Definition { @has_unrejected(source) and source.short_form == form }
 }
 
 // Whether two of a short form's definitions are neither variants of each other nor merged.
 pub spec fn Evidence.disagrees_on(self, form: Str) -> Bool {
   any one: Definition {
-    @counts(one) and one.short_form == form and any other: Definition {
-      @counts(other)
+    @has_unrejected(one) and one.short_form == form and any other: Definition {
+      @has_unrejected(other)
         and other.short_form == form
         and not @rulings.joins(form, one.variant_key, other.variant_key)
     }
@@ -140,19 +140,20 @@ pub spec fn Evidence.are_meanings_of(self, meanings: [Frozen<Meaning>], form: St
   })
     and every source: Definition {
       (any found in meanings { found.has_source(source) })
-        == (source.short_form == form and @counts(source))
+        == (source.short_form == form and @has_unrejected(source))
     }
 }
 
-pub spec fn Evidence.spells(self, meaning: Meaning, form: Str) -> Bool {
-  meaning.follows(@rulings.preferences(form))
+// Whether a meaning has taken its spelling from the preferences that are in force for `form`.
+pub spec fn Evidence.honors_preferences(self, meaning: Meaning, form: Str) -> Bool {
+  meaning.honors_preferences(@rulings.preferences(form))
 }
 
 // Returns a short form's meanings, the most often defined first. Ties go by least key, so that the
 // order doesn't depend on when they were learned.
 pub fn Evidence.meanings(self, form: Str) -> List<Frozen<Meaning>> {
   claim @are_meanings_of(result, form)
-  claim every found in result { @spells(found.value, form) }
+  claim every found in result { @honors_preferences(found.value, form) }
 
   var meanings = @meanings_by_key(form)
   spec unsorted = meanings
@@ -163,7 +164,7 @@ pub fn Evidence.meanings(self, form: Str) -> List<Frozen<Meaning>> {
 
 fn Evidence.meanings_by_key(self, form: Str) -> List<Frozen<Meaning>> {
   claim @are_meanings_of(result, form)
-  claim every found in result { @spells(found.value, form) }
+  claim every found in result { @honors_preferences(found.value, form) }
 
   filed = @by_form.get(form) else return []
   keys = filed.unrejected_keys(@rulings, form)
@@ -177,7 +178,7 @@ fn Evidence.meanings_by_key(self, form: Str) -> List<Frozen<Meaning>> {
   }
 
   prove every source: Definition {
-    (source.short_form == form and @counts(source))
+    (source.short_form == form and @has_unrejected(source))
       == (keys.has(source.variant_key) and filed.has(source))
   }
 
@@ -235,7 +236,7 @@ pub fn Evidence.defines(self, form: Str) -> Bool {
 // of it has a definition.
 pub fn Evidence.form_of(self, token: Str) -> Text {
   claim every source: Definition {
-    if @counts(source) and source.short_form == short_forms.standard(token) {
+    if @has_unrejected(source) and source.short_form == short_forms.standard(token) {
       result == source.short_form
     }
   }

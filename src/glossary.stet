@@ -37,15 +37,15 @@ pub spec fn is_unexplained(
   form: Str,
   use: Use,
 ) -> Bool {
-  documents.get(use.document) is some(text)
-    and text.tokens.get(use.position) is some(token)
+  documents.get(use.document) is some(document)
+    and document.tokens.get(use.position) is some(token)
     and short_forms.evident_in(token) is some(evident)
     and evident == form
     and not evidence.defines(form)
     and not evidence.defines(short_forms.standard(token))
     and not short_forms.without_joined_words(token).any(inner => evidence.defines(inner))
     and not evidence.rulings.is_known(form)
-    and not short_forms.is_shouted(text.tokens, use.position)
+    and not short_forms.is_shouted(document.tokens, use.position)
 }
 
 pub fn compile(documents: Map<Text, Document>, evidence: Evidence) -> Glossary {
@@ -56,7 +56,7 @@ pub fn compile(documents: Map<Text, Document>, evidence: Evidence) -> Glossary {
 
   claim every entry in result.defined { evidence.are_meanings_of(entry.meanings, entry.short_form) }
   claim every entry in result.defined {
-    every found in entry.meanings { evidence.spells(found.value, entry.short_form) }
+    every found in entry.meanings { evidence.honors_preferences(found.value, entry.short_form) }
   }
 
   claim every entry in result.defined {

@@ -23,27 +23,28 @@ spec fn are_distinct_and_defined(terms: [Frozen<Term>]) -> Bool {
   }
 }
 
-spec fn uses_of(terms: [Frozen<Term>], spelling: Text) -> Int {
+// How many of the terms' definitions have exactly this spelling.
+spec fn spelling_count(terms: [Frozen<Term>], spelling: Text) -> Int {
   terms.sum(term => term.spellings.count(spelling))
 }
 
 // Whether the meaning has taken the one of `preferences` that the most of its definitions use, or
 // the first on a tie. It takes none only if they use none.
-internal spec fn Meaning.follows(self, preferences: Set<Text>) -> Bool {
+internal spec fn Meaning.honors_preferences(self, preferences: Set<Text>) -> Bool {
   if @preferred is some(taken) {
     preferences.has(taken) and every other in preferences {
-      uses_of(@terms, other) < uses_of(@terms, taken)
-        or (uses_of(@terms, other) == uses_of(@terms, taken) and taken <= other)
+      spelling_count(@terms, other) < spelling_count(@terms, taken)
+        or (spelling_count(@terms, other) == spelling_count(@terms, taken) and taken <= other)
     }
   } else {
-    every spelling in preferences { uses_of(@terms, spelling) == 0 }
+    every spelling in preferences { spelling_count(@terms, spelling) == 0 }
   }
 }
 
 // A preference that no definition uses is passed over, since every expansion has to be quoted.
 internal fn Meaning.new(take terms: List<Frozen<Term>>, preferences: Set<Text> = Set()) -> Meaning {
   proved require are_distinct_and_defined(terms)
-  claim identical(result.terms, old terms) and result.follows(preferences)
+  claim identical(result.terms, old terms) and result.honors_preferences(preferences)
 
   var meaning = Meaning { terms, preferred: none }
   if not preferences.is_empty() {
@@ -82,7 +83,7 @@ proof fn spelling_has_source(meaning: Meaning, spelling: Text) {
 
 pub proof fn source_is_counted(meaning: Meaning, source: Definition) {
   require meaning.has_source(source)
-  claim uses_of(meaning.terms, source.expansion) > 0
+  claim spelling_count(meaning.terms, source.expansion) > 0
 
   if meaning.terms.first_where(term => term.has_source(source)) is some(first) {
     prove first.definitions.members().has(source)
@@ -101,9 +102,7 @@ pub fn Meaning.variants(self) -> List<(Text, Int)> {
 }
 
 fn Meaning.spellings(self) -> Tally<Text> {
-  claim every spelling: Text {
-    result.count(spelling) == @terms.sum(term => term.spellings.count(spelling))
-  }
+  claim every spelling: Text { result.count(spelling) == spelling_count(@terms, spelling) }
 
   claim every spelling: Text {
     if result.has(spelling) {
