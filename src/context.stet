@@ -1,9 +1,10 @@
 // Picks out the words around a definition or a use that hint at its topic.
 
 import unicode
+import ./plurals { singular_noun }
 import ./short_forms
 import ./tokens { kind }
-import ./words { is_function_word, plain_words, singular }
+import ./words { is_function_word, plain_words }
 
 // How many tokens on each side count as surrounding, which is about a sentence.
 const reach = 20
@@ -23,7 +24,7 @@ pub fn topic_words(tokens: [Text], short_form: Str) -> List<Text> {
   for token in tokens {
     if kind(token) != :word or short_forms.standard(token) == short_form { continue }
     for word in plain_words(token) {
-      if is_topical(word) and not own.has(word) { found.push(singular(word)) }
+      if is_topical(word) and not own.has(word) { found.push(singular_noun(word)) }
     }
   }
 

@@ -2,9 +2,10 @@
 
 import unicode
 import ./alignment { Fit, has_letters_of, min_fit, perfect_fit }
+import ./plurals { is_plural_of }
 import ./short_forms
 import ./tokens { is_hyphen, is_hyphen_or_slash, is_hyphen_token, kind, spell }
-import ./words { bare_words, is_letter_or_digit, is_plural_of, letters, plain_words, word_set }
+import ./words { bare_words, is_letter_or_digit, letters, plain_words, word_set }
 
 // Words that introduce a definition, as in (hereafter the "FDA") and (short for …).
 const lead_ins: Set<Text> = word_set("""

@@ -1,8 +1,9 @@
 // Decides which tokens are short forms, and which of them are the same one.
 
 import unicode
+import ./plurals { singular_short_form }
 import ./tokens { is_hyphen, kind }
-import ./words { is_function_word, is_word_char, without_plural_mark, without_possessive }
+import ./words { is_function_word, is_word_char, without_possessive }
 
 // Anything longer is a word in capitals or a code, and not an abbreviation.
 pub const max_chars = 12
@@ -23,7 +24,7 @@ pub fn standard(token: Str) -> Text {
 
   // Without its hyphens, the bracket "-LSB-" would look like a short form.
   if kind(token) != :word { return token }
-  without_plural_mark(unicode.nfc(without_separators(without_possessive(token))))
+  singular_short_form(unicode.nfc(without_separators(without_possessive(token))))
 }
 
 fn without_separators(word: Str) -> Text {
@@ -99,7 +100,7 @@ pub fn without_joined_words(token: Str) -> List<Text> {
   var by_length = List.filled(max_chars + 1, Set<Str>())
   for start in 0..=first_kept {
     for end in start + 1..=parts.size {
-      form = without_plural_mark(without_possessive(bare[offsets[start]..offsets[end]]))
+      form = singular_short_form(without_possessive(bare[offsets[start]..offsets[end]]))
       length = form.char_count()
       if length > max_chars { break }  // Going on would take quadratic time.
       if end > last_kept and end - start < parts.size { by_length[length].add(form) }

@@ -2,6 +2,7 @@
 
 import text_search
 import unicode
+import ./plurals { noun_stem, singular_by_case, singular_noun }
 
 // English words that carry no topic.
 const function_words: Set<Text> = word_set("""
@@ -16,23 +17,6 @@ const function_words: Set<Text> = word_set("""
 pub const soft_hyphen: Char = '\u{ad}'
 
 const possessive_endings: List<Text> = ["'s", "’s", "'S", "’S", "'", "’"]
-
-// After one of these, an English plural may add "es".
-const endings_before_es: List<Text> = ["s", "x", "z", "ch", "sh", "o"]
-
-// A plural that ends like this has most likely done so.
-const es_endings: List<Text> = ["sses", "xes", "zzes", "ches", "shes", "oes"]
-
-// A word that ends like this is seldom a plural.
-const singular_endings: List<Text> = ["ss", "us", "is"]
-
-// Common nouns whose endings suggest the wrong singular. They count at the end of a compound too.
-const misleading_nouns: List<Text> = word_set("""
-  abuse alias apparatus atlas avalanche bias bonus bureau bus cache calorie campus canvas census
-  cookie diabetes emoji fetus focus gas headache iris lens ligase menu movie niche pancreas phobia
-  plateau plus series shoe sinus species status virus wiki zombie
-  """)
-  .keys()
 
 pub fn word_set(text: Str) -> Set<Text> {
   var set = Set<Text>()
@@ -90,27 +74,6 @@ pub fn without_possessive(word: Str) -> Str {
   word
 }
 
-// Drops the ending from the plural of a short form, such as "IDs", "MP3s", "OSes" or "NAbs".
-pub fn without_plural_mark(word: Str) -> Str {
-  root = word.strip_suffix("s") else return word
-  if root.bytes is [.., 'A'..='Z', 'S' | 'X' | 'Z', 'e'] { return root.trim_suffix("e") }
-  if takes_plural_s(root) { root } else { word }
-}
-
-// After most small letters an s is part of the name, as in "DBus" and "MLOps". The exceptions are
-// antibodies, antigens, and inhibitors such as "HDACis", which "UV-Vis" only looks like.
-fn takes_plural_s(form: Str) -> Bool {
-  match form.char_list() {
-    [.., 'A', 'b' | 'g'] => true
-    [.., 'V', 'i'] => false
-    [.., first, second, 'i'] => is_capital_or_digit(first) and is_capital_or_digit(second)
-    [_, .., last] => is_capital_or_digit(last)
-    else => false
-  }
-}
-
-fn is_capital_or_digit(c: Char) -> Bool { unicode.is_upper(c) or unicode.is_digit(c) }
-
 // Returns the words of a text, without possessive endings. A hyphen or any other punctuation ends a
 // word.
 pub fn bare_words(text: Str) -> List<Text> {
@@ -126,54 +89,12 @@ pub fn bare_words(text: Str) -> List<Text> {
   found
 }
 
-// Returns those words in lower case and without accents.
+// Returns those words in lower case and without accents. A plural such as "IDs" loses its s first,
+// while its case still shows that it is one.
 pub fn plain_words(text: Str) -> List<Text> {
-  bare_words(text).map(word => plain_word(word)).filter(word => not word.is_empty())
-}
-
-fn plain_word(word: Str) -> Text {
-  // These may just have a title's capital, which mustn't make them differ from "abs" and "ags".
-  text_search.fold(if word is "Abs" | "Ags" { word } else { without_plural_mark(word) })
-}
-
-// Returns the singular of a regular English plural, or else the word itself. It's a guess, since
-// spelling can't tell "viruses" from "causes".
-pub fn singular(word: Str) -> Text {
-  if word.size <= 3 or not word.ends_with("s") { return word }
-  for ending in ["s", "", "es"] {
-    if word.strip_suffix(ending) is some(root) and ends_with_any(root, misleading_nouns) {
-      return root
-    }
-  }
-
-  if ends_with_any(word, singular_endings) { return word }
-  if word.size > 4 and word.strip_suffix("ies") is some(root) { return "{root}y" }
-  if word.size > 4 and ends_with_any(word, es_endings) { return word.trim_suffix("es") }
-  word.trim_suffix("s")
-}
-
-// Whether a word is another with a plural s, as "cpus" is and "gas" isn't.
-pub fn is_plural_of(word: Str, root: Str) -> Bool {
-  word == "{root}s" and not misleading_nouns.has(word)
-}
-
-fn ends_with_any(word: Str, endings: [Text]) -> Bool {
-  endings.any(ending => word.ends_with(ending))
-}
-
-// Returns a key that a word shares with its plural. It needn't be a word itself, so unlike
-// `singular` it doesn't have to guess.
-fn stem(word: Str) -> Text {
-  one = if word.ends_with("ss") { word } else { word.trim_suffix("s") }
-  if one.strip_suffix("ie") is some(root) { return "{root}y" }
-  root = one.strip_suffix("e") else return one
-
-  // A singular such as "virus" or "lens" has lost its s above, so its plural has to as well.
-  if root.ends_with("us") or root.ends_with("is") or ends_with_any(root, misleading_nouns) {
-    return root.trim_suffix("s")
-  }
-
-  if ends_with_any(root, endings_before_es) { root } else { one }
+  bare_words(text)
+    .map(word => text_search.fold(singular_by_case(word)))
+    .filter(word => not word.is_empty())
 }
 
 // Two expansions are trivial variants of each other if they have the same key. It ignores case,
@@ -184,5 +105,5 @@ pub fn variant_key(expansion: Str) -> Text {
   last = parts.pop() else return ""
 
   // Only the end is stemmed, or "pulse width" would lose an e that "pulsewidth" keeps.
-  stem(parts.map(word => singular(word)).join("") + last)
+  noun_stem(parts.map(word => singular_noun(word)).join("") + last)
 }
