@@ -1,7 +1,7 @@
 // Splits text into tokens, tells what kind each one is, and joins them again.
 
 import unicode
-import ./words { is_letter_or_digit, is_word_char, soft_hyphen }
+import ./words { is_letter_or_digit, is_possessive_ending, is_word_char, soft_hyphen }
 
 // A stop ends a clause. A link, such as a hyphen, can stand inside an expansion.
 pub type Kind = word | opening | closing | comma | link | stop
@@ -89,11 +89,16 @@ pub fn spell(tokens: [Text], offset: Size = 0) -> Text {
 spec fn unspaced(bytes: [u8]) -> [u8] { bytes.filter(byte => byte != ' ') }
 
 fn has_space_between(left: Str, right: Str) -> Bool {
-  if left is "'" | "’" and right == "s" { return false }
   if kind(left) == :opening or kind(right) == :closing { return false }
   not (is_joiner(left)
     or is_joiner(right)
-    or right is "," | "." | "+" | "'" | "’" | "'s" | "’s" | "'S" | "’S")
+    or right is "," | "." | "+"
+    or splits_possessive(left, right))
+}
+
+// A tokenizer may split a possessive before its apostrophe, and after it too.
+fn splits_possessive(left: Str, right: Str) -> Bool {
+  is_possessive_ending(right) or (right == "s" and is_possessive_ending(left + right))
 }
 
 // Such a hyphen ends its word, as in "small- and medium-sized", but not in "peer-to-peer". Case

@@ -64,6 +64,8 @@ pub spec fn ascii_letters(chars: [Char]) -> [Char] {
   chars.filter(c => c is 'a'..='z' | 'A'..='Z' | '0'..='9').map(c => c.lower_ascii())
 }
 
+pub fn is_possessive_ending(token: Str) -> Bool { possessive_endings.has(token) }
+
 pub fn without_possessive(word: Str) -> Str {
   claim result == word or possessive_endings.any(ending => word.ends_with(ending))
 
