@@ -12,10 +12,10 @@ import ./src/document { Document }
 import ./src/evidence { Evidence }
 import ./src/glossary
 import ./src/meaning
-import ./src/parentheticals
 import ./src/ranking
 import ./src/short_forms
 import ./src/tokens
+import ./src/unsplit { unsplit_token }
 import ./src/words
 
 pub type Fit = alignment.Fit
@@ -97,7 +97,7 @@ pub fn Corpus.new() -> Corpus { Corpus { documents: Map(), evidence: Evidence() 
 
 // Adds a document and learns its definitions. Each bracket has to be a token of its own.
 pub fn Corpus.add(edit self, id: Str, take tokens: List<Text>) fails AddError {
-  claim fails == ((old @documents).has(id) or parentheticals.unsplit_token(old tokens) is not none)
+  claim fails == ((old @documents).has(id) or unsplit_token(old tokens) is not none)
   claim if fails { identical(self, old self) } else { @documents.get(id)?.tokens == old tokens }
   claim every other: Text {
     other == id or @documents.get(other) == (old @documents).get(other)
@@ -106,7 +106,7 @@ pub fn Corpus.add(edit self, id: Str, take tokens: List<Text>) fails AddError {
   claim every made: Correction { @is_in_force(made) == (old self).is_in_force(made) }
 
   if @documents.has(id) { fail :duplicate_id(id) }
-  if parentheticals.unsplit_token(tokens) is some(token) { fail :unsplit_brackets(token) }
+  if unsplit_token(tokens) is some(token) { fail :unsplit_brackets(token) }
 
   document = Document(id, tokens)
   for at, source in document.definitions {
