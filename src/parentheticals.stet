@@ -1,20 +1,17 @@
 // Finds definitions of the forms "expansion (SHORT)" and "SHORT (expansion)" in a list of tokens.
 
-import unicode
 import ./alignment { Fit, has_letters_of, min_fit, perfect_fit }
 import ./plurals { is_plural_of }
 import ./short_forms
-import ./tokens { is_hyphen, is_hyphen_or_slash, is_hyphen_token, kind, spell }
-import ./words { bare_words, is_letter_or_digit, letters, plain_words, word_set }
+import ./starts { may_begin_at, start_offsets }
+import ./tokens { is_hyphen, kind, spell }
+import ./words { is_letter_or_digit, plain_words, word_set }
 
 // Words that introduce a definition, as in (hereafter the "FDA") and (short for …).
 const lead_ins: Set<Text> = word_set("""
   a a.k.a. abbreviated aka also an as called for henceforth hereafter hereinafter i.e. known or short
   stands the
   """)
-
-// No expansion begins with one of these, or "a neural network (ANN)" would include its article.
-const false_starts: Set<Text> = word_set("a an and of or the")
 
 // The short form is the token at `position`, and its expansion is the tokens in start..end, from
 // byte `start_offset` of the first.
@@ -119,7 +116,7 @@ fn best_ending_with(tokens: [Text], position: Size, nearby: [Size]) -> Pairing? 
   var starts = List<Start>()
   for token in in_reach {
     token_place = phrase.size - spell(tokens[token..end]).size
-    for offset in start_offsets_at(tokens, token, form) {
+    for offset in start_offsets(tokens, token, form) {
       starts.push(Start { token, offset, place: token_place + offset })
     }
   }
@@ -130,42 +127,6 @@ fn best_ending_with(tokens: [Text], position: Size, nearby: [Size]) -> Pairing? 
 
 // Where an expansion may begin: `offset` bytes into a token, and `place` bytes into the phrase.
 type Start { token: Size, offset: Size, place: Size }
-
-// Returns the bytes of the token at `position` at which an expansion of `form` may begin.
-fn start_offsets_at(tokens: [Text], position: Size, form: Str) -> List<Size> {
-  offsets = start_offsets(tokens[position], form)
-  [.., word, link] = tokens[..position] else return offsets
-  if not (word.equals_no_case_ascii("non") and is_hyphen_token(link)) { return offsets }
-
-  // Losing a "non" reverses the meaning, so splitting at its hyphen mustn't add a place to begin.
-  prefix = word + link
-  unsplit = Set.of(start_offsets(prefix + tokens[position], form))
-  offsets.filter(offset => unsplit.has(prefix.size + offset))
-}
-
-// Returns those bytes for a token by itself.
-fn start_offsets(token: Str, form: Str) -> List<Size> {
-  if false_starts.has(token) { return [] }
-
-  // The N of "non-negative matrix factorization (NMF)" stands for the whole token.
-  head = first_piece(token)
-  if head == token or letters(head).first() == letters(form).first() { return [0] }
-
-  var offsets: List<Size> = [0]
-  for (at, c) in unicode.char_indices(token) {
-    if not is_hyphen_or_slash(c) { continue }
-    offset = at + c.utf8_size()
-    following = bare_words(first_piece(token[offset..]))
-    word = following.first_where(bare => not letters(bare).is_empty()) else continue
-    if not false_starts.has(word) { offsets.push(offset) }
-  }
-
-  offsets
-}
-
-fn first_piece(text: Str) -> Str {
-  unicode.split_prefix_where(text, c => not is_hyphen_or_slash(c)).0
-}
 
 // Returns the starts that fit better than all the later ones, since a tie goes to the shorter
 // expansion. `pair` reads the whole phrase, so trying every start would take quadratic time.
@@ -201,7 +162,9 @@ fn expansion_inside(tokens: [Text], opening: Size, end: Size) -> Pairing? {
 
     for last in first..nearby.size {
       is_at_break = last + 1 == inside.size or tokens[inside[last]..inside[last + 1]].has(",")
-      if is_at_break and pair(tokens, position, start, inside[last] + 1) is some(found) {
+      if is_at_break
+          and may_begin_at(tokens[start], 0)
+          and pair(tokens, position, start, inside[last] + 1) is some(found) {
         pairings.push(found)
       }
     }
@@ -249,7 +212,7 @@ fn pair(
   shape = try short_forms.shape(form)
   expansion = spell(tokens[start..end], start_offset)
   fit = try alignment.fit(form, expansion)
-  if fit < needed_fit(shape) or false_starts.has(tokens[start]) { return none }
+  if fit < needed_fit(shape) { return none }
   if repeats_short_form(expansion, form) { return none }
   Pairing { short_form: form, position, expansion, start, start_offset, end, fit }
 }

@@ -160,17 +160,21 @@ type PhraseWord { gap: Text, text: Text }
 
 fn written(phrase: [PhraseWord]) -> Text { phrase.map(word => word.gap + word.text).join("") }
 
+fn is_false_start(word: Str) -> Bool { word is "a" | "an" | "and" | "of" | "or" | "the" }
+
 // Tries every word at which an expansion may begin, and returns the best with its fit.
 fn slow_best(form: Str, phrase: [PhraseWord]) -> (Text, Fit)? {
   var accepted = List<(Text, Fit)>(), may_cut = false
   for at, word in phrase {
+    shown = word.text + written(phrase[at + 1..])
     if word.gap == " " {
       may_cut = words.letters(word.text)[0] != words.letters(form)[0]
-    } else if not may_cut or word.text is "a" | "an" | "and" | "of" | "or" | "the" {
+      (whole_token, _) = shown.cut(' ')
+      if is_false_start(whole_token) { continue }
+    } else if not may_cut or is_false_start(word.text) {
       continue
     }
 
-    shown = word.text + written(phrase[at + 1..])
     if fit_alone(form, shown) is some(fit) { accepted.push((shown, fit)) }
   }
 
