@@ -4,7 +4,8 @@ import xxh
 import ./alignment { Fit, has_letters_of }
 import ./context
 import ./count_tree { Hashed }
-import ./parentheticals { Pairing }
+import ./pairings { Pairing, Span }
+import ./parentheticals
 import ./short_forms
 import ./tokens { spell }
 import ./words
@@ -140,7 +141,9 @@ pub fn Document.point_out(edit self, position: Size, start: Size, end: Size) {
   proved require not @pointed_out.has(position)
   claim @differs_only_at(old self, position) and @points_out(position, start, end)
 
-  given = define(@id, @tokens, Pairing.given(@tokens, position, start, end))
+  span = Span { start, end }
+  fit = alignment.credited_fit(short_forms.standard(@tokens[position]), span.quote(@tokens))
+  given = define(@id, @tokens, Pairing { position, span, fit })
   replaced = @definitions_at(position)
   redefine(edit @definitions, position, [given])
   @pointed_out[position] = PointedOut { start, end, replaced }
@@ -167,15 +170,20 @@ fn redefine(edit definitions: List<Definition>, position: Int, replacements: [De
   definitions.sort_by(definition => definition.position)
 }
 
-fn define(document: Str, tokens: [Text], take pairing: Pairing) -> Definition {
-  Pairing { short_form, position, expansion, start, start_offset, end, fit } = pairing
+fn define(document: Str, tokens: [Text], pairing: Pairing) -> Definition {
+  proved require pairing.has_letters(tokens)
+
+  Pairing { position, span, fit } = pairing
+  Span { start, offset, end } = span
+  short_form = short_forms.standard(tokens[position])
+  expansion = span.quote(tokens)
   Definition {
     document,
     short_form,
     position,
     expansion,
     start,
-    start_offset,
+    start_offset: offset,
     end,
     fit,
     context: context.around(tokens, min(start, position), max(end, position + 1), short_form),

@@ -1,13 +1,14 @@
 import random
+import ./alignment { Fit }
 import ./tokens { tokenize }
+import ./words
 import /tests/helpers { pick }
 
 fn found_in(all: [Text]) -> List<Text> {
   var lines = List<Text>()
   for at in 0..all.size {
     pairing = pairing_at(all, at) else continue
-    quoted = spell(all[pairing.start..pairing.end], pairing.start_offset)
-    lines.push("{all[pairing.position]} = {quoted}")
+    lines.push("{all[pairing.position]} = {pairing.span.quote(all)}")
   }
 
   lines
@@ -152,7 +153,7 @@ test "other tokenizers' stray hyphens and quotes don't begin an expansion" {
 // Returns the fit that a phrase gets as a text of its own, if all of it is accepted.
 fn fit_alone(form: Str, phrase: Str) -> Fit? {
   all = tokenize("{form} {phrase}")
-  pair(all, 0, 1, all.size)?.fit
+  pair(all, 0, Span { start: 1, end: all.size })?.fit
 }
 
 // A word, and the space, hyphen or slash that's before it.
@@ -200,7 +201,7 @@ test "the best expansion is found wherever it begins, however its words are join
     phrase = random_phrase(edit rng)
     all = tokenize(form + written(phrase))
     found = best_ending_with(all, 0, word_positions(all, 1, all.size))
-    expect found.map(one => (one.expansion, one.fit)) == slow_best(form, phrase)
+    expect found.map(one => (one.span.quote(all), one.fit)) == slow_best(form, phrase)
     if found is not none { found_count += 1 }
   }
 
@@ -211,7 +212,7 @@ test "the best expansion is found wherever it begins, however its words are join
 fn learned(phrase: [PhraseWord], bracket: [Text]) -> Text? {
   before = tokenize(written(phrase))
   pairing = try pairing_at(before + bracket, before.size)
-  if pairing.end <= before.size { pairing.expansion } else { none }
+  if pairing.span.end <= before.size { pairing.span.quote(before) } else { none }
 }
 
 test "a form with a sign takes a perfect fit, up to one word away, and nothing less" {
@@ -267,7 +268,7 @@ expect pairs("Results - random forest (RF)") == ["RF = random forest"]
 
 fn best_for(form: Str, phrase: Str) -> Text? {
   all = tokenize("{form} {phrase}")
-  best_ending_with(all, 0, word_positions(all, 1, all.size))?.expansion
+  best_ending_with(all, 0, word_positions(all, 1, all.size)).map(found => found.span.quote(all))
 }
 
 test "splitting a token at the hyphen after non gives an expansion no new place to begin" {
