@@ -34,16 +34,20 @@ fn short_form_inside(tokens: [Text], opening: Size, end: Size) -> Pairing? {
   if reports_value(tokens, position) { return none }
   clause = (tokens[..opening].find_last_where(token => ends_clause(token)) else -1) + 1
   nearby = word_positions(tokens, clause, opening)
-  if best_ending_with(tokens, position, nearby) is some(found) {
-    // A word that's skipped may stand for a sign, as in "estrogen receptor-negative (ER-)".
-    if found.fit == perfect_fit or not has_sign(tokens, position) { return found }
+
+  // One noun may come between the two, as in "Advanced Encryption Standard cipher (AES)".
+  for words_between in 0..=min(1, nearby.size) {
+    found = best_ending_with(tokens, position, nearby[..nearby.size - words_between]) else continue
+    if found.fit == perfect_fit or not is_doubtful(tokens, position, words_between) { return found }
   }
 
-  // A noun may come between the two, as in "Advanced Encryption Standard cipher (AES)". That's
-  // weaker evidence, so the fit has to be perfect.
-  if nearby.is_empty() { return none }
-  earlier = try best_ending_with(tokens, position, nearby[..nearby.size - 1])
-  if earlier.fit == perfect_fit { earlier } else { none }
+  none
+}
+
+// A word before the bracket makes weaker evidence. So does a sign, since a word that's skipped may
+// stand for it, as in "estrogen receptor-negative (ER-)".
+fn is_doubtful(tokens: [Text], position: Size, words_between: Int) -> Bool {
+  words_between > 0 or has_sign(tokens, position)
 }
 
 // The words before a value line up by chance too often, as in "a higher risk (HR = 1.4)".
