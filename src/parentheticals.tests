@@ -1,3 +1,5 @@
+// Tests finding definitions as a whole, so they cover pairings.stet and starts.stet too.
+
 import random
 import ./alignment { Fit }
 import ./tokens { tokenize }
@@ -15,6 +17,8 @@ fn found_in(all: [Text]) -> List<Text> {
 }
 
 fn pairs(text: Str) -> List<Text> { found_in(tokenize(text)) }
+
+// Reading brackets.
 
 test "a definition is found however it's written" {
   text = each(
@@ -43,10 +47,31 @@ expect pairs("Domain Name System server (DNS)") == ["DNS = Domain Name System se
 expect pairs("dots per inch (dpi)") == ["dpi = dots per inch"]
 expect pairs("hemoglobin (Hb) and heart rate (HR)") == ["Hb = hemoglobin", "HR = heart rate"]
 
+test "every kind of bracket makes a definition" {
+  (opening, closing) = each(("[", "]"), ("（", "）"), ("-LRB-", "-RRB-"), ("-LSB-", "-RSB-"))
+  expect found_in(["heart", "rate", opening, "HR", closing]) == ["HR = heart rate"]
+}
+
 test "other tokenizers' hyphens and brackets are understood" {
   expect found_in(["T", "-", "cell", "receptor", "-LRB-", "TCR", "-RRB-"])
     == ["TCR = T-cell receptor"]
   expect found_in(["-RRB-", "-LRB-", "red", "rubber", "ball", "-RRB-"]).is_empty()
+}
+
+expect pairs("М.Г.У. (Московский государственный университет)").size == 1
+
+expect pairs("Food and Drug Administration (hereafter, FDA)")
+  == ["FDA = Food and Drug Administration"]
+
+expect pairs("also known as (aka)") == ["aka = also known as"]
+
+test "every lead-in works both ways round, with or without a comma or a remark" {
+  comma = each("", ",")
+  remark = each("", ", see below", "; 1999")
+  for word in lead_ins {
+    expect pairs("blood pressure ({word}{comma} BP{remark})") == ["BP = blood pressure"]
+    expect pairs("BP ({word}{comma} blood pressure{remark})") == ["BP = blood pressure"]
+  }
 }
 
 test "brackets that define nothing are passed over" {
@@ -74,6 +99,13 @@ test "brackets that define nothing are passed over" {
   expect pairs(text).is_empty()
 }
 
+test "an expansion doesn't cross a bracket or the end of a clause" {
+  mark = each("(", ")", "[", "]", ".", ";", ":", "?", "!", "—")
+  expect pairs(each("blood {mark} pressure (BP)", "BP (blood {mark} pressure)")).is_empty()
+}
+
+// Judging a pairing.
+
 test "a definition needs a fit of 55" {
   enough = "alpha {"zoo ".repeat(6)}bravo charlie delta echo foxtrot golf hotel"
   expect alignment.fit("ABCDEFGH", enough) == 55
@@ -91,39 +123,6 @@ test "a form that could be a word, or is a word away from its expansion, needs a
   expect pairs("heart rate test value (HR)").is_empty()
 }
 
-test "an expansion begins with an article or a conjunction only if that has a capital" {
-  start = each("A", "An", "And", "Of", "Or", "The")
-  form = "{start[..1]}HR"
-  expect pairs("{start} heart rate ({form})") == ["{form} = {start} heart rate"]
-  expect pairs("{start.lower_ascii()} heart rate ({form})").is_empty()
-}
-
-test "an expansion doesn't cross a bracket or the end of a clause" {
-  mark = each("(", ")", "[", "]", ".", ";", ":", "?", "!", "—")
-  expect pairs(each("blood {mark} pressure (BP)", "BP (blood {mark} pressure)")).is_empty()
-}
-
-test "every kind of bracket makes a definition" {
-  (opening, closing) = each(("[", "]"), ("（", "）"), ("-LRB-", "-RRB-"), ("-LSB-", "-RSB-"))
-  expect found_in(["heart", "rate", opening, "HR", closing]) == ["HR = heart rate"]
-}
-
-expect pairs("М.Г.У. (Московский государственный университет)").size == 1
-
-expect pairs("Food and Drug Administration (hereafter, FDA)")
-  == ["FDA = Food and Drug Administration"]
-
-expect pairs("also known as (aka)") == ["aka = also known as"]
-
-test "every lead-in works both ways round, with or without a comma or a remark" {
-  comma = each("", ",")
-  remark = each("", ", see below", "; 1999")
-  for word in lead_ins {
-    expect pairs("blood pressure ({word}{comma} BP{remark})") == ["BP = blood pressure"]
-    expect pairs("BP ({word}{comma} blood pressure{remark})") == ["BP = blood pressure"]
-  }
-}
-
 expect pairs("gas analyzer (GA)") == ["GA = gas analyzer"]
 
 test "a plural repeats its short form, and a singular that ends in s doesn't" {
@@ -131,6 +130,15 @@ test "a plural repeats its short form, and a singular that ends in s doesn't" {
     each(("bus", 1), ("bias", 1), ("lens", 1), ("iris", 1), ("ids", 0), ("cpus", 0), ("maps", 0))
   form = word.trim_suffix("s").upper_ascii()
   expect pairs("{word} {form.last_bytes(1)}xx ({form})").size == count
+}
+
+// Where an expansion begins.
+
+test "an expansion begins with an article or a conjunction only if that has a capital" {
+  start = each("A", "An", "And", "Of", "Or", "The")
+  form = "{start[..1]}HR"
+  expect pairs("{start} heart rate ({form})") == ["{form} = {start} heart rate"]
+  expect pairs("{start.lower_ascii()} heart rate ({form})").is_empty()
 }
 
 expect pairs("anti-tumor necrosis factor agents (TNF)") == ["TNF = tumor necrosis factor"]
@@ -149,6 +157,32 @@ test "other tokenizers' stray hyphens and quotes don't begin an expansion" {
   expect found_in([each("x--the-art", "x-“the-art"), "(", "TA", ")"]).is_empty()
   expect found_in(["“non-negative”", "matrix", "(", "NM", ")"]) == ["NM = “non-negative” matrix"]
 }
+
+expect pairs("non - negative matrix factorization (NMF)")
+  == ["NMF = non-negative matrix factorization"]
+
+expect pairs("non - Hodgkin lymphoma (HL)") == ["HL = Hodgkin lymphoma"]
+expect pairs("Results - random forest (RF)") == ["RF = random forest"]
+
+fn best_for(form: Str, phrase: Str) -> Text? {
+  all = tokenize("{form} {phrase}")
+  best_ending_with(all, 0, word_positions(all, 1, all.size)).map(found => found.span.quote(all))
+}
+
+test "splitting a token at the hyphen after non gives an expansion no new place to begin" {
+  non = each("non", "Non", "NON")
+  hyphen = each("-", "\u{2010}", "\u{2011}", "–")
+  for form in ["NT", "NNT", "nt", "ÑT", "TN", "AT", "TT"] {
+    for next in ["new", "Net", "tool", "and-tool", "x-new", "x/tool", "the-new"] {
+      for rest in ["", "tool", "new", "new tool", "tool x"] {
+        expect best_for(form, "{non} {hyphen} {next} {rest}")
+          == best_for(form, "{non}{hyphen}{next} {rest}")
+      }
+    }
+  }
+}
+
+// Drawn phrases, against a slow search.
 
 // Returns the fit that a phrase gets as a text of its own, if all of it is accepted.
 fn fit_alone(form: Str, phrase: Str) -> Fit? {
@@ -258,28 +292,4 @@ test "a form takes nothing from before its bracket if a comparison follows it, a
   }
 
   expect found_count > 100
-}
-
-expect pairs("non - negative matrix factorization (NMF)")
-  == ["NMF = non-negative matrix factorization"]
-
-expect pairs("non - Hodgkin lymphoma (HL)") == ["HL = Hodgkin lymphoma"]
-expect pairs("Results - random forest (RF)") == ["RF = random forest"]
-
-fn best_for(form: Str, phrase: Str) -> Text? {
-  all = tokenize("{form} {phrase}")
-  best_ending_with(all, 0, word_positions(all, 1, all.size)).map(found => found.span.quote(all))
-}
-
-test "splitting a token at the hyphen after non gives an expansion no new place to begin" {
-  non = each("non", "Non", "NON")
-  hyphen = each("-", "\u{2010}", "\u{2011}", "–")
-  for form in ["NT", "NNT", "nt", "ÑT", "TN", "AT", "TT"] {
-    for next in ["new", "Net", "tool", "and-tool", "x-new", "x/tool", "the-new"] {
-      for rest in ["", "tool", "new", "new tool", "tool x"] {
-        expect best_for(form, "{non} {hyphen} {next} {rest}")
-          == best_for(form, "{non}{hyphen}{next} {rest}")
-      }
-    }
-  }
 }
