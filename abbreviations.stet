@@ -13,6 +13,7 @@ import ./src/evidence { Evidence }
 import ./src/glossary
 import ./src/meaning
 import ./src/ranking
+import ./src/readings { readings_of }
 import ./src/short_forms
 import ./src/tokens
 import ./src/unsplit { unsplit_token }
@@ -298,7 +299,7 @@ pub fn Corpus.expand(self, id: Str, position: Int) -> List<Candidate> fails UseE
     every source in document.definitions {
       if not @rejects(source)
           and source.position <= position
-          and @first_defined_in(document, short_forms.readings(document.tokens[position]))
+          and @first_defined_in(document, readings_of(document.tokens[position]))
             == source.short_form {
         ranking.leads_with_earlier(result, document.definitions, source.position, position)
       }
@@ -329,7 +330,7 @@ fn Corpus.form_at(self, document: Document, position: Size) -> Text {
   require position < document.tokens.size
   proved require every own in document.definitions { @evidence.has(own) }
 
-  spec readings = short_forms.readings(document.tokens[position])
+  spec readings = readings_of(document.tokens[position])
   spec usual = @evidence.form_of(document.tokens[position])
 
   claim if @is_defined_in(document, usual) { result == usual }
@@ -340,7 +341,7 @@ fn Corpus.form_at(self, document: Document, position: Size) -> Text {
   }
 
   token = document.tokens[position]
-  forms = short_forms.readings(token).filter(form => @evidence.defines(form))
+  forms = readings_of(token).filter(form => @evidence.defines(form))
   prove (forms.first() else short_forms.standard(token)) == @evidence.form_of(token)
   prove @defines_earlier(document, forms, position)
     == @defines_earlier(document, readings, position)
@@ -473,7 +474,7 @@ spec fn Corpus.is_defined(self, form: Str) -> Bool {
 // Which short form a token is a use of depends on the documents that are here now, and on no
 // others.
 pub proof fn uses_follow_the_documents(corpus: Corpus, token: Str) {
-  spec readings = short_forms.readings(token)
+  spec readings = readings_of(token)
 
   claim every at in 0..readings.size {
     if corpus.is_defined(readings[at])

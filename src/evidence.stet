@@ -3,6 +3,7 @@
 import ./corrections { Rulings }
 import ./document { Definition }
 import ./meaning { Meaning }
+import ./readings { readings_of }
 import ./short_forms
 import ./term { Term }
 
@@ -241,7 +242,7 @@ pub fn Evidence.form_of(self, token: Str) -> Text {
     }
   }
 
-  spec tried = short_forms.readings(token)
+  spec tried = readings_of(token)
 
   claim every at in 0..tried.size {
     if @has_definition_of(tried[at])
@@ -252,6 +253,6 @@ pub fn Evidence.form_of(self, token: Str) -> Text {
 
   claim tried.has(result) and (@has_definition_of(result) or result == short_forms.standard(token))
 
-  readings = short_forms.readings(token)
+  readings = readings_of(token)
   readings.first_where(form => @defines(form)) else readings[0]
 }

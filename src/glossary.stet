@@ -4,6 +4,7 @@ import text_search
 import ./document { Document }
 import ./evidence { Evidence, rivals_disagree }
 import ./meaning { Meaning }
+import ./readings
 import ./short_forms
 
 // A short form and its meanings, the most often defined first.
@@ -43,7 +44,7 @@ pub spec fn is_unexplained(
     and evident == form
     and not evidence.defines(form)
     and not evidence.defines(short_forms.standard(token))
-    and not short_forms.without_joined_words(token).any(inner => evidence.defines(inner))
+    and not readings.without_joined_words(token).any(inner => evidence.defines(inner))
     and not evidence.rulings.is_known(form)
     and not short_forms.is_shouted(document.tokens, use.position)
 }
@@ -123,7 +124,7 @@ fn undefined_uses(documents: Map<Text, Document>, evidence: Evidence) -> Map<Tex
         continue
       }
 
-      if short_forms.without_joined_words(token).any(inner => defined.has(inner)) { continue }
+      if readings.without_joined_words(token).any(inner => defined.has(inner)) { continue }
       uses.get_or_insert(form, []).push(Use { document: id, position })
     }
   }

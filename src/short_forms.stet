@@ -69,50 +69,8 @@ pub fn evident_in(token: Str) -> Text? {
   forms.first_where(form => shape(form) == :evident)
 }
 
-// Returns the short forms that a token may be a use of, in the order that they're tried: all of it,
-// what's left without ordinary words at its ends, and then an evident form anywhere in it.
-pub fn readings(token: Str) -> List<Text> {
-  claim result.size > 0 and result[0] == standard(token)
-  claim if evident_in(token) is some(form) { result.has(form) }
-
-  var forms: List<Text> = [standard(token)]
-  forms.append(without_joined_words(token))
-  if evident_in(token) is some(form) { forms.push_unique(form) }
-  forms
-}
-
-// Returns the forms that are left by taking ordinary words off a token's ends, the longest first,
-// and then in the token's order. "Ang-II-induced" gives "IIinduced", "AngII" and "II".
-pub fn without_joined_words(token: Str) -> List<Text> {
-  if not token.chars.any(is_hyphen) or kind(token) != :word { return [] }
-  word = unicode.nfc(without_possessive(token))
-  parts = unicode.split_where(word, is_hyphen)
-  first_kept = parts.find_where(part => not is_ordinary_word(part)) else parts.size
-  last_kept = parts.find_last_where(part => not is_ordinary_word(part)) else 0
-
-  // A long token has many runs of parts, so their standard spellings are cut from one text.
-  bare = without_separators(word)
-  var offsets: List<Size> = [0]
-  for at, part in parts {
-    offsets.push(offsets[at] + part.bytes.count(byte => byte != '.'))
-  }
-
-  var by_length = List.filled(max_chars + 1, Set<Str>())
-  for start in 0..=first_kept {
-    for end in start + 1..=parts.size {
-      form = singular_short_form(without_possessive(bare[offsets[start]..offsets[end]]))
-      length = form.char_count()
-      if length > max_chars { break }  // Going on would take quadratic time.
-      if end > last_kept and end - start < parts.size { by_length[length].add(form) }
-    }
-  }
-
-  by_length.reverse()
-  by_length.flat_map(forms => forms.map(form => Text(form)))
-}
-
 // Two letters can also be part of a short form, as in "hs-CRP", so they have to be a known word.
-fn is_ordinary_word(part: Str) -> Bool {
+pub fn is_ordinary_word(part: Str) -> Bool {
   chars = part.char_list()
   if chars.size < 2 or not chars[1..].all(unicode.is_lower) { return false }
   chars.size > 2 or is_function_word(part) or part.lower_ascii() is "co" | "de" | "ex" | "re" | "un"

@@ -18,17 +18,6 @@ expect evident_in(each("MRI", "MRIs", "MRI-guided", "Post-MRI")) == "MRI"
 expect evident_in("anti-IL-2") == "IL2"
 expect evident_in(each("The", "T-cell", "Navier-Stokes", "rpm", "(")) is none
 
-expect readings("Ang-II-induced") == ["AngIIinduced", "IIinduced", "AngII", "II"]
-expect readings("pre-RNA-seq") == ["preRNAseq", "preRNA", "RNAseq", "RNA"]
-expect readings("DNS-over-TLS-based") == ["DNSoverTLSbased", "DNSoverTLS", "DNS"]
-expect readings("-LSB-") == ["-LSB-"]
-
-test "a form has the same standard spelling between joined words as it has alone" {
-  form = each("Hb", "Hb's", "N-Abs'", "a.k.a.", "E\u{301}b", "Hsp-90s", "ABCDEFGHIJKSes's")
-  token = each("anti-{form}", "{form}-based", "non-{form}-user's", "{form}-La\u{308}nder")
-  expect readings(token).has(standard(form))
-}
-
 fn shouted(text: Str) -> List<Text> {
   all = tokenize(text)
   var found = List<Text>()
