@@ -13,7 +13,7 @@ import ./src/evidence { Evidence }
 import ./src/glossary
 import ./src/meaning
 import ./src/ranking
-import ./src/readings { readings_of }
+import ./src/readings { first_own, form_of, meant_form, readings_of }
 import ./src/short_forms
 import ./src/tokens
 import ./src/unsplit { unsplit_token }
@@ -265,11 +265,17 @@ pub fn Corpus.expand(self, id: Str, position: Int) -> List<Candidate> fails UseE
   claim succeeds == (@documents.get(id) is some(document) and 0 <= position < document.tokens.size)
 
   claim if succeeds and @documents.get(id) is some(document) {
-    @is_full_answer(result, @form_at(document, position))
+    @is_full_answer(
+      result,
+      meant_form(document.tokens[position], @evidence, document.definitions, position),
+    )
   }
 
   claim if succeeds and @documents.get(id) is some(document) {
-    @shows_preferences(result, @form_at(document, position))
+    @shows_preferences(
+      result,
+      meant_form(document.tokens[position], @evidence, document.definitions, position),
+    )
   }
 
   // An earlier definition in the same document only loses to a nearer one.
@@ -277,7 +283,7 @@ pub fn Corpus.expand(self, id: Str, position: Int) -> List<Candidate> fails UseE
     every source in document.definitions {
       if not @rejects(source)
           and source.position <= position
-          and source.short_form == @evidence.form_of(document.tokens[position]) {
+          and source.short_form == meant_form(document.tokens[position], @evidence, [], 0) {
         ranking.leads_with_earlier(result, document.definitions, source.position, position)
       }
     }
@@ -299,8 +305,11 @@ pub fn Corpus.expand(self, id: Str, position: Int) -> List<Candidate> fails UseE
     every source in document.definitions {
       if not @rejects(source)
           and source.position <= position
-          and @first_defined_in(document, readings_of(document.tokens[position]))
-            == source.short_form {
+          and first_own(
+            readings_of(document.tokens[position]),
+            @evidence.rulings,
+            document.definitions,
+          ) == source.short_form {
         ranking.leads_with_earlier(result, document.definitions, source.position, position)
       }
     }
@@ -318,110 +327,19 @@ pub fn Corpus.expand(self, id: Str, position: Int) -> List<Candidate> fails UseE
 
   document = @documents.get(id) else fail :no_such_document(id)
   if not (0 <= position < document.tokens.size) { fail :no_such_token(position) }
-  form = @form_at(document, position)
+  form =
+    form_of(document.tokens[position], @evidence, document.definitions, position) else return []
   surrounding = context.around(document.tokens, position, position + 1, form)
   ranking.rank(form, @evidence.meanings(form), surrounding, document.definitions, position)
 }
 
-// Returns the short form that a document's token is a use of. Once the document has defined one of
-// the token's readings, only those that it defines count. So after "TNF", its "anti-TNF" is a use
-// of that, unless it defines the whole token too.
-fn Corpus.form_at(self, document: Document, position: Size) -> Text {
-  require position < document.tokens.size
-  proved require every own in document.definitions { @evidence.has(own) }
-
-  spec readings = readings_of(document.tokens[position])
-  spec usual = @evidence.form_of(document.tokens[position])
-
-  claim if @is_defined_in(document, usual) { result == usual }
-  claim if @defines_earlier(document, readings, position) {
-    @first_defined_in(document, readings) == result
-  } else {
-    result == usual
-  }
-
-  token = document.tokens[position]
-  forms = readings_of(token).filter(form => @evidence.defines(form))
-  prove (forms.first() else short_forms.standard(token)) == @evidence.form_of(token)
-  prove @defines_earlier(document, forms, position)
-    == @defines_earlier(document, readings, position)
-  proof own_forms_are_kept(self, document, readings)
-  if forms.is_empty() {
-    short_forms.standard(token)
-  } else {
-    @choose_form(document, forms, position)
-  }
-}
-
-fn Corpus.choose_form(self, document: Document, forms: [Text], position: Size) -> Text {
-  require not forms.is_empty()
-  claim if @is_defined_in(document, forms[0]) { result == forms[0] }
-  claim if @defines_earlier(document, forms, position) {
-    @first_defined_in(document, forms) == result
-  } else {
-    result == forms[0]
-  }
-
-  if forms.size == 1 or @is_defined_in(document, forms[0]) { return forms[0] }
-
-  // A long token can hold many forms, so the definitions aren't searched again for each.
-  possible = Set.of(forms)
-  var defined_here = Set<Text>()
-  for at, own in document.definitions {
-    invariant every form: Text {
-      defined_here.has(form)
-        == (forms.has(form) and document.definitions[..at].any(seen => @defines_form(seen, form)))
-    }
-
-    invariant defined_here.is_empty() or @defines_earlier(document, forms, position)
-
-    if own.position > position and defined_here.is_empty() { return forms[0] }
-    if defined_here.has(forms[1]) { return forms[1] }  // Only the first could have beaten it.
-    if not possible.has(own.short_form) or defined_here.has(own.short_form) { continue }
-    if not @rejects(own) { defined_here.add(own.short_form) }
-  }
-
-  prove every form in forms { defined_here.has(form) == @is_defined_in(document, form) }
-  forms.first_where(form => defined_here.has(form)) else forms[0]
-}
-
-// Whether a document defines one of these forms at or before `position`.
-spec fn Corpus.defines_earlier(self, document: Document, forms: [Text], position: Int) -> Bool {
-  any own in document.definitions {
-    own.position <= position and forms.has(own.short_form) and not @rejects(own)
-  }
-}
-
-spec fn Corpus.first_defined_in(self, document: Document, forms: [Text]) -> Text? {
-  forms.first_where(form => @is_defined_in(document, form))
-}
-
-// Leaving out the forms that nothing defines doesn't change which is a document's first.
-proof fn own_forms_are_kept(corpus: Corpus, document: Document, forms: [Text]) {
-  require every own in document.definitions { corpus.evidence.has(own) }
-  claim corpus.first_defined_in(document, forms.filter(form => corpus.evidence.defines(form)))
-    == corpus.first_defined_in(document, forms)
-
-  if forms.size > 0 {
-    own_forms_are_kept(corpus, document, forms[..forms.size - 1])
-  }
-}
-
-fn Corpus.is_defined_in(self, document: Document, form: Str) -> Bool {
-  document.definitions.any(own => @defines_form(own, form))
-}
-
-fn Corpus.defines_form(self, own: Definition, form: Str) -> Bool {
-  own.short_form == form and not @rejects(own)
-}
-
 // Ranks the meanings of a short form that's used outside the corpus, as in a search query.
 pub fn Corpus.expand_among(self, short_form: Str, surrounding: [Text]) -> List<Candidate> {
-  claim @is_full_answer(result, @evidence.form_of(short_form))
-  claim @shows_preferences(result, @evidence.form_of(short_form))
+  claim @is_full_answer(result, meant_form(short_form, @evidence, [], 0))
+  claim @shows_preferences(result, meant_form(short_form, @evidence, [], 0))
   claim every candidate in result { candidate.nearest is :elsewhere }
 
-  form = @evidence.form_of(short_form)
+  form = form_of(short_form, @evidence, [], 0) else return []
   ranking.rank(form, @evidence.meanings(form), context.topic_words(surrounding, form), [], 0)
 }
 
@@ -479,11 +397,11 @@ pub proof fn uses_follow_the_documents(corpus: Corpus, token: Str) {
   claim every at in 0..readings.size {
     if corpus.is_defined(readings[at])
         and every before in 0..at { not corpus.is_defined(readings[before]) } {
-      corpus.evidence.form_of(token) == readings[at]
+      meant_form(token, corpus.evidence, [], 0) == readings[at]
     }
   }
 
-  claim if corpus.evidence.form_of(token) returns form {
+  claim if meant_form(token, corpus.evidence, [], 0) returns form {
     corpus.is_defined(form) or form == short_forms.standard(token)
   }
 

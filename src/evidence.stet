@@ -3,8 +3,6 @@
 import ./corrections { Rulings }
 import ./document { Definition }
 import ./meaning { Meaning }
-import ./readings { readings_of }
-import ./short_forms
 import ./term { Term }
 
 // One short form's terms, by variant key. Answers share them, so that the cost of an answer
@@ -231,28 +229,4 @@ pub fn Evidence.defines(self, form: Str) -> Bool {
   // Any of a term's definitions will do.
   prove every _, found in filed.by_key { filed.has(found.definitions.members()[0]) }
   filed.by_key.any((key, _) => not @rulings.rejects_term(form, key))
-}
-
-// Returns the short form that a token is a use of. "MRI-guided" is a use of "MRI", unless the whole
-// of it has a definition.
-pub fn Evidence.form_of(self, token: Str) -> Text {
-  claim every source: Definition {
-    if @has_unrejected(source) and source.short_form == short_forms.standard(token) {
-      result == source.short_form
-    }
-  }
-
-  spec tried = readings_of(token)
-
-  claim every at in 0..tried.size {
-    if @has_definition_of(tried[at])
-        and every before in 0..at { not @has_definition_of(tried[before]) } {
-      result == tried[at]
-    }
-  }
-
-  claim tried.has(result) and (@has_definition_of(result) or result == short_forms.standard(token))
-
-  readings = readings_of(token)
-  readings.first_where(form => @defines(form)) else readings[0]
 }

@@ -4,7 +4,7 @@ import text_search
 import ./document { Document }
 import ./evidence { Evidence, rivals_disagree }
 import ./meaning { Meaning }
-import ./readings
+import ./readings { readings_given, readings_of }
 import ./short_forms
 
 // A short form and its meanings, the most often defined first.
@@ -39,14 +39,17 @@ pub spec fn is_unexplained(
   use: Use,
 ) -> Bool {
   documents.get(use.document) is some(document)
-    and document.tokens.get(use.position) is some(token)
+    and is_unexplained_at(document.tokens, use.position, evidence, form)
+}
+
+spec fn is_unexplained_at(tokens: [Text], position: Size, evidence: Evidence, form: Str) -> Bool {
+  tokens.get(position) is some(token)
     and short_forms.evident_in(token) is some(evident)
     and evident == form
     and not evidence.defines(form)
-    and not evidence.defines(short_forms.standard(token))
-    and not readings.without_joined_words(token).any(inner => evidence.defines(inner))
+    and not readings_of(token).any(reading => evidence.defines(reading))
     and not evidence.rulings.is_known(form)
-    and not short_forms.is_shouted(document.tokens, use.position)
+    and not short_forms.is_shouted(tokens, position)
 }
 
 pub fn compile(documents: Map<Text, Document>, evidence: Evidence) -> Glossary {
@@ -100,6 +103,8 @@ fn undefined_uses(documents: Map<Text, Document>, evidence: Evidence) -> Map<Tex
   var uses = Map<Text, List<Use>>()
   ids = documents.keys().sorted()
   for at, id in ids {
+    invariant every form, found in uses { not evidence.defines(form) and not found.is_empty() }
+
     // The unexplained uses in the documents so far are filed, and no others.
     invariant every form: Text {
       every use: Use {
@@ -109,7 +114,8 @@ fn undefined_uses(documents: Map<Text, Document>, evidence: Evidence) -> Map<Tex
     }
 
     tokens = documents[id].tokens
-    for position, token in tokens {
+    for position in 0..tokens.size {
+      invariant every form, found in uses { not evidence.defines(form) and not found.is_empty() }
       invariant every form: Text {
         every use: Use {
           is_filed(uses, form, use)
@@ -118,18 +124,27 @@ fn undefined_uses(documents: Map<Text, Document>, evidence: Evidence) -> Map<Tex
         }
       }
 
-      form = short_forms.evident_in(token) else continue
-      if defined.has(form) or evidence.rulings.is_known(form) { continue }
-      if defined.has(short_forms.standard(token)) or short_forms.is_shouted(tokens, position) {
-        continue
-      }
-
-      if readings.without_joined_words(token).any(inner => defined.has(inner)) { continue }
+      form = undefined_form(tokens, position, evidence, defined) else continue
       uses.get_or_insert(form, []).push(Use { document: id, position })
     }
   }
 
   uses
+}
+
+// Returns the form to list the token at `position` under, if it's to be listed as undefined.
+fn undefined_form(tokens: [Text], position: Size, evidence: Evidence, defined: Set<Text>) -> Text? {
+  proved require every form: Text { defined.has(form) == evidence.defines(form) }
+  claim every form: Text {
+    (result == form) == is_unexplained_at(tokens, position, evidence, form)
+  }
+
+  // The evident form is one of the token's readings, and often saves working out the others.
+  form = try short_forms.evident_in(tokens[position])
+  if defined.has(form) or evidence.rulings.is_known(form) { return none }
+  if short_forms.is_shouted(tokens, position) { return none }
+  if readings_given(tokens[position], form).any(reading => defined.has(reading)) { return none }
+  form
 }
 
 spec fn is_filed(uses: Map<Text, List<Use>>, form: Str, use: Use) -> Bool {

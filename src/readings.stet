@@ -1,10 +1,105 @@
-// Works out which short forms a token may be a use of.
+// Works out which short form a token is a use of. Those that it could be are its readings.
 
 import unicode
+import ./corrections { Rulings }
+import ./document { Definition, is_in_order }
+import ./evidence { Evidence }
 import ./plurals { singular_short_form }
 import ./short_forms { evident_in, is_ordinary_word, max_chars, standard }
 import ./tokens { is_hyphen, kind }
 import ./words { without_possessive }
+
+// Searching a document's definitions for each of this many forms is quicker than hashing them.
+const few_forms = 8
+
+// Returns the short form that a token is a use of, or none if it has no reading that's defined. The
+// token is at `position`, in a document whose own definitions are `local`.
+pub fn form_of(token: Str, evidence: Evidence, local: [Definition], position: Size) -> Text? {
+  proved require is_in_order(local) and every own in local { evidence.has(own) }
+
+  spec meant = meant_form(token, evidence, local, position)
+
+  claim if evidence.has_definition_of(meant) { result == meant } else { result is none }
+
+  var forms = readings_of(token)
+  proof own_forms_are_kept(forms, evidence, local)
+  forms.retain(form => evidence.defines(form))
+  if forms.size <= 1 { return forms.pop() }
+  forms[find_own(forms, evidence.rulings, local, position) else 0]
+}
+
+// A token means the first of its readings that has a definition. But once its document has defined
+// one of them, only those that it defines count, wherever it defines them. So after "TNF", its
+// "anti-TNF" is a use of that, unless it defines the whole token too.
+pub spec fn meant_form(token: Str, evidence: Evidence, local: [Definition], position: Int) -> Text {
+  readings = readings_of(token)
+  first = if defines_earlier(readings, evidence.rulings, local, position) {
+    first_own(readings, evidence.rulings, local)
+  } else {
+    readings.first_where(form => evidence.has_definition_of(form))
+  }
+
+  first else standard(token)
+}
+
+// Whether `local` defines one of these forms at or before `position`.
+spec fn defines_earlier(
+  forms: [Text],
+  rulings: Rulings,
+  local: [Definition],
+  position: Int,
+) -> Bool {
+  any own in local {
+    own.position <= position and forms.has(own.short_form) and not rulings.rejects(own)
+  }
+}
+
+// The first of these forms that `local` defines anywhere.
+pub spec fn first_own(forms: [Text], rulings: Rulings, local: [Definition]) -> Text? {
+  forms.first_where(form => is_own(form, rulings, local))
+}
+
+spec fn is_own(form: Text, rulings: Rulings, local: [Definition]) -> Bool {
+  local.any(own => own.short_form == form and not rulings.rejects(own))
+}
+
+// Leaving out the forms that nothing defines doesn't change which is a document's first.
+proof fn own_forms_are_kept(forms: [Text], evidence: Evidence, local: [Definition]) {
+  require every own in local { evidence.has(own) }
+  claim first_own(forms.filter(form => evidence.defines(form)), evidence.rulings, local)
+    == first_own(forms, evidence.rulings, local)
+
+  if forms.size > 0 { own_forms_are_kept(forms[..forms.size - 1], evidence, local) }
+}
+
+// Returns the index of the first of `forms` that `local` defines, or none if it has defined none of
+// them by `position`.
+fn find_own(forms: [Text], rulings: Rulings, local: [Definition], position: Size) -> Size? {
+  proved require is_in_order(local)
+  claim (result is not none) == defines_earlier(forms, rulings, local, position)
+  claim if result is some(at) {
+    at < forms.size and first_own(forms, rulings, local) == forms[at]
+  }
+
+  later = local.partition_point(own => own.position <= position)
+  best = try find_defined(forms, rulings, local[..later])
+
+  // A later definition matters only if its form comes before that one.
+  find_defined(forms[..best], rulings, local[later..]) else best
+}
+
+// Returns the index of the first of `forms` that any of these definitions defines.
+fn find_defined(forms: [Text], rulings: Rulings, definitions: [Definition]) -> Size? {
+  claim result == forms.find_where(form => is_own(form, rulings, definitions))
+
+  // A long token can hold thousands of forms, so those that no definition names are skipped.
+  is_few = forms.size <= few_forms
+  named = if is_few { Set<Str>() } else { Set.of(definitions.map(own => own.short_form[..])) }
+  forms.find_where(form => {
+    (is_few or named.has(form))
+      and definitions.any(own => own.short_form == form and not rulings.rejects(own))
+  })
+}
 
 // Returns the short forms that a token may be a use of, in the order that they're tried: all of it,
 // what's left without ordinary words at its ends, and then an evident form anywhere in it.
@@ -12,15 +107,22 @@ pub fn readings_of(token: Str) -> List<Text> {
   claim result.size > 0 and result[0] == standard(token)
   claim if evident_in(token) is some(form) { result.has(form) }
 
+  readings_given(token, evident_in(token))
+}
+
+// The same, for a caller that has already looked for the token's evident form.
+pub fn readings_given(token: Str, evident: Str?) -> List<Text> {
+  proved require evident == evident_in(token)
+
   var forms: List<Text> = [standard(token)]
   forms.append(without_joined_words(token))
-  if evident_in(token) is some(form) { forms.push_unique(form) }
+  if evident is some(form) and not forms.has(form) { forms.push(form) }
   forms
 }
 
 // Returns the forms that are left by taking ordinary words off a token's ends, the longest first,
 // and then in the token's order. "Ang-II-induced" gives "IIinduced", "AngII" and "II".
-pub fn without_joined_words(token: Str) -> List<Text> {
+fn without_joined_words(token: Str) -> List<Text> {
   if not token.chars.any(is_hyphen) or kind(token) != :word { return [] }
   parts = unicode.split_where(unicode.nfc(without_possessive(token)), is_hyphen)
   first_kept = parts.find_where(part => not is_ordinary_word(part)) else parts.size
@@ -28,18 +130,24 @@ pub fn without_joined_words(token: Str) -> List<Text> {
 
   // A long token has many runs of parts, so their standard spellings are cut from one text.
   (bare, offsets) = join_without_periods(parts)
-  var found = Set<Str>()
+  var lengths = Map<Str, Size>()
   for start in 0..=first_kept {
     for end in start + 1..=parts.size {
       form = singular_short_form(without_possessive(bare[offsets[start]..offsets[end]]))
-      if form.char_count() > max_chars { break }  // Going on would take quadratic time.
-      if end > last_kept and end - start < parts.size { found.add(form) }
+      length = form.char_count()
+      if length > max_chars { break }  // Going on would take quadratic time.
+      if end > last_kept and end - start < parts.size { lengths[form] = length }
     }
   }
 
-  // The sort is stable, so forms of one length stay in the order that they were found.
-  var forms = found.map(form => Text(form))
-  forms.sort_by_int(form => -form.char_count())
+  // There are so few lengths that a pass for each is quicker than a sort.
+  var forms = List<Text>()
+  for wanted in reverse 0..=max_chars {
+    for form, length in lengths {
+      if length == wanted { forms.push(form) }
+    }
+  }
+
   forms
 }
 

@@ -65,15 +65,22 @@ pub fn evident_in(token: Str) -> Text? {
 
   if not token.chars.any(unicode.is_upper) or kind(token) != :word { return none }
   parts = unicode.split_where(token, is_hyphen)
-  forms = parts.split_where(part => is_ordinary_word(part)).map(run => standard(run.join("")))
-  forms.first_where(form => shape(form) == :evident)
+  for run in parts.split_where(part => is_ordinary_word(part)) {
+    form = standard(run.join(""))
+    if shape(form) == :evident { return form }
+  }
+
+  none
 }
 
 // Two letters can also be part of a short form, as in "hs-CRP", so they have to be a known word.
 pub fn is_ordinary_word(part: Str) -> Bool {
-  chars = part.char_list()
-  if chars.size < 2 or not chars[1..].all(unicode.is_lower) { return false }
-  chars.size > 2 or is_function_word(part) or part.lower_ascii() is "co" | "de" | "ex" | "re" | "un"
+  initial = part.chars.first() else return false
+  rest = part[initial.utf8_size()..]
+  if rest.is_empty() or not rest.chars.all(unicode.is_lower) { return false }
+  part.char_count() > 2
+    or is_function_word(part)
+    or part.lower_ascii() is "co" | "de" | "ex" | "re" | "un"
 }
 
 // Whether a token is part of prose that's written in capitals, such as "TERMS OF USE". A function
