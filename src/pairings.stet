@@ -20,11 +20,11 @@ pub spec fn Pairing.has_letters(self, tokens: [Text]) -> Bool {
     and has_letters_of(@span.quote(tokens), short_forms.standard(tokens[@position]))
 }
 
-// Returns none unless `span` is a believable expansion of the token at `position`.
-pub fn pair(tokens: [Text], position: Size, span: Span) -> Pairing? {
+// Returns none unless `span` is a believable expansion of `form`, which is the token at `position`.
+pub fn pair(tokens: [Text], position: Size, form: Str, span: Span) -> Pairing? {
+  proved require position < tokens.size and form == short_forms.standard(tokens[position])
   claim if result is some(found) { found.has_letters(tokens) }
 
-  form = short_forms.standard(tokens[position])
   shape = try short_forms.shape(form)
   expansion = span.quote(tokens)
   fit = try alignment.fit(form, expansion)
@@ -83,7 +83,7 @@ pub fn best_ending_with(tokens: [Text], position: Size, nearby: [Size]) -> Pairi
     }
   }
 
-  best(shortlist(form, phrase, tails).filter_map(span => pair(tokens, position, span)))
+  best(shortlist(form, phrase, tails).filter_map(span => pair(tokens, position, form, span)))
 }
 
 // What's left of a phrase from its byte `place` on.

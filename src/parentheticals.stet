@@ -83,20 +83,24 @@ fn expansion_inside(tokens: [Text], opening: Size, end: Size) -> Pairing? {
   position = try tokens[..opening].find_last_where(token => kind(token) != :link)
   if kind(tokens[position]) != :word { return none }
   inside = word_positions(tokens, opening, end)
-  nearby = inside.first_items(max_words(short_forms.standard(tokens[position])))
+  form = short_forms.standard(tokens[position])
+  nearby = inside.first_items(max_words(form))
 
-  var spans = List<Span>()
+  var pairings = List<Pairing>()
   for first, start in nearby {
+    invariant every earlier in pairings { earlier.has_letters(tokens) }
+
     for last in first..nearby.size {
       is_at_break = last + 1 == inside.size or tokens[inside[last]..inside[last + 1]].has(",")
-      if is_at_break { spans.push(Span { start, end: inside[last] + 1 }) }
+      if not is_at_break { continue }
+      found = pair(tokens, position, form, Span { start, end: inside[last] + 1 }) else continue
+      if may_begin_at(tokens[start], 0) { pairings.push(found) }
     }
 
     if not lead_ins.has(tokens[start]) { break }
   }
 
-  spans.retain(span => may_begin_at(tokens[span.start], span.offset))
-  best(spans.filter_map(span => pair(tokens, position, span)))
+  best(pairings)
 }
 
 fn word_positions(tokens: [Text], start: Size, end: Size) -> List<Size> {

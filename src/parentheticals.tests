@@ -187,7 +187,7 @@ test "splitting a token at the hyphen after non gives an expansion no new place 
 // Returns the fit that a phrase gets as a text of its own, if all of it is accepted.
 fn fit_alone(form: Str, phrase: Str) -> Fit? {
   all = tokenize("{form} {phrase}")
-  pair(all, 0, Span { start: 1, end: all.size })?.fit
+  pair(all, 0, short_forms.standard(form), Span { start: 1, end: all.size })?.fit
 }
 
 // A word, and the space, hyphen or slash that's before it.

@@ -2,20 +2,18 @@
 
 import unicode
 import ./tokens { is_hyphen_or_slash, is_hyphen_token }
-import ./words { bare_words, letters, word_set }
+import ./words { bare_words, letters }
 
 // No expansion begins with one of these, or "a neural network (ANN)" would include its article.
-const false_starts: Set<Text> = word_set("a an and of or the")
+fn is_false_start(word: Str) -> Bool { word is "a" | "an" | "and" | "of" | "or" | "the" }
 
-// Whether there's a word at this byte of a token, and an expansion may begin with it.
+// Whether there's a word at this byte of a token, and an expansion may begin with it. A token
+// that's kept whole counts as one word, so "and-inverter graph" can be an expansion.
 pub fn may_begin_at(token: Str, offset: Size) -> Bool {
-  word_at(token, offset) is some(word) and not false_starts.has(word)
-}
-
-// A token that's kept whole counts as one word, so "and-inverter graph" can be an expansion.
-fn word_at(token: Str, offset: Size) -> Text? {
-  if offset == 0 { return token }
-  bare_words(first_piece(token[offset..])).first_where(word => not letters(word).is_empty())
+  if offset == 0 { return not is_false_start(token) }
+  following = bare_words(first_piece(token[offset..]))
+  word = following.first_where(bare => not letters(bare).is_empty()) else return false
+  not is_false_start(word)
 }
 
 // Returns the bytes of the token at `position` at which an expansion may begin, if it stands before
