@@ -3,6 +3,8 @@
 
 pub module
 
+part rules
+
 import ./src/alignment
 import ./src/context
 import ./src/corrections {
@@ -64,35 +66,6 @@ pub type Corpus { documents: Map<Text, Document>, evidence: Evidence }
   claim every source: Definition { @evidence.has(source) == is_supplied(@documents, source) }
 
 pub Corpus is Equal
-
-spec fn is_supplied(documents: Map<Text, Document>, source: Definition) -> Bool {
-  documents.get(source.document) is some(document) and document.definitions.has(source)
-}
-
-// Whether a definition is in a document that's here now, and isn't rejected.
-spec fn Corpus.has_unrejected(self, source: Definition) -> Bool {
-  is_supplied(@documents, source) and not @rejects(source)
-}
-
-fn Corpus.rejects(self, source: Definition) -> Bool { @evidence.rulings.rejects(source) }
-
-spec fn Corpus.is_in_force(self, correction: Correction) -> Bool {
-  :point_out(id, position, start, end) = correction else return @evidence.rulings.has(correction)
-  @documents.get(id) is some(document) and document.points_out(position, start, end)
-}
-
-// Whether two corpora have the same documents, with the same definitions found in them.
-spec fn Corpus.has_documents_of(self, other: Corpus) -> Bool {
-  every id: Text {
-    if @documents.get(id) is some(document) {
-      other.documents.get(id) is some(same)
-        and document.tokens == same.tokens
-        and every source: Definition { document.was_found(source) == same.was_found(source) }
-    } else {
-      not other.documents.has(id)
-    }
-  }
-}
 
 pub fn Corpus.new() -> Corpus { Corpus { documents: Map(), evidence: Evidence() } }
 
@@ -382,114 +355,4 @@ pub fn Corpus.glossary(self) -> Glossary {
   }
 
   glossary.compile(@documents, @evidence)
-}
-
-// Whether a short form has a definition that counts.
-spec fn Corpus.is_defined(self, form: Str) -> Bool {
-  any source: Definition { source.short_form == form and @has_unrejected(source) }
-}
-
-// Which short form a token is a use of depends on the documents that are here now, and on no
-// others.
-pub proof fn uses_follow_the_documents(corpus: Corpus, token: Str) {
-  spec readings = readings_of(token)
-
-  claim every at in 0..readings.size {
-    if corpus.is_defined(readings[at])
-        and every before in 0..at { not corpus.is_defined(readings[before]) } {
-      meant_form(token, corpus.evidence, [], 0) == readings[at]
-    }
-  }
-
-  claim if meant_form(token, corpus.evidence, [], 0) returns form {
-    corpus.is_defined(form) or form == short_forms.standard(token)
-  }
-
-  prove every form: Text {
-    corpus.is_defined(form) == corpus.evidence.has_definition_of(form)
-  }
-}
-
-// Answers cite just the definitions that count. A rejection stops those that it names, in any of
-// their variants, and nothing else stops one.
-pub proof fn only_rejections_hide(corpus: Corpus, source: Definition, form: Text, expansion: Text) {
-  require is_supplied(corpus.documents, source)
-  require short_forms.standard(form) == source.short_form
-  require words.variant_key(expansion) == words.variant_key(source.expansion)
-  claim corpus.has_unrejected(source) != corpus.is_in_force(:reject(form, expansion))
-}
-
-// Whether a ranking cites just the definitions of `form` in the documents, and takes each of its
-// expansions from one of them.
-spec fn Corpus.is_full_answer(self, ranked: [Candidate], form: Str) -> Bool {
-  (every candidate in ranked { candidate.is_attested() }) and every source: Definition {
-    ranking.cites(ranked, source) == (source.short_form == form and @has_unrejected(source))
-  }
-}
-
-spec fn Corpus.shows_preferences(self, ranked: [Candidate], form: Str) -> Bool {
-  every candidate in ranked {
-    @evidence.honors_preferences(candidate.meaning.value, form) and candidate.shows_preference(form)
-  }
-}
-
-// If one of a meaning's definitions has a spelling that I prefer, its expansion is one that I do.
-pub proof fn preferences_are_honored(
-  corpus: Corpus,
-  found: Meaning,
-  source: Definition,
-  form: Text,
-) {
-  require corpus.evidence.honors_preferences(found, short_forms.standard(form))
-  require found.has_source(source) and corpus.is_in_force(:prefer(form, source.expansion))
-  claim if found.expansion() returns spelling { corpus.is_in_force(:prefer(form, spelling)) }
-
-  meaning.source_is_counted(found, source)
-}
-
-// Every expansion that's offered is quoted from a document that's here now, and has the short
-// form's letters in order.
-pub proof fn expansions_are_genuine(corpus: Corpus, ranked: [Candidate], form: Str) {
-  require corpus.is_full_answer(ranked, form)
-  claim every candidate in ranked { alignment.has_letters_of(candidate.expansion, form) }
-
-  claim every candidate in ranked { candidate.is_attested() }
-  claim every source: Definition {
-    if ranking.cites(ranked, source) {
-      corpus.documents.get(source.document) is some(document)
-        and source.is_quoted_from(document.tokens)
-    }
-  }
-}
-
-// So is every expansion and variant in the glossary, or in a list of a short form's meanings.
-pub proof fn meanings_are_genuine(
-  corpus: Corpus,
-  meanings: [Frozen<Meaning>],
-  form: Str,
-  at: Size,
-) {
-  require corpus.evidence.are_meanings_of(meanings, form) and at < meanings.size
-
-  spec found = meanings[at].value
-
-  claim if found.expansion() returns spelling { corpus.is_genuine(spelling, found, form) }
-  claim if found.variants() returns variants {
-    every variant in variants { corpus.is_genuine(variant.0, found, form) }
-  }
-
-  prove every source: Definition {
-    if found.has_source(source) { corpus.is_genuine(source.expansion, found, form) }
-  }
-}
-
-// Whether a spelling has the short form's letters in order, and one of the meaning's sources quotes
-// it from a document that's here now.
-spec fn Corpus.is_genuine(self, spelling: Str, found: Meaning, form: Str) -> Bool {
-  alignment.has_letters_of(spelling, form) and any source: Definition {
-    found.has_source(source)
-      and source.expansion == spelling
-      and @documents.get(source.document) is some(document)
-      and source.is_quoted_from(document.tokens)
-  }
 }
