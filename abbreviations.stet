@@ -15,7 +15,7 @@ import ./src/evidence { Evidence }
 import ./src/glossary
 import ./src/meaning
 import ./src/ranking
-import ./src/readings { first_own, form_of, meant_form, readings_of }
+import ./src/readings { form_of, meant_form, readings_of }
 import ./src/short_forms
 import ./src/tokens
 import ./src/unsplit { unsplit_token }
@@ -73,10 +73,7 @@ pub fn Corpus.new() -> Corpus { Corpus { documents: Map(), evidence: Evidence() 
 pub fn Corpus.add(edit self, id: Str, take tokens: List<Text>) fails AddError {
   claim fails == ((old @documents).has(id) or unsplit_token(old tokens) is not none)
   claim if fails { identical(self, old self) } else { @documents.get(id)?.tokens == old tokens }
-  claim every other: Text {
-    other == id or @documents.get(other) == (old @documents).get(other)
-  }
-
+  claim @keeps_other_documents(old self, id)
   claim every made: Correction { @is_in_force(made) == (old self).is_in_force(made) }
 
   if @documents.has(id) { fail :duplicate_id(id) }
@@ -98,10 +95,7 @@ pub fn Corpus.add(edit self, id: Str, take tokens: List<Text>) fails AddError {
 // false if there was no such document.
 pub fn Corpus.remove(edit self, id: Str) -> Bool {
   claim result == (old @documents).has(id) and not @documents.has(id)
-  claim every other: Text {
-    other == id or @documents.get(other) == (old @documents).get(other)
-  }
-
+  claim @keeps_other_documents(old self, id)
   claim every source: Definition {
     @evidence.has(source) == (source.document != id and (old @evidence).has(source))
   }
@@ -238,64 +232,11 @@ pub fn Corpus.expand(self, id: Str, position: Int) -> List<Candidate> fails UseE
   claim succeeds == (@documents.get(id) is some(document) and 0 <= position < document.tokens.size)
 
   claim if succeeds and @documents.get(id) is some(document) {
-    @is_full_answer(
-      result,
-      meant_form(document.tokens[position], @evidence, document.definitions, position),
-    )
-  }
-
-  claim if succeeds and @documents.get(id) is some(document) {
-    @shows_preferences(
-      result,
-      meant_form(document.tokens[position], @evidence, document.definitions, position),
-    )
-  }
-
-  // An earlier definition in the same document only loses to a nearer one.
-  claim if succeeds and @documents.get(id) is some(document) {
-    every source in document.definitions {
-      if not @rejects(source)
-          and source.position <= position
-          and source.short_form == meant_form(document.tokens[position], @evidence, [], 0) {
-        ranking.leads_with_earlier(result, document.definitions, source.position, position)
-      }
-    }
-  }
-
-  // A token that's spelled like one that the document has defined is never read another way.
-  claim if succeeds and @documents.get(id) is some(document) {
-    every source in document.definitions {
-      if not @rejects(source)
-          and source.position <= position
-          and document.tokens[source.position] == document.tokens[position] {
-        ranking.leads_with_earlier(result, document.definitions, source.position, position)
-      }
-    }
-  }
-
-  // No other document can change that for a form inside a token, such as the "TNF" in "anti-TNF".
-  claim if succeeds and @documents.get(id) is some(document) {
-    every source in document.definitions {
-      if not @rejects(source)
-          and source.position <= position
-          and first_own(
-            readings_of(document.tokens[position]),
-            @evidence.rulings,
-            document.definitions,
-          ) == source.short_form {
-        ranking.leads_with_earlier(result, document.definitions, source.position, position)
-      }
-    }
-  }
-
-  // Earlier definitions come first all the way down the ranking, and not just at its top.
-  claim if succeeds and @documents.get(id) is some(document) {
-    ranking.puts_earlier_first(result, document.definitions, position)
-  }
-
-  // A document is never shown another's words for a meaning that it defines itself.
-  claim if succeeds and @documents.get(id) is some(document) {
-    every candidate in result { candidate.keeps_wording_of(document.definitions) }
+    form = meant_form(document.tokens[position], @evidence, document.definitions, position)
+    @is_full_answer(result, form)
+      and @shows_preferences(result, form)
+      and @earlier_definitions_win(result, form, document, position)
+      and shows_own_words(result, document)
   }
 
   document = @documents.get(id) else fail :no_such_document(id)
@@ -308,8 +249,9 @@ pub fn Corpus.expand(self, id: Str, position: Int) -> List<Candidate> fails UseE
 
 // Ranks the meanings of a short form that's used outside the corpus, as in a search query.
 pub fn Corpus.expand_among(self, short_form: Str, surrounding: [Text]) -> List<Candidate> {
-  claim @is_full_answer(result, meant_form(short_form, @evidence, [], 0))
-  claim @shows_preferences(result, meant_form(short_form, @evidence, [], 0))
+  spec meant = meant_form(short_form, @evidence, [], 0)
+
+  claim @is_full_answer(result, meant) and @shows_preferences(result, meant)
   claim every candidate in result { candidate.nearest is :elsewhere }
 
   form = form_of(short_form, @evidence, [], 0) else return []
@@ -319,40 +261,10 @@ pub fn Corpus.expand_among(self, short_form: Str, surrounding: [Text]) -> List<C
 // Lists every short form that's defined, and every evident one that's used without a definition. It
 // reads all the documents again.
 pub fn Corpus.glossary(self) -> Glossary {
-  claim every form: Text {
-    result.defined.count(entry => entry.short_form == form) == if @is_defined(form) { 1 } else { 0 }
-  }
-
-  claim every entry in result.defined {
-    @evidence.are_meanings_of(entry.meanings, entry.short_form)
-      and (entry.meanings.size > 1) == @evidence.disagrees_on(entry.short_form)
-  }
-
-  claim every entry in result.defined {
-    every found in entry.meanings { @evidence.honors_preferences(found.value, entry.short_form) }
-  }
-
-  claim every form: Text {
-    every use: Use {
-      result.lists_undefined(form, use) == glossary.is_unexplained(@documents, @evidence, form, use)
-    }
-  }
-
-  // Nobody is sent to define a form that a document already defines, or that none uses.
-  claim every missing in result.undefined {
-    not @is_defined(missing.short_form)
-      and not missing.uses.is_empty()
-      and every entry in result.defined { entry.short_form != missing.short_form }
-  }
-
-  // Nor is anybody sent to define a bracket or a punctuation mark.
-  claim every form: Text {
-    every use: Use {
-      if result.lists_undefined(form, use) {
-        tokens.kind(@documents[use.document].tokens[use.position]) == :word
-      }
-    }
-  }
+  claim @lists_each_defined_form_once(result)
+  claim every entry in result.defined { glossary.is_full_entry(entry, @evidence) }
+  claim glossary.undefined_list_is_exact(result, @documents, @evidence)
+  claim @asks_for_no_needless_definition(result)
 
   glossary.compile(@documents, @evidence)
 }

@@ -36,6 +36,12 @@ spec fn Corpus.has_documents_of(self, other: Corpus) -> Bool {
   }
 }
 
+spec fn Corpus.keeps_other_documents(self, before: Corpus, id: Str) -> Bool {
+  every other: Text {
+    other == id or @documents.get(other) == before.documents.get(other)
+  }
+}
+
 // Whether a ranking cites just the definitions of `form` in the documents, and takes each of its
 // expansions from one of them.
 spec fn Corpus.is_full_answer(self, ranked: [Candidate], form: Str) -> Bool {
@@ -47,6 +53,48 @@ spec fn Corpus.is_full_answer(self, ranked: [Candidate], form: Str) -> Bool {
 spec fn Corpus.shows_preferences(self, ranked: [Candidate], form: Str) -> Bool {
   every candidate in ranked {
     @evidence.honors_preferences(candidate.meaning.value, form) and candidate.shows_preference(form)
+  }
+}
+
+// A document's definition of `form` at or before `position` only loses to a nearer one, at the top
+// of the ranking and all the way down it. `readings.earlier_definitions_keep_their_uses` shows that
+// other documents can't get around this by making the token a use of another form.
+spec fn Corpus.earlier_definitions_win(
+  self,
+  ranked: [Candidate],
+  form: Str,
+  document: Document,
+  position: Int,
+) -> Bool {
+  ranking.puts_earlier_first(ranked, document.definitions, position)
+    and every own in document.definitions {
+      if own.short_form == form and own.position <= position and not @rejects(own) {
+        ranking.leads_with_earlier(ranked, document.definitions, own.position, position)
+      }
+    }
+}
+
+// A document is never shown another's words for a meaning that it defines itself.
+spec fn shows_own_words(ranked: [Candidate], document: Document) -> Bool {
+  every candidate in ranked { candidate.keeps_wording_of(document.definitions) }
+}
+
+spec fn Corpus.lists_each_defined_form_once(self, listed: Glossary) -> Bool {
+  every form: Text {
+    listed.defined.count(entry => entry.short_form == form) == if @is_defined(form) { 1 } else { 0 }
+  }
+}
+
+// Nobody is sent to define a form that a document already defines or that none uses, nor a bracket
+// or a punctuation mark.
+spec fn Corpus.asks_for_no_needless_definition(self, listed: Glossary) -> Bool {
+  every missing in listed.undefined {
+    not @is_defined(missing.short_form)
+      and (every entry in listed.defined { entry.short_form != missing.short_form })
+      and not missing.uses.is_empty()
+      and every use in missing.uses {
+        tokens.kind(@documents[use.document].tokens[use.position]) == :word
+      }
   }
 }
 
@@ -127,7 +175,7 @@ pub proof fn only_rejections_hide(corpus: Corpus, source: Definition, form: Text
   claim corpus.has_unrejected(source) != corpus.is_in_force(:reject(form, expansion))
 }
 
-// If one of a meaning's definitions has a spelling that I prefer, its expansion is one that I do.
+// If one of a meaning's definitions has a preferred spelling, its expansion is a preferred one.
 pub proof fn preferences_are_honored(
   corpus: Corpus,
   found: Meaning,

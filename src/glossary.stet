@@ -27,12 +27,34 @@ pub fn Glossary.conflicts(self) -> List<Entry> {
   @defined.filter(entry => entry.meanings.size > 1)
 }
 
+// Whether an entry has all its form's meanings, spelled as preferred, and is a conflict just if the
+// form's definitions disagree.
+pub spec fn is_full_entry(entry: Entry, evidence: Evidence) -> Bool {
+  evidence.are_meanings_of(entry.meanings, entry.short_form)
+    and (every found in entry.meanings {
+      evidence.honors_preferences(found.value, entry.short_form)
+    })
+    and (entry.meanings.size > 1) == evidence.disagrees_on(entry.short_form)
+}
+
+pub spec fn undefined_list_is_exact(
+  listed: Glossary,
+  documents: Map<Text, Document>,
+  evidence: Evidence,
+) -> Bool {
+  every form: Text {
+    every use: Use {
+      listed.lists_undefined(form, use) == is_unexplained(documents, evidence, form, use)
+    }
+  }
+}
+
 pub spec fn Glossary.lists_undefined(self, form: Str, use: Use) -> Bool {
   any entry in @undefined { entry.short_form == form and entry.uses.has(use) }
 }
 
 // Whether the token at `use` evidently holds the short form `form`, and nothing explains it.
-pub spec fn is_unexplained(
+spec fn is_unexplained(
   documents: Map<Text, Document>,
   evidence: Evidence,
   form: Str,
@@ -58,25 +80,13 @@ pub fn compile(documents: Map<Text, Document>, evidence: Evidence) -> Glossary {
       == if evidence.defines(form) { 1 } else { 0 }
   }
 
-  claim every entry in result.defined { evidence.are_meanings_of(entry.meanings, entry.short_form) }
-  claim every entry in result.defined {
-    every found in entry.meanings { evidence.honors_preferences(found.value, entry.short_form) }
-  }
-
-  claim every entry in result.defined {
-    (entry.meanings.size > 1) == evidence.disagrees_on(entry.short_form)
-  } by {
+  claim every entry in result.defined { is_full_entry(entry, evidence) } by {
     rivals_disagree(evidence, entry.meanings, entry.short_form)
   }
 
+  claim undefined_list_is_exact(result, documents, evidence)
   claim every entry in result.undefined {
     not evidence.defines(entry.short_form) and not entry.uses.is_empty()
-  }
-
-  claim every form: Text {
-    every use: Use {
-      result.lists_undefined(form, use) == is_unexplained(documents, evidence, form, use)
-    }
   }
 
   uses = undefined_uses(documents, evidence)

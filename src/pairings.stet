@@ -83,7 +83,14 @@ pub fn best_ending_with(tokens: [Text], position: Size, nearby: [Size]) -> Pairi
     }
   }
 
-  best(shortlist(form, phrase, tails).filter_map(span => pair(tokens, position, form, span)))
+  var pairings = List<Pairing>()
+  for span in shortlist(form, phrase, tails) {
+    invariant every earlier in pairings { earlier.has_letters(tokens) }
+
+    if pair(tokens, position, form, span) is some(found) { pairings.push(found) }
+  }
+
+  best(pairings)
 }
 
 // What's left of a phrase from its byte `place` on.

@@ -2,7 +2,7 @@
 
 import unicode
 import ./corrections { Rulings }
-import ./document { Definition, is_in_order }
+import ./document { Definition, Document, is_in_order }
 import ./evidence { Evidence }
 import ./plurals { singular_short_form }
 import ./short_forms { evident_in, is_ordinary_word, max_chars, standard }
@@ -28,50 +28,6 @@ pub fn form_of(token: Str, evidence: Evidence, local: [Definition], position: Si
   forms[find_own(forms, evidence.rulings, local, position) else 0]
 }
 
-// A token means the first of its readings that has a definition. But once its document has defined
-// one of them, only those that it defines count, wherever it defines them. So after "TNF", its
-// "anti-TNF" is a use of that, unless it defines the whole token too.
-pub spec fn meant_form(token: Str, evidence: Evidence, local: [Definition], position: Int) -> Text {
-  readings = readings_of(token)
-  first = if defines_earlier(readings, evidence.rulings, local, position) {
-    first_own(readings, evidence.rulings, local)
-  } else {
-    readings.first_where(form => evidence.has_definition_of(form))
-  }
-
-  first else standard(token)
-}
-
-// Whether `local` defines one of these forms at or before `position`.
-spec fn defines_earlier(
-  forms: [Text],
-  rulings: Rulings,
-  local: [Definition],
-  position: Int,
-) -> Bool {
-  any own in local {
-    own.position <= position and forms.has(own.short_form) and not rulings.rejects(own)
-  }
-}
-
-// The first of these forms that `local` defines anywhere.
-pub spec fn first_own(forms: [Text], rulings: Rulings, local: [Definition]) -> Text? {
-  forms.first_where(form => is_own(form, rulings, local))
-}
-
-spec fn is_own(form: Text, rulings: Rulings, local: [Definition]) -> Bool {
-  local.any(own => own.short_form == form and not rulings.rejects(own))
-}
-
-// Leaving out the forms that nothing defines doesn't change which is a document's first.
-proof fn own_forms_are_kept(forms: [Text], evidence: Evidence, local: [Definition]) {
-  require every own in local { evidence.has(own) }
-  claim first_own(forms.filter(form => evidence.defines(form)), evidence.rulings, local)
-    == first_own(forms, evidence.rulings, local)
-
-  if forms.size > 0 { own_forms_are_kept(forms[..forms.size - 1], evidence, local) }
-}
-
 // Returns the index of the first of `forms` that `local` defines, or none if it has defined none of
 // them by `position`.
 fn find_own(forms: [Text], rulings: Rulings, local: [Definition], position: Size) -> Size? {
@@ -92,11 +48,21 @@ fn find_own(forms: [Text], rulings: Rulings, local: [Definition], position: Size
 fn find_defined(forms: [Text], rulings: Rulings, definitions: [Definition]) -> Size? {
   claim result == forms.find_where(form => is_own(form, rulings, definitions))
 
-  // A long token can hold thousands of forms, so those that no definition names are skipped.
+  // A long token can hold thousands of forms, so then each search that would fail is skipped.
   is_few = forms.size <= few_forms
-  named = if is_few { Set<Str>() } else { Set.of(definitions.map(own => own.short_form[..])) }
+  var worth_searching = Set<Str>()
+  if not is_few {
+    for at, own in definitions {
+      invariant every seen in definitions[..at] {
+        rulings.rejects(seen) or worth_searching.has(seen.short_form)
+      }
+
+      if not rulings.rejects(own) { worth_searching.add(own.short_form) }
+    }
+  }
+
   forms.find_where(form => {
-    (is_few or named.has(form))
+    (is_few or worth_searching.has(form))
       and definitions.any(own => own.short_form == form and not rulings.rejects(own))
   })
 }
@@ -160,4 +126,76 @@ fn join_without_periods(parts: [Str]) -> (Text, List<Size>) {
   }
 
   (joined, offsets)
+}
+
+// A token means the first of its readings that has a definition. But once its document has defined
+// one of them, only those that it defines count, wherever it defines them. So after "TNF", its
+// "anti-TNF" is a use of that, unless it defines the whole token too.
+pub spec fn meant_form(token: Str, evidence: Evidence, local: [Definition], position: Int) -> Text {
+  readings = readings_of(token)
+  first = if defines_earlier(readings, evidence.rulings, local, position) {
+    first_own(readings, evidence.rulings, local)
+  } else {
+    readings.first_where(form => evidence.has_definition_of(form))
+  }
+
+  first else standard(token)
+}
+
+// Whether `local` defines one of these forms at or before `position`.
+spec fn defines_earlier(
+  forms: [Text],
+  rulings: Rulings,
+  local: [Definition],
+  position: Int,
+) -> Bool {
+  any own in local {
+    own.position <= position and forms.has(own.short_form) and not rulings.rejects(own)
+  }
+}
+
+// The first of these forms that `local` defines anywhere.
+spec fn first_own(forms: [Text], rulings: Rulings, local: [Definition]) -> Text? {
+  forms.first_where(form => is_own(form, rulings, local))
+}
+
+spec fn is_own(form: Text, rulings: Rulings, local: [Definition]) -> Bool {
+  local.any(own => own.short_form == form and not rulings.rejects(own))
+}
+
+// Says when a token is a use of the form that `own` defines before it, whatever other documents
+// say.
+pub proof fn earlier_definitions_keep_their_uses(
+  evidence: Evidence,
+  document: Document,
+  own: Definition,
+  position: Size,
+) {
+  require every source in document.definitions { evidence.has(source) }
+  require document.definitions.has(own) and not evidence.rulings.rejects(own)
+  require own.position <= position < document.tokens.size
+
+  spec token = document.tokens[position]
+  spec is_kept = meant_form(token, evidence, document.definitions, position) == own.short_form
+
+  // It is whenever that form is the first of the token's readings that the document defines.
+  claim if first_own(readings_of(token), evidence.rulings, document.definitions) == own.short_form {
+    is_kept
+  }
+
+  // Two cases of it need no talk of readings: the token is spelled like the one that was defined,
+  // or it would mean that form outside the document too.
+  claim if token == document.tokens[own.position]
+      or meant_form(token, evidence, [], 0) == own.short_form {
+    is_kept
+  }
+}
+
+// Leaving out the forms that nothing defines doesn't change which is a document's first.
+proof fn own_forms_are_kept(forms: [Text], evidence: Evidence, local: [Definition]) {
+  require every own in local { evidence.has(own) }
+  claim first_own(forms.filter(form => evidence.defines(form)), evidence.rulings, local)
+    == first_own(forms, evidence.rulings, local)
+
+  if forms.size > 0 { own_forms_are_kept(forms[..forms.size - 1], evidence, local) }
 }
