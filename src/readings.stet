@@ -96,25 +96,22 @@ fn without_joined_words(token: Str) -> List<Text> {
 
   // A long token has many runs of parts, so their standard spellings are cut from one text.
   (bare, offsets) = join_without_periods(parts)
-  var lengths = Map<Str, Size>()
+
+  // Filing the forms by length is quicker than sorting them. Set n has those that are n short of
+  // the longest allowed, each once, in the order that they're found.
+  var longest_first = List.filled_by(max_chars + 1, _ => Set<Str>())
   for start in 0..=first_kept {
     for end in start + 1..=parts.size {
       form = singular_short_form(without_possessive(bare[offsets[start]..offsets[end]]))
       length = form.char_count()
       if length > max_chars { break }  // Going on would take quadratic time.
-      if end > last_kept and end - start < parts.size { lengths[form] = length }
+      if end > last_kept and end - start < parts.size {
+        longest_first[max_chars - length].add(form)
+      }
     }
   }
 
-  // There are so few lengths that a pass for each is quicker than a sort.
-  var forms = List<Text>()
-  for wanted in reverse 0..=max_chars {
-    for form, length in lengths {
-      if length == wanted { forms.push(form) }
-    }
-  }
-
-  forms
+  longest_first.flat_map(forms => forms.map(form => Text(form)))
 }
 
 // Returns the joined parts, and the byte at which each begins, followed by where the last one ends.
