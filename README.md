@@ -1,10 +1,12 @@
 # abbreviations
-A Stet package that finds where abbreviations are defined in a collection of texts, and ranks what
-each later use may stand for. It reads "multiple sclerosis (MS)" and "MS (multiple sclerosis)",
-merges trivial variants, and remembers the words around each meaning. It works in memory, and uses
-no ports.
+In a large set of documents, the same few letters can mean several things. This Stet package learns
+from definitions such as "multiple sclerosis (MS)" and "MS (mass spectrometry)", and ranks what any
+other use may stand for, with its sources. It can also list the short forms that conflict or are
+never defined. It works in memory, and uses no ports.
 
-Add it with `stet add DIR text/abbreviations`, where DIR is this folder.
+## Getting started
+In your own Stet project, run `stet add DIR text/abbreviations`, where DIR is this folder. Then save
+this program as example.stet, and run `stet run example.stet`.
 
 ```stet
 import text/abbreviations { Corpus, tokenize }
@@ -28,184 +30,155 @@ mass spectrometry, from lab
 multiple sclerosis, from clinic
 FDA is undefined
 ```
-demo/main.stet is a longer example, which `stet run demo/main.stet` builds and runs.
-
-## Correcting a glossary
-Correct a mistake once, and rankings, meanings and the glossary all follow.
-
-```stet
-import text/abbreviations { Corpus, tokenize }
-
-fn print_glossary(corpus: Corpus) {
-  glossary = corpus.glossary()
-  for entry in glossary.defined {
-    expansions = entry.meanings.map(meaning => meaning.expansion())
-    Console.print("{entry.short_form}: {expansions.join(" or ")}")
-  }
-
-  for entry in glossary.undefined { Console.print("{entry.short_form} is undefined") }
-}
-
-fn main() {
-  var corpus = Corpus()
-  corpus.add("grep", tokenize("NAME: grep. Patterns are roughly those of ed (RE)."))
-  corpus.add("pgrep", tokenize("Finds a process ID (PID) by regular expression (RE)."))
-  corpus.add("kill", tokenize("Takes a process identifier (PID)."))
-  corpus.add("paper", tokenize("Abbreviations: HR, hazard ratio."))
-  print_glossary(corpus)
-
-  corpus.correct(:reject("RE", "roughly those of ed"))
-  corpus.correct(:merge("PID", "process ID", "process identifier"))
-  corpus.correct(:mark_known("NAME"))
-  corpus.correct(:point_out("paper", 2, 4, 6))  // Token 2 stands for tokens 4 and 5.
-  corpus.correct(:prefer("PID", "process identifier"))
-  Console.print("\nCorrected:")
-  print_glossary(corpus)
-}
-```
-```text
-PID: process ID or process identifier
-RE: regular expression or roughly those of ed
-HR is undefined
-ID is undefined
-NAME is undefined
-
-Corrected:
-HR: hazard ratio
-PID: process identifier
-RE: regular expression
-ID is undefined
-```
-
-| Correction | What it does |
-|-|-|
-| `:reject(short_form, expansion)` | Its definitions stop counting, even in their own documents. No other expansion is sought in their place. |
-| `:merge(short_form, one, other)` | Makes two expansions one meaning. Merges chain, even through an expansion that's rejected or in no document. Rejecting one doesn't reject the others. |
-| `:mark_known(short_form)` | Leaves it off the undefined list. |
-| `:point_out(id, position, start, end)` | Defines the token at `position` as the tokens in `start..end`, which leaves out `end`. That replaces what was found for the token, and can be merged or rejected. Its fit is at least 55. |
-| `:prefer(short_form, spelling)` | Shows its meaning in exactly that spelling, in place of the commonest. Of several that are preferred, the commonest is shown, and a tie goes to the one that sorts first. `variants()` keeps its counts and its order. |
-
-The first three cover trivial variants. They and preferences apply to documents that are added
-later, and stay when documents are removed. A definition that's pointed out goes for good with its
-document.
-
-A preference has two limits, since expansions are always quoted:
-- It takes effect only while it's one of the meaning's `variants()`. Preferring "tumour necrosis factor" does nothing until a document has just that spelling, and it takes a merge to make that one meaning with "tumor necrosis factor".
-- A document that defines the meaning itself still gets its own words as a candidate's `expansion`. The preferred spelling is then `candidate.meaning.expansion()`.
-
-A correction is refused if its short form can't be one, or an expansion lacks the form's letters in
-order. Pointing out is also refused if the document or the tokens don't exist, the run is empty or
-includes the short form, more than 20 tokens lie between them, or another run is already pointed out
-for that token.
-
-Making a correction twice is the same as making it once, even by trivial variants or with a merge
-the other way round. But a preference's spelling is exact, so "heart rate" and "Heart Rate" are two.
-A `Correction` is a plain value, so you can save the list in a type of your own, such as
-`data Saved is Json { corrections: List<Correction> }`. To get the same answers from another corpus,
-add the same documents, and then make the corrections in any order.
+For a longer example, run `stet run demo/main.stet` in this folder.
 
 ## Calls
 | Call | What it does |
 |-|-|
 | `tokenize(text)` | Splits text into words and punctuation. Any tokenizer will do, if it makes each bracket a token and keeps each short form whole. |
-| `corpus.add(id, tokens)` | Learns a document's definitions. It fails, and changes nothing, if the id is taken or a token such as "(MRI)," shows that the text was split only at spaces. |
-| `corpus.remove(id)` | Forgets a document, its evidence and what was pointed out in it. Returns false if there was none. |
-| `corpus.expand(id, position)` | Returns `Candidate`s for the token at that position, best first. It fails if there's no such document or token. |
-| `corpus.expand_among(short_form, tokens)` | The same, for a use outside the corpus, among these surrounding tokens. It learns nothing from them. |
+| `corpus.add(id, tokens)` | Learns a document's definitions. It fails, and changes nothing, if the id is taken or the text was evidently split only at spaces. |
+| `corpus.remove(id)` | Forgets a document, and returns false if there was none. |
+| `corpus.expand(id, position)` | Returns the `Candidate`s for a token, best first. It fails if there's no such document or token. Positions count from 0. |
+| `corpus.expand_among(short_form, tokens)` | Does the same for a use outside the corpus, among these surrounding tokens. It learns nothing from them. |
 | `corpus.meanings(short_form)` | Returns its `Meaning`s, the most often defined first. |
 | `corpus.glossary()` | Returns the `defined` forms, their `conflicts()`, and the `undefined` forms with their uses. |
 | `corpus.tokens(id)` | Returns a document's tokens, for quoting a source. |
-| `corpus.correct(correction)` | Puts a correction in force. A refusal fails with a `CorrectionError` that says why, and changes nothing. |
-| `corpus.withdraw(correction)` | Withdraws it, and returns false if it wasn't in force. Withdrawing a merge separates only what no other merges join. |
-| `corpus.corrections()` | Returns the corrections in force. |
 
-- A **Candidate** has an `expansion`, its `meaning`, a `score`, and the reasons for that score: `fit`, `context_match` and the `nearest` definition in the same document. If there is one, before or after the use, the `expansion` and `fit` are that definition's. Otherwise they're those of the meaning's `expansion()`.
-- A **Meaning** has its preferred or else its commonest spelling as `expansion()`, all its `variants()`, the `vocabulary()` around it, and its `sources()`.
-- A source is a **Definition**, which has a `document`, the short form's `position`, and the expansion's tokens as `start..end`. Positions count tokens from 0. The expansion begins `start_offset` bytes into token `start`. That's 0 unless it's joined to the word before it: in "anti-tumor necrosis factor (TNF)", `tokens[source.start][source.start_offset..]` is "tumor".
+A **Candidate** has an `expansion`, its `meaning`, a `score`, and the reasons for that score, which
+are `fit`, `context_match` and the `nearest` definition in the same document. If it has a nearest
+one, it takes that one's words and fit. Otherwise it takes those of its meaning.
 
-## Which short form a token is
-A token is a use of the first of these *readings* that has a definition:
-1. The whole token.
-2. What's left without ordinary words that are hyphenated to either end, the longest first, and then the leftmost. So "Ang-II-induced" can be "Ang-II" or else "II", and "Hb-based" can be "Hb".
-3. The first form in it that's mostly capitals, such as the "DNS" of "DNS-over-TLS".
+A **Meaning** has an `expansion()`, which is its commonest spelling unless you prefer another. It
+also has its `variants()`, the `vocabulary()` around it, and its `sources()`.
+
+Each source is a **Definition**. It names a `document`, the short form's `position`, and the
+expansion's tokens as `start..end`, which leaves out `end`. The expansion begins `start_offset` bytes
+into its first token, as it does after the "anti-" of "anti-tumor necrosis factor (TNF)".
+
+## How a use is ranked
+Periods, hyphens, plurals and possessives don't change a short form, so "M.R.I." and "MRIs" both have
+the *standard spelling* "MRI". Case does, so "WHO" isn't "who". A token is a use of the first of
+these *readings* that has a definition:
+1. The whole token comes first.
+2. Next is what's left without ordinary words that are hyphenated to either end, the longest first, and then the leftmost. So "Ang-II-induced" can be "Ang-II" or else "II".
+3. Last is the first form in it that's mostly capitals, such as the "DNS" of "DNS-over-TLS".
 
 But once its document has defined one of them, only those that the document defines count.
 
-## How a use is ranked
 Meanings that the same document defines at or before the use come first, the nearest on top, and
-score from 1 to 2. The others follow, by a score from 0 to 1 that isn't a probability:
+score from 1 to 2. The others follow, by a score from 0 to 1 that isn't a probability. A tie goes to
+the meaning that's defined more often.
 
 | Weight | Evidence |
 |-|-|
 | 0.4 | How regularly the words within 20 tokens of the use surround this meaning's definitions, compared with its rivals' |
-| 0.4 | How near a later definition in the same document is. One that's 500 tokens on counts half |
+| 0.4 | How near a later definition in the same document is, with half the weight at 500 tokens |
 | 0.2 | Letter fit, which is 100 for plain initials, and less for inner letters and skipped words |
 
-A tie goes to the meaning that's defined more often.
+## Correcting a mistake
+Make a correction once, as in `corpus.correct(:mark_known("FDA"))`, and every answer follows it.
+
+| Correction | What it does |
+|-|-|
+| `:reject(short_form, expansion)` | Stops its definitions from counting, even in their own documents. Nothing is sought in their place. |
+| `:merge(short_form, one, other)` | Makes two expansions one meaning. Merges chain, but rejecting one expansion doesn't reject the others. |
+| `:mark_known(short_form)` | Leaves it off the undefined list. |
+| `:point_out(id, position, start, end)` | Defines the token at `position` as the tokens in `start..end`, in place of what was found for it. Its fit is at least 55. |
+| `:prefer(short_form, spelling)` | Shows its meaning in exactly that spelling, as long as that's one of its `variants()`. A document that defines the meaning itself still gets its own words. |
+
+The first three cover trivial variants. What you point out goes for good with its document, and the
+other corrections apply whatever documents come and go.
+
+A correction fails with a `CorrectionError` if its short form can't be one, or an expansion lacks the
+form's letters in order. Pointing out also fails if the document or the tokens don't exist, the run
+is empty or includes the short form, more than 20 tokens lie between them, or another run is already
+pointed out for that token.
+
+`corpus.withdraw(correction)` undoes one, and returns false if it wasn't in force.
+`corpus.corrections()` lists them, and you can save that list in a type such as
+`data Saved is Json { corrections: List<Correction> }`. To get the same answers from another corpus,
+add the same documents, and then make the corrections in any order.
 
 ## Limits
-- Finding definitions is a heuristic. Letters can line up by chance, and a definition without brackets isn't seen unless you point it out.
-- Any alphabet with capitals works, but plurals and function words are only known for English.
-- Plurals are guessed from spelling. Irregular ones, such as "analyses", aren't merged, and "sales force" and "salesforce" stay two meanings. "news service" and "new service" become one, though a document that defines either is shown its own words.
-- After a small letter, a short form's last s is a plural only in "Abs" and "Ags", and in "is" after two capitals or digits, except in "Vis". So "NAbs" is "NAb" and "SGLT2is" is "SGLT2i", while "DBus" and "MLOps" stay whole. But "Tregs" isn't matched with "Treg", and "Abs" for absorbance is filed under "Ab".
-- An ordinary word is told by its spelling. It has three or more characters, of which all but the first are small letters, or it's a common one of two, such as "to" or "co". So "LC-MS-based" isn't a use of "MS", and a word with a soft hyphen hides the form that it's joined to. And "Ang" and "seq" pass for words, so "RNA-seq-based" is a use of "RNA" in a document that has defined only that.
-- If a document defines "RNA" before "RNA-seq-based", and "RNA-seq" only after it, the token is a use of "RNA-seq". That form has no earlier definition, so another document's meaning of it can come first.
-- An extra noun before the bracket stays in the expansion if it can give a letter, as in "Domain Name System server (DNS)".
-- A sign isn't part of a short form, so "ER+" and "ER-" are both uses of "ER". In brackets, a form that's directly followed by +, a hyphen, an en dash or − needs a fit of 100. So "estrogen receptor-negative (ER-)" defines nothing, and "lymph node negative (LN-)" gives "lymph node". But "hemoglobin (Hb - see below)" is missed, and "ER- (estrogen receptor-negative)", where the form isn't in the brackets, defines ER.
-- A bracketed short form that's directly followed by =, <, >, ≤ or ≥ takes no expansion from the words before the bracket. So "a higher risk (HR = 1.4)" defines nothing, but nor does "odds ratio (OR > 2)", unless you point it out. A value after a comma or a colon isn't noticed, so "a higher risk (HR: 1.4)" does define HR.
-- If your tokenizer splits at hyphens, "non - negative matrix factorization (NMF)" keeps its "non", as it does unsplit. No other prefix is known, so "un - used memory (UM)" gives "used memory". And split or not, "non" is only kept for a form that begins with N, so "non-Hodgkin lymphoma (HL)" gives "Hodgkin lymphoma".
-- Tokens don't say where the spaces were, so an expansion's are put back by rule. There's none before a period, or just inside a round or square bracket. So "poly(ethylene glycol)" gains one before its bracket, and "Microsoft .NET" becomes "Microsoft. NET".
-- A hyphen that's a token of its own has a space after it only before a lower-case "and", "or" or "to" that no other hyphen follows. That's right for "small- and medium-sized" and "peer-to-peer". But "pre- and/or post-" and "SMALL- AND MEDIUM-SIZED" lose their space, and a "how-to" that was split at its hyphen gains one.
-- A text that's split only at spaces may be accepted, and lose definitions. A token such as "(MRI)," gives it away, but "[HR]" and "(magnetic" don't.
-- A token inside the brackets of "SHORT (expansion)" is read again for each lead-in word before it and each comma after it. That's about 200 times at worst, which took 4.5 seconds for a token of 240 KB.
-- A lone word in capitals, such as the heading "NOTES", can't be told from a short form, and is listed as undefined unless you mark it as known.
+The package goes by spelling alone. It works in any alphabet with capitals, but only knows English
+plurals and function words. These are its mistakes, with the commonest first.
 
-In one run, 84 MB of manual pages took 3.4 seconds to tokenize and add, and 1 GB. A long token takes
-time in step with its length: 30 ms for one with 80,000 hyphens before "(TNF)", and 10 to 60 ms to
-rank one of 80,000 ordinary words, since each short run of them is looked up. For each meaning,
-ranking takes time for its spellings and for each definition in the use's own document, but not for
-each source. An answer stays as it was when the corpus changes, and is cheap to keep.
+### A definition is missed
+- It has no brackets, or the letters fit poorly, as in "Centers for Disease Control and Prevention (CDC)".
+- A form that could be an ordinary word needs a fit of 100, so "monoclonal antibody (mAb)" is neither learned nor listed as undefined.
+- Emphasis marks and ™ hide one, as in `computed tomography (**CT**)` and "Java™ Virtual Machine (JVM)". So does a word that's joined to both sides, as in "lipopolysaccharide-induced (LPS-induced)".
+- A bracketed form that's compared with a value defines nothing, as in "odds ratio (OR > 2)". One that's followed by a sign needs a fit of 100, so "hemoglobin (Hb - see below)" is missed.
+- A text that's split only at spaces may be accepted, and lose its definitions. A token such as "(MRI)," gives it away, but "[HR]" doesn't.
 
-Making or withdrawing a correction reads no document, except the one that you point into.
-Withdrawing a merge works out its short form's other merges again.
+### A definition is wrong
+- It takes in a neighboring word that can give a letter, as in "examined by electroencephalography (EEG)" and "Domain Name System server (DNS)".
+- A remark is learned because its letters line up, as in "ethnic groups (e.g., Hispanic adults)", "waist circumference (cm)" and "a higher risk (HR: 1.4)".
+- A second form is taken for a remark, so "left and right ventricles (LV, RV)" gives all four words to LV.
+- It loses a prefix or an ending. "non-Hodgkin lymphoma (HL)" gives "Hodgkin lymphoma", and "Microsoft Visual C++ (MSVC)" gives "Microsoft Visual C". If your tokenizer splits at hyphens, "un - used memory (UM)" gives "used memory".
+- It crosses "--" or a spaced en dash, as in "clear -- cholangiocarcinoma (CCA)". Inside the brackets, a remark after such a dash can hide the definition.
+- A sign isn't part of a short form, so "ER- (estrogen receptor-negative)" also defines "ER" and "ER+".
+
+### The undefined list has too much or too little
+- A lone word in capitals, such as the heading "NOTES", is listed unless you mark it as known.
+- A form with fewer than two capitals, or more small letters than capitals, is never listed.
+- Prose in capitals is left out, and an "A" or an "I" beside two forms looks like that. So "A US FDA panel" keeps both off the list.
+
+### Meanings are split or joined by mistake
+- "tumour" and "tumor", "analyses" and "analysis", or "sales force" and "salesforce" are two meanings until you merge them.
+- Some different terms are taken for variants, such as "news service" and "new service", or "CO₂ emissions" and "CO emissions". No correction parts them, so no conflict is listed, and rejecting either hides both.
+- A chemical loses its leading numbers, so "1,2-dichloroethane (DCE)" and "1,1-dichloroethane (DCE)" are one meaning, and "1,2-dichloroethane (1,2-DCE)" defines nothing.
+
+### Something is misprinted
+- Tokens don't say where the spaces were, so they're put back by rule. That gives `Open Skies " treaty`, "poly (ethylene glycol)", "Microsoft. NET" and "pre-and/or". A preference has to match the misprint.
+- An s is taken for a plural, so "GaAs" is filed as "GaA", "Abs" for absorbance as "Ab", and the vocabulary has "aid" for "AIDS".
+
+### A use is missed or ranked wrongly
+- "MRI/CT", "HIV-1" and "LC-MS" are forms of their own, which can be undefined even if their parts are defined.
+- Most plurals after a small letter aren't recognized, so "Tregs" isn't a use of "Treg".
+- "seq" passes for an ordinary word, so "RNA-seq-based" is a use of "RNA" in a document that has defined only that. If it defines "RNA-seq" too, though only after the use, the token is a use of that. Another document's meaning can then come first.
+- A word with a soft hyphen hides the form that it's joined to.
+- Rounding can break a tie in favor of the meaning that's defined less often.
+
+### It's slow or large
+- Everything stays in memory. In one run, 84 MB of manual pages took 3.4 seconds to tokenize and add, and 1 GB.
+- For each meaning, a ranking goes through its spellings and the definitions in the use's own document, but not through its sources.
+- A token inside the brackets of "SHORT (expansion)" can be read about 200 times, which took 4.5 seconds for one of 240 KB.
 
 ## What's proved
-These hold for every call that returns, whatever corrections are in force. They use these terms:
-- A *definition* was found or pointed out in a document that's in the corpus now, and is neither replaced nor rejected.
-- A token's *standard spelling* is the short form that it's filed under, such as "MRI" for "MRIs" or "M.R.I.".
-- An *evident* short form is mostly capitals, such as "mRNA", or the "MRI" in "MRI-guided".
-
-The rules:
-- **Expansions are quoted.** Every expansion or variant that you're shown is that of one of its sources. Apart from spaces, it's exactly the text that the source names. The source's short form is the standard spelling of the token at its `position`.
-- **They have the letters.** A defined short form has at least one letter or digit, and each of its expansions contains them all in order.
-- **Earlier definitions win.** If a document defines a short form at or before a use, the first candidate is the nearest such definition, word for word. If one token has two definitions, it may be either. The other meanings that the document has defined by then come next, nearest first.
-- **A document is shown its own words.** If the use's document defines a candidate's meaning anywhere, the candidate names one of those definitions as `nearest`, and has its wording and fit.
-- **Uses follow the documents.** A token is a use of the first of its readings that has a definition. But once its document has defined one of them, it's a use of the first that the document defines, whatever other documents say. The readings begin with its standard spelling, and include any evident short form that's found in it. What the others are, and their order, is only tested.
+These rules hold for every call that returns. A *definition* here is one that was found or pointed
+out in a document that's in the corpus now, and is neither replaced nor rejected. The claims are on
+the calls in abbreviations.stet, and rules.stet defines their terms.
+- **Expansions are quoted.** Apart from spaces, each expansion or variant is exactly the text that one of its sources names. A source's short form is the standard spelling of the token at its `position`.
+- **They have the letters.** Each expansion contains its short form's letters and digits, in order, and there's at least one.
+- **Earlier definitions win.** If a document defines a use's short form at or before it, the first candidate is the nearest such definition, word for word, or either one on a tie. The other meanings that it has defined by then come next, nearest first.
+- **A document is shown its own words** and fit for any meaning that it defines, before or after the use.
+- **Uses follow the documents.** A token's form is chosen among its readings as described above. The readings begin with its standard spelling, and include the mostly capital form that's found in it.
 - **Nothing is hidden.** The sources in a ranking, a list of meanings or a glossary entry are all the definitions of its short form, and no others.
-- **The glossary agrees with the documents.** It lists each form that has a definition once, and no other as defined. A form is a conflict just if two of its definitions are neither variants nor joined by merges.
-- **The undefined list is exact.** It has just the uses of evident short forms in tokens that have no defined reading. It leaves out forms that are marked as known, prose in capitals, brackets and punctuation.
-- **Removal is exact.** Removing a document withdraws all its definitions and no others. The counts in a meaning's `variants()` and `vocabulary()` are always those of its remaining definitions.
-- **A rejection hides what it names.** It hides the short form's definitions that have that expansion or a variant of it, and no others.
+- **The glossary agrees with the documents.** It lists just the forms that have a definition, once each. A form is a conflict just if two of its definitions are neither variants nor joined by merges.
+- **The undefined list is exact.** It has just the uses of mostly capital forms in tokens that have no defined reading, apart from known forms, prose in capitals, brackets and punctuation.
+- **Removal is exact.** Removing a document withdraws all its definitions and no others. The counts in `variants()` and `vocabulary()` are those of the definitions that remain.
+- **A rejection hides what it names,** with its variants, and nothing else.
 - **Merges chain.** In a list of meanings or a glossary entry, two definitions share a meaning just if they're variants, or a chain of merges joins them. For a ranking, that's only tested.
-- **A run that's pointed out replaces what was found.** Its token has that run as a definition, and no other. Withdrawing it brings back just what was found.
-- **A preferred spelling is shown if it's one of the meaning's `variants()`.** The meaning's `expansion()` is then the commonest such spelling, or the one that sorts first on a tie. A candidate has that spelling and its fit, unless the use's document defines the meaning itself.
-- **A correction changes only itself.** It's refused just for the reasons under "Correcting a glossary", and then nothing changes. Making or withdrawing one leaves the others as they were, and withdrawing says whether it was in force. Adding a document changes none, and removing one ends just those pointed out in it.
+- **A run that's pointed out is its token's only definition.** Withdrawing it brings back just what was found.
+- **A preferred spelling is shown** if it's one of the meaning's `variants()`. Of several, it's the commonest, or the one that sorts first on a tie. A candidate has that spelling and its fit, unless its document defines the meaning.
+- **A correction changes only itself.** It's refused just for the reasons above, and then nothing changes. Making or withdrawing one leaves the others as they were, and withdrawing says whether it was in force. Adding a document changes none, and removing one ends just those pointed out in it.
 
-The rules rely on these steps, which are only tested. The bugs in REVIEWS.md that are still open are 2, 3, 5, 7, 9 and part of 10, and all but 5 are in these steps.
-- **Finding definitions, and where each begins and ends.** One can be missed, made up from a remark, or quoted without its ending.
-- **Which tokens are the same short form.** It's only proved that a token of just A to Z and digits is its own standard spelling. If a plural isn't matched with its singular, an earlier definition of one doesn't count for the other.
-- **Which expansions are variants.** If two are taken for variants by mistake, no conflict is listed, a document that defines neither is shown just one, and rejecting either hides both.
-- **Where an expansion's spaces go.** They're put back between its tokens by rule, and may not be where the document had them. A preference has to match that spelling, and not the document's.
-- **Recognizing** possible and evident short forms, the ordinary words that are joined to them, brackets, punctuation and prose in capitals.
-- **Picking out letters,** and ignoring their case and accents, if the short form or the expansion isn't all ASCII.
-
-Two things are checked on every call, and the proofs rely on that. A phrase that lacks the letters
-is passed over or refused before it's scored. Asking a meaning for its expansion panics if it has
-none.
+The proofs rely on two things that are checked on every call. A phrase that lacks the letters is
+passed over or refused, and asking a meaning for its expansion panics if it has none.
 
 ## What's only tested
-- **Against a model, on generated documents and corrections that come and go at random** (tests/models/scores_and_corrections.tests): the scores and their reasons, which later definition is nearest, which spelling is commonest if none is preferred, the 20-token reach, the order of the candidates that aren't defined earlier, the order of the other lists, the list of corrections, and that answers don't depend on the order of additions, removals, corrections and withdrawals. Those documents have two short forms, with up to eight meanings each.
-- **Against a model that tries every run of a token's parts** (tests/models/readings.tests): which forms a hyphenated token can be a use of, and that the longest and then the leftmost is taken.
-- **Against a slow search, on small phrases:** the letter fit, where an expansion begins, including inside a token, and what a form with a sign takes.
-- **By counting allocations:** that keeping an answer doesn't make later calls copy its sources, that a correction costs no more among documents that don't define its short form, and that the work on a token grows only in step with its length. test/large.stet also times adding and ranking tokens with 80,000 hyphens, corrections among 20,000 documents, and a ranking with 20,000 preferences.
-- **By examples and generated inputs:** which definitions are found, which endings are plurals, where spaces go, which variants merge, the least fit of 55, the reason that a refusal gives, saving corrections, tokenizing, and that no input causes a panic.
+The proved rules rest on guesses about spelling, which are only tested, by examples and generated
+inputs. They decide how text is tokenized, which definitions are found and where each begins and
+ends, which tokens are short forms and which of those are the same, which expansions are variants,
+where spaces go, what's a bracket or prose in capitals, and what the letters are outside ASCII.
+
+Slow models check the letter fit, where an expansion begins, and a token's other readings and their
+order. As documents and corrections come and go at random, models also check the scores, which later
+definition is nearest, which spelling is commonest, the order of every other list, the list of
+corrections, and that no answer depends on the order in which things were done.
+
+Other tests check the least fit of 55, the reasons for a refusal, saving corrections, and that odd
+input causes no panic. tests/costs.tests counts allocations, and test/large.stet times large and
+hostile inputs.
+
+To check it all, run `stet prove --thorough` and `stet test --thorough --scripts`.
