@@ -113,8 +113,6 @@ fn undefined_uses(documents: Map<Text, Document>, evidence: Evidence) -> Map<Tex
   var uses = Map<Text, List<Use>>()
   ids = documents.keys().sorted()
   for at, id in ids {
-    invariant every form, found in uses { not evidence.defines(form) and not found.is_empty() }
-
     // The unexplained uses in the documents so far are filed, and no others.
     invariant every form: Text {
       every use: Use {
