@@ -43,3 +43,4 @@ These are about the definitions that count: those that were found and not replac
 - Corrections that differ only by trivial variants, or by the order of a merge, are the same one. Making it again does nothing, and any variant withdraws it, even one that lacks the letters. But a preference's spelling is exact.
 - A correction is in force and listed even while it has no effect. It's listed with its short form's standard spelling, and its expansions as I first gave them.
 - Merges chain even through an expansion that's rejected or in no document. Withdrawing one separates only what no others join.
+- Making or withdrawing a correction reads no document, except the one that I point into.
